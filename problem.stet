@@ -1,0 +1,26 @@
+// Why a call was refused. An item is named by its position in the caller's list.
+pub type Problem =
+  | no_items
+  | wrong_weight_count(given: Int, needed: Int)
+  | negative_weight(item: Int)
+  | no_weight
+  | weights_too_large
+  | negative_distance(from: Int, to: Int)
+  | distance_to_itself(item: Int)
+  | distance_too_long(from: Int, to: Int, limit: Int)
+
+Problem is Shown {
+  fn text(self) -> Text {
+    match self {
+      :no_items => "there are no items to group"
+      :wrong_weight_count(given, needed) => "the number of weights is {given}, and must be {needed}"
+      :negative_weight(item) => "item {item} has a negative weight"
+      :no_weight => "every weight is 0"
+      :weights_too_large => "the weights add up to more than an Int can hold"
+      :negative_distance(from, to) => "the distance from item {from} to item {to} is negative"
+      :distance_to_itself(item) => "the distance from item {item} to itself isn't 0"
+      :distance_too_long(from, to, limit) =>
+        "the distance from item {from} to item {to} is over {limit}, so a total could overflow"
+    }
+  }
+}

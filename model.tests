@@ -40,3 +40,10 @@ pub fn World.total(self, centers: [Int]) -> Int {
 pub fn replaced(centers: [Int], removed: Int, added: Int) -> List<Int> {
   centers.map(center => if center == removed { added } else { center })
 }
+
+// Tries every swap of a center for an item that isn't one.
+pub fn World.can_improve(self, centers: [Int]) -> Bool {
+  total = @total(centers)
+  outsiders = @items().filter(item => not centers.has(item))
+  centers.any(removed => outsiders.any(added => @total(replaced(centers, removed, added)) < total))
+}

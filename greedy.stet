@@ -1,0 +1,56 @@
+// Picks the centers that the search starts from, one at a time, each being the item that lowers the
+// total most (PAM's BUILD). The first k picks are the start for k groups, so one run serves a whole
+// range of counts.
+
+import ./dataset { Dataset }
+
+// Returns `count` different items. A tie goes to the earlier item.
+pub fn pick_centers(dataset: Dataset, count: Int) -> List<Int> {
+  first = most_central(dataset)
+  var centers: List<Int> = [first], reach = copy dataset.to[first]
+
+  // An item's gain can only shrink as centers are added, so the last one that was worked out is a
+  // ceiling on it. That spares most items from being looked at again.
+  var ceilings = List.filled(dataset.size(), Int.max_value())
+  while centers.size < count {
+    center = best_addition(dataset, centers, reach, edit ceilings)
+    centers.push(center)
+    for item, distance in dataset.to[center] { reach[item] = min(reach[item], distance) }
+  }
+
+  centers
+}
+
+fn most_central(dataset: Dataset) -> Int {
+  var best = 0, lowest = Int.max_value()
+  for center, column in dataset.to {
+    var total = 0
+    for item, distance in column { total += dataset.weights[item] * distance }
+    if total < lowest { (best, lowest) = (center, total) }
+  }
+
+  best
+}
+
+// Returns the item that would gain most as another center. `reach` has each item's distance to the
+// nearest of those so far.
+fn best_addition(dataset: Dataset, centers: [Int], reach: [Int], edit ceilings: [Int]) -> Int {
+  var best: Int? = none, best_gain = -1
+  for candidate in 0..dataset.size() {
+    if ceilings[candidate] <= best_gain or centers.has(candidate) { continue }
+    ceilings[candidate] = gain(dataset, reach, candidate)
+    if ceilings[candidate] > best_gain { (best, best_gain) = (candidate, ceilings[candidate]) }
+  }
+
+  best else panic("there are fewer centers than items")
+}
+
+// How much the total would fall if `candidate` were a center too.
+fn gain(dataset: Dataset, reach: [Int], candidate: Int) -> Int {
+  var saved = 0
+  for item, distance in dataset.to[candidate] {
+    saved += dataset.weights[item] * max(reach[item] - distance, 0)
+  }
+
+  saved
+}

@@ -9,6 +9,7 @@ import ./dataset { Dataset, measure }
 import ./greedy
 import ./problem
 import ./search
+import ./silhouette
 
 pub type Problem = problem.Problem
 pub type Swap = search.Swap
@@ -29,6 +30,10 @@ pub data Clustering {
   group_of: List<Int>,
   // The sum of each item's weight times its distance to its representative.
   total_distance: Int,
+  // How much better each item fits its own group than the next best, from -1 to 1, and the mean of
+  // those by weight.
+  item_silhouettes: List<F64>,
+  silhouette: F64,
   // The total before any swap, and the swaps that lowered it, in order.
   starting_total: Int,
   swaps: List<Swap>,
@@ -54,10 +59,14 @@ pub fn cluster<T, E>(
 fn clustering_from(measured: Dataset, start: [Int]) -> Clustering {
   outcome = search.improve(measured, start)
   group_of = homes(outcome.assignment)
+  groups = gather(outcome.assignment.centers, group_of)
+  item_silhouettes = silhouette.scores(measured, group_of, groups.size)
   Clustering {
-    groups: gather(outcome.assignment.centers, group_of),
+    groups,
     group_of,
     total_distance: outcome.assignment.total,
+    silhouette: silhouette.overall(measured, item_silhouettes),
+    item_silhouettes,
     starting_total: outcome.starting_total,
     swaps: outcome.swaps,
   }

@@ -1,4 +1,4 @@
-import ./model { World, world }
+import ./model { World, is_close, world }
 
 fn gap(a: Int, b: Int) -> Int { (a - b).abs() }
 
@@ -49,6 +49,11 @@ fn expect_sound(given: World, found: Clustering) {
   totals = [found.starting_total] + found.swaps.map(swap => swap.total_distance)
   expect totals.last() == found.total_distance
   for at in 1..totals.size { expect totals[at] < totals[at - 1] }
+
+  expect is_close(found.silhouette, given.mean_silhouette(found.group_of))
+  for item in given.items() {
+    expect is_close(found.item_silhouettes[item], given.silhouette(item, found.group_of))
+  }
 }
 
 test "any problem gets a sound clustering that no swap improves" (seed: u32, pick: u8) {

@@ -47,3 +47,27 @@ pub fn World.can_improve(self, centers: [Int]) -> Bool {
   outsiders = @items().filter(item => not centers.has(item))
   centers.any(removed => outsiders.any(added => @total(replaced(centers, removed, added)) < total))
 }
+
+// Scores an item by the textbook's formula, after writing out each item as often as its weight.
+pub fn World.silhouette(self, item: Int, group_of: [Int]) -> F64 {
+  var others = @items().flat_map(other => List.filled(@weights[other], other))
+  if others.find(item) is some(at) { _ = others.remove(at) }
+
+  var home = List<F64>(), away = List<F64>()
+  for group, members in others.group_by(other => group_of[other]) {
+    mean = F64(members.sum(member => @rows[item][member])) / F64(members.size)
+    if group == group_of[item] { home.push(mean) } else { away.push(mean) }
+  }
+
+  a = home.first() else return 0.0
+  b = away.min() else return 0.0
+  if a < b { 1.0 - a / b } else if a > b { b / a - 1.0 } else { 0.0 }
+}
+
+pub fn World.mean_silhouette(self, group_of: [Int]) -> F64 {
+  copies = @items().flat_map(item => List.filled(@weights[item], item))
+  copies.sum(item => @silhouette(item, group_of)) / F64(copies.size)
+}
+
+// Two ways of working out a score may round differently.
+pub fn is_close(a: F64, b: F64) -> Bool { (a - b).abs() < 1e-12 }

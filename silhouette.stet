@@ -1,0 +1,55 @@
+// Scores how much better each item fits its own group than the next best one (Rousseeuw, 1987).
+// An item of weight w is scored as if there were w copies of it.
+
+import ./dataset { Dataset }
+
+// Returns each item's score, from -1 to 1. `group_of` gives each item a number below `group_count`.
+pub fn scores(dataset: Dataset, group_of: [Int], group_count: Int) -> List<F64> {
+  // Each item's mean distance to the rest of its own group, and its lowest to another group.
+  var home = List<F64?>.filled(dataset.size(), none), away = List<F64?>.filled(dataset.size(), none)
+  for group in 0..group_count {
+    Sums { weight, distances } = add_up(dataset, group_of, group)
+    for item, sum in distances {
+      if group_of[item] == group {
+        // One of the item's copies is the one being scored, unless it has none.
+        others = weight - min(dataset.weights[item], 1)
+        if others > 0 { home[item] = F64(sum) / F64(others) }
+      } else if weight > 0 {
+        mean = F64(sum) / F64(weight)
+        away[item] = min(mean, away[item] else mean)
+      }
+    }
+  }
+
+  List.filled_by(dataset.size(), item => score(home[item], away[item]))
+}
+
+// Returns the mean of the items' scores, by weight.
+pub fn overall(dataset: Dataset, item_scores: [F64]) -> F64 {
+  var sum = 0.0
+  for item, weight in dataset.weights { sum += F64(weight) * item_scores[item] }
+
+  // The weights are added up as floats too, so that rounding can't take the mean past 1 or -1.
+  sum / dataset.weights.sum(weight => F64(weight))
+}
+
+// A group's weight, and for every item, the weighted sum of its distances to the group's members.
+type Sums { weight: Int, distances: List<Int> }
+
+fn add_up(dataset: Dataset, group_of: [Int], group: Int) -> Sums {
+  var group_weight = 0, distances = List.filled(dataset.size(), 0)
+  for member, weight in dataset.weights {
+    if group_of[member] != group { continue }
+    group_weight += weight
+    for item, distance in dataset.to[member] { distances[item] += weight * distance }
+  }
+
+  Sums { weight: group_weight, distances }
+}
+
+// By convention, an item scores 0 if it's alone in its group or there's no other group.
+fn score(home: F64?, away: F64?) -> F64 {
+  own = home else return 0.0
+  other = away else return 0.0
+  if own == other { 0.0 } else { (other - own) / max(own, other) }
+}

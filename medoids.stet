@@ -41,19 +41,48 @@ pub data Clustering {
 
 pub fn Clustering.representatives(self) -> List<Int> { @groups.map(group => group.representative) }
 
-// Splits the items into `count` groups. `distance(item, representative)` can't be negative, and has
-// to be 0 from an item to itself.
+pub data Survey {
+  // The one with the highest silhouette. A tie goes to the one with fewer groups.
+  best: Clustering,
+  // One for each count, from the fewest groups to the most.
+  tried: List<Clustering>,
+}
+
+// Splits the items into each number of groups from `fewest` to `most`, including both.
+// `distance(item, representative)` can't be negative, and has to be 0 from an item to itself.
 pub fn cluster<T, E>(
   items: [T],
-  count: Int,
+  fewest: Int,
+  most: Int,
   distance: fn(T, T) -> Int fails E,
   options: Options = Options {},
-) -> Clustering fails Problem | E {
-  if items.is_empty() { fail Problem.no_items }
-  if not 1 <= count <= items.size { fail Problem.impossible_count(count, 1, items.size) }
+) -> Survey fails Problem | E {
+  check_counts(items.size, fewest, most)
   weights = options.weights else List.filled(items.size, 1)
-  measured = measure(items, weights, distance)
-  clustering_from(measured, greedy.pick_centers(measured, count))
+  survey(measure(items, weights, distance), fewest, most)
+}
+
+fn check_counts(item_count: Size, fewest: Int, most: Int) fails Problem {
+  if item_count == 0 { fail :no_items }
+  if fewest > most { fail :empty_range(fewest, most) }
+  if fewest < 1 { fail :impossible_count(fewest, 1, item_count) }
+  if most > item_count { fail :impossible_count(most, 1, item_count) }
+}
+
+fn survey(measured: Dataset, fewest: Int, most: Int) -> Survey {
+  picks = greedy.pick_centers(measured, most)
+  var tried = List<Clustering>()
+  for count in fewest..=most { tried.push(clustering_from(measured, picks[..count])) }
+  Survey { best: tried[find_best(tried)], tried }
+}
+
+fn find_best(tried: [Clustering]) -> Int {
+  var best = 0
+  for at, clustering in tried {
+    if clustering.silhouette > tried[best].silhouette { best = at }
+  }
+
+  best
 }
 
 fn clustering_from(measured: Dataset, start: [Int]) -> Clustering {

@@ -3,7 +3,7 @@ import ./model { World, is_close, world }
 fn gap(a: Int, b: Int) -> Int { (a - b).abs() }
 
 test "two clumps are grouped around their middles" {
-  found = cluster([50, 0, 51, 1, 52, 2], 2, gap)
+  found = cluster([50, 0, 51, 1, 52, 2], 2, 2, gap).best
   expect found.groups.sorted_by(group => group.representative) == [
     Group { representative: 2, members: [0, 2, 4] },
     Group { representative: 3, members: [1, 3, 5] },
@@ -13,25 +13,44 @@ test "two clumps are grouped around their middles" {
 }
 
 test "a heavy item draws the representative to itself" {
-  expect cluster([0, 1, 10], 1, gap).representatives() == [1]
-  heavy = cluster([0, 1, 10], 1, gap, Options { weights: [1, 1, 3] })
+  expect cluster([0, 1, 10], 1, 1, gap).best.representatives() == [1]
+  heavy = cluster([0, 1, 10], 1, 1, gap, Options { weights: [1, 1, 3] }).best
   expect heavy.representatives() == [2] and heavy.total_distance == 19
 }
 
 test "an item with no weight can represent others" {
-  found = cluster([0, 5, 10], 1, (a, b) => (a - b) * (a - b), Options { weights: [1, 0, 1] })
+  found =
+    cluster([0, 5, 10], 1, 1, (a, b) => (a - b) * (a - b), Options { weights: [1, 0, 1] }).best
   expect found.representatives() == [1] and found.total_distance == 50
 }
 
 test "identical items leave no group empty" {
-  found = cluster(["a", "a", "a"], 3, (_, _) => 0)
+  found = cluster(["a", "a", "a"], 3, 3, (_, _) => 0).best
   expect found.groups.map(group => group.members) == [[0], [1], [2]]
 }
 
 test "an impossible count is refused" {
-  expect cluster(List<Int>(), 1, gap) fails Problem.no_items
-  expect cluster([1, 2], 0, gap) fails Problem.impossible_count(0, 1, 2)
-  expect cluster([1, 2], 3, gap) fails Problem.impossible_count(3, 1, 2)
+  expect cluster(List<Int>(), 1, 1, gap) fails Problem.no_items
+  expect cluster([1, 2], 0, 2, gap) fails Problem.impossible_count(0, 1, 2)
+  expect cluster([1, 2], 1, 3, gap) fails Problem.impossible_count(3, 1, 2)
+  expect cluster([1, 2], 2, 1, gap) fails Problem.empty_range(2, 1)
+  expect cluster([1, 2], 1, Int.max_value(), gap) fails Problem.impossible_count(
+    Int.max_value(),
+    1,
+    2,
+  )
+}
+
+test "the silhouette finds how many clumps there are" (clumps: u8) {
+  count = 2 + Int(clumps) % 4
+  points = List.filled_by(5 * count, at => at % count * 100 + at / count)
+  found = cluster(points, 1, 8, gap)
+  expect found.best.groups.size == count
+  expect found.best.groups.all(group => group.members.size == 5)
+}
+
+test "counts that score the same go to the fewest groups" {
+  expect cluster([7, 7, 7, 7], 2, 4, gap).best.groups.size == 2
 }
 
 fn expect_sound(given: World, found: Clustering) {
@@ -56,12 +75,28 @@ fn expect_sound(given: World, found: Clustering) {
   }
 }
 
-test "any problem gets a sound clustering that no swap improves" (seed: u32, pick: u8) {
+fn survey_of(given: World, fewest: Int, most: Int, options: Options) -> Survey {
+  weighted = Options { ..options, weights: given.weights }
+  cluster(given.items(), fewest, most, (from, to) => given.rows[from][to], weighted)
+}
+
+test "each count gets a sound clustering that no swap improves" (seed: u32) {
   given = world(seed)
-  count = 1 + Int(pick) % given.rows.size
-  options = Options { weights: given.weights }
-  found = cluster(given.items(), count, (from, to) => given.rows[from][to], options)
-  expect found.groups.size == count
-  expect_sound(given, found)
-  expect not given.can_improve(found.representatives())
+  found = survey_of(given, 1, given.rows.size, Options {})
+  expect found.tried.map(one => one.groups.size) == given.items().map(item => item + 1)
+  for clustering in found.tried {
+    expect_sound(given, clustering)
+    expect not given.can_improve(clustering.representatives())
+  }
+
+  expect found.tried.all(one => one.silhouette <= found.best.silhouette)
+  expect found.tried.first_where(one => one.silhouette == found.best.silhouette) == found.best
+}
+
+test "a count's clustering doesn't depend on the range around it" (seed: u32) {
+  given = world(seed)
+  for clustering in survey_of(given, 1, given.rows.size, Options {}).tried {
+    count = clustering.groups.size
+    expect survey_of(given, count, count, Options {}).tried == [clustering]
+  }
 }

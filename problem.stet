@@ -1,6 +1,7 @@
 // Why a call was refused. An item is named by its position in the caller's list.
 pub type Problem =
   | no_items
+  | empty_range(fewest: Int, most: Int)
   | impossible_count(count: Int, least: Int, greatest: Int)
   | wrong_weight_count(given: Int, needed: Int)
   | negative_weight(item: Int)
@@ -14,6 +15,7 @@ Problem is Shown {
   fn text(self) -> Text {
     match self {
       :no_items => "there are no items to group"
+      :empty_range(fewest, most) => "there's no number of groups from {fewest} to {most}"
       :impossible_count(count, least, greatest) =>
         "the number of groups can't be {count}, and must be from {least} to {greatest}"
       :wrong_weight_count(given, needed) => "the number of weights is {given}, and must be {needed}"

@@ -4,10 +4,11 @@
 
 import ./dataset { Dataset }
 
-// Returns `count` different items. A tie goes to the earlier item.
-pub fn pick_centers(dataset: Dataset, count: Int) -> List<Int> {
-  first = most_central(dataset)
-  var centers: List<Int> = [first], reach = copy dataset.to[first]
+// Returns `count` different items, beginning with the fixed ones. A tie goes to the earlier item.
+pub fn pick_centers(dataset: Dataset, fixed: [Int], count: Int) -> List<Int> {
+  var centers = copy fixed, reach = List.filled(dataset.size(), Int.max_value())
+  if centers.is_empty() { centers.push(most_central(dataset)) }
+  for center in centers { shorten(edit reach, dataset.to[center]) }
 
   // An item's gain can only shrink as centers are added, so the last one that was worked out is a
   // ceiling on it. That spares most items from being looked at again.
@@ -15,10 +16,14 @@ pub fn pick_centers(dataset: Dataset, count: Int) -> List<Int> {
   while centers.size < count {
     center = best_addition(dataset, centers, reach, edit ceilings)
     centers.push(center)
-    for item, distance in dataset.to[center] { reach[item] = min(reach[item], distance) }
+    shorten(edit reach, dataset.to[center])
   }
 
   centers
+}
+
+fn shorten(edit reach: [Int], distances: [Int]) {
+  for item, distance in distances { reach[item] = min(reach[item], distance) }
 }
 
 fn most_central(dataset: Dataset) -> Int {

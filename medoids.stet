@@ -18,6 +18,9 @@ pub data Options {
   // How much each item counts. One of weight 3 counts as three copies of it, and one of weight 0 is
   // grouped, and may represent others, but pulls on nothing. With none, each item counts once.
   weights: List<Int>? = none,
+  // Items that have to be representatives. They count toward the number of groups, and their groups
+  // come first, in this order.
+  fixed: List<Int> = [],
 }
 
 // The members are in rising order, and include the representative.
@@ -57,22 +60,33 @@ pub fn cluster<T, E>(
   distance: fn(T, T) -> Int fails E,
   options: Options = Options {},
 ) -> Survey fails Problem | E {
-  check_counts(items.size, fewest, most)
+  if items.is_empty() { fail Problem.no_items }
+  check_fixed(options.fixed, items.size)
+  check_counts(fewest, most, max(options.fixed.size, 1), items.size)
   weights = options.weights else List.filled(items.size, 1)
-  survey(measure(items, weights, distance), fewest, most)
+  survey(measure(items, weights, distance), fewest, most, options)
 }
 
-fn check_counts(item_count: Size, fewest: Int, most: Int) fails Problem {
-  if item_count == 0 { fail :no_items }
+fn check_fixed(fixed: [Int], item_count: Size) fails Problem {
+  for at, item in fixed {
+    if not 0 <= item < item_count { fail :no_such_item(item) }
+    if fixed[..at].has(item) { fail :fixed_twice(item) }
+  }
+}
+
+fn check_counts(fewest: Int, most: Int, least: Int, greatest: Int) fails Problem {
   if fewest > most { fail :empty_range(fewest, most) }
-  if fewest < 1 { fail :impossible_count(fewest, 1, item_count) }
-  if most > item_count { fail :impossible_count(most, 1, item_count) }
+  if fewest < least { fail :impossible_count(fewest, least, greatest) }
+  if most > greatest { fail :impossible_count(most, least, greatest) }
 }
 
-fn survey(measured: Dataset, fewest: Int, most: Int) -> Survey {
-  picks = greedy.pick_centers(measured, most)
+fn survey(measured: Dataset, fewest: Int, most: Int, options: Options) -> Survey {
+  picks = greedy.pick_centers(measured, options.fixed, most)
   var tried = List<Clustering>()
-  for count in fewest..=most { tried.push(clustering_from(measured, picks[..count])) }
+  for count in fewest..=most {
+    tried.push(clustering_from(measured, picks[..count], options))
+  }
+
   Survey { best: tried[find_best(tried)], tried }
 }
 
@@ -85,8 +99,8 @@ fn find_best(tried: [Clustering]) -> Int {
   best
 }
 
-fn clustering_from(measured: Dataset, start: [Int]) -> Clustering {
-  outcome = search.improve(measured, start)
+fn clustering_from(measured: Dataset, start: [Int], options: Options) -> Clustering {
+  outcome = search.improve(measured, start, options.fixed.size)
   group_of = homes(outcome.assignment)
   groups = gather(outcome.assignment.centers, group_of)
   item_silhouettes = silhouette.scores(measured, group_of, groups.size)

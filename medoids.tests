@@ -86,7 +86,7 @@ test "each count gets a sound clustering that no swap improves" (seed: u32) {
   expect found.tried.map(one => one.groups.size) == given.items().map(item => item + 1)
   for clustering in found.tried {
     expect_sound(given, clustering)
-    expect not given.can_improve(clustering.representatives())
+    expect not given.can_improve(clustering.representatives(), [])
   }
 
   expect found.tried.all(one => one.silhouette <= found.best.silhouette)
@@ -98,5 +98,32 @@ test "a count's clustering doesn't depend on the range around it" (seed: u32) {
   for clustering in survey_of(given, 1, given.rows.size, Options {}).tried {
     count = clustering.groups.size
     expect survey_of(given, count, count, Options {}).tried == [clustering]
+  }
+}
+
+test "a fixed representative stays, however badly it's placed" {
+  found = cluster([0, 1, 2, 50, 51, 52, 999], 2, 2, gap, Options { fixed: [0] }).best
+  expect found.representatives() == [0, 6]
+  expect found.group_of == [0, 0, 0, 0, 0, 0, 1]
+}
+
+test "bad fixed representatives are refused" {
+  expect cluster([1, 2], 1, 2, gap, Options { fixed: [2] }) fails Problem.no_such_item(2)
+  expect cluster([1, 2], 1, 2, gap, Options { fixed: [-1] }) fails Problem.no_such_item(-1)
+  expect cluster([1, 2], 2, 2, gap, Options { fixed: [1, 1] }) fails Problem.fixed_twice(1)
+  expect cluster([1, 2], 1, 2, gap, Options { fixed: [1, 0] }) fails Problem.impossible_count(
+    1,
+    2,
+    2,
+  )
+}
+
+test "fixed representatives come first, and the rest can't be improved" (seed: u32, count: u8) {
+  given = world(seed)
+  fixed = given.pick(1 + Int(count) % given.rows.size, seed)
+  for clustering in survey_of(given, fixed.size, given.rows.size, Options { fixed }).tried {
+    expect_sound(given, clustering)
+    expect clustering.representatives()[..fixed.size] == fixed
+    expect not given.can_improve(clustering.representatives(), fixed)
   }
 }

@@ -41,11 +41,12 @@ pub fn replaced(centers: [Int], removed: Int, added: Int) -> List<Int> {
   centers.map(center => if center == removed { added } else { center })
 }
 
-// Tries every swap of a center for an item that isn't one.
-pub fn World.can_improve(self, centers: [Int]) -> Bool {
+// Tries every swap of a center that isn't fixed for an item that isn't a center.
+pub fn World.can_improve(self, centers: [Int], fixed: [Int]) -> Bool {
   total = @total(centers)
   outsiders = @items().filter(item => not centers.has(item))
-  centers.any(removed => outsiders.any(added => @total(replaced(centers, removed, added)) < total))
+  movable = centers.filter(center => not fixed.has(center))
+  movable.any(removed => outsiders.any(added => @total(replaced(centers, removed, added)) < total))
 }
 
 // Scores an item by the textbook's formula, after writing out each item as often as its weight.

@@ -1,6 +1,8 @@
 // Why a call was refused. An item is named by its position in the caller's list.
 pub type Problem =
   | no_items
+  | no_such_item(item: Int)
+  | fixed_twice(item: Int)
   | empty_range(fewest: Int, most: Int)
   | impossible_count(count: Int, least: Int, greatest: Int)
   | wrong_weight_count(given: Int, needed: Int)
@@ -15,6 +17,8 @@ Problem is Shown {
   fn text(self) -> Text {
     match self {
       :no_items => "there are no items to group"
+      :no_such_item(item) => "item {item} can't be fixed, since there's no such item"
+      :fixed_twice(item) => "item {item} is fixed twice"
       :empty_range(fewest, most) => "there's no number of groups from {fewest} to {most}"
       :impossible_count(count, least, greatest) =>
         "the number of groups can't be {count}, and must be from {least} to {greatest}"

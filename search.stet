@@ -11,11 +11,12 @@ pub data Outcome { assignment: Assignment, starting_total: Int, swaps: List<Swap
 
 type Proposal { slot: Int, candidate: Int }
 
-pub fn improve(dataset: Dataset, start: [Int]) -> Outcome {
+// The first `fixed_count` centers are never replaced.
+pub fn improve(dataset: Dataset, start: [Int], fixed_count: Size) -> Outcome {
   var assignment = Assignment(dataset, start), swaps = List<Swap>(), resume_at = 0
   starting_total = assignment.total
   loop {
-    Proposal { slot, candidate } = find_swap(dataset, assignment, resume_at) else break
+    Proposal { slot, candidate } = find_swap(dataset, assignment, fixed_count, resume_at) else break
     removed = assignment.centers[slot]
     assignment.swap(dataset, slot, candidate)
     swaps.push(Swap { removed, added: candidate, total_distance: assignment.total })
@@ -26,14 +27,20 @@ pub fn improve(dataset: Dataset, start: [Int]) -> Outcome {
 }
 
 // Goes once round the items, beginning at `start`, and stops at the first that's worth swapping in.
-fn find_swap(dataset: Dataset, assignment: Assignment, start: Int) -> Proposal? {
-  find_among(dataset, assignment, start, dataset.size())
-    else find_among(dataset, assignment, 0, start)
+fn find_swap(dataset: Dataset, assignment: Assignment, fixed_count: Size, start: Int) -> Proposal? {
+  find_among(dataset, assignment, fixed_count, start, dataset.size())
+    else find_among(dataset, assignment, fixed_count, 0, start)
 }
 
-fn find_among(dataset: Dataset, assignment: Assignment, from: Int, to: Int) -> Proposal? {
+fn find_among(
+  dataset: Dataset,
+  assignment: Assignment,
+  fixed_count: Size,
+  from: Int,
+  to: Int,
+) -> Proposal? {
   for candidate in from..to {
-    if slot_for(dataset, assignment, candidate) is some(slot) {
+    if slot_for(dataset, assignment, fixed_count, candidate) is some(slot) {
       return Proposal { slot, candidate }
     }
   }
@@ -42,11 +49,11 @@ fn find_among(dataset: Dataset, assignment: Assignment, from: Int, to: Int) -> P
 }
 
 // Returns the slot in which `candidate` would lower the total most, if it would in any.
-fn slot_for(dataset: Dataset, assignment: Assignment, candidate: Int) -> Int? {
+fn slot_for(dataset: Dataset, assignment: Assignment, fixed_count: Size, candidate: Int) -> Int? {
   if assignment.centers.has(candidate) { return none }
   totals = assignment.totals_with(dataset, candidate)
   var best: Int? = none, lowest = assignment.total
-  for slot in 0..totals.size {
+  for slot in fixed_count..totals.size {
     if totals[slot] < lowest { (best, lowest) = (slot, totals[slot]) }
   }
 

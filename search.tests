@@ -3,29 +3,34 @@ import ./model { replaced, world }
 
 test "two centers that start in one clump end up in the middle of both" {
   line = measure([0, 1, 2, 50, 51, 52], [1, 1, 1, 1, 1, 1], (a, b) => (a - b).abs())
-  outcome = improve(line, [0, 1])
+  outcome = improve(line, [0, 1], 0)
   expect outcome.assignment.centers.sorted() == [1, 4]
   expect outcome.starting_total == 151 and outcome.assignment.total == 4
 }
 
 test "a swap that only ties isn't made" {
   pair = measure([0, 9], [1, 1], (a, b) => (a - b).abs())
-  expect improve(pair, [1]).swaps == []
+  expect improve(pair, [1], 0).swaps == []
 }
 
-test "from any start, each swap lowers the total until none can" (seed: u32, count: u8) {
+test "from any start, each swap lowers the total until none can" (
+  seed: u32,
+  count: u8,
+  fixed_count: u8,
+) {
   given = world(seed)
   measured = measure(given.items(), given.weights, (from, to) => given.rows[from][to])
   var centers = given.pick(1 + Int(count) % given.rows.size, seed)
-  outcome = improve(measured, centers)
+  fixed = copy centers[..Int(fixed_count) % (centers.size + 1)]
+  outcome = improve(measured, centers, fixed.size)
   expect outcome.starting_total == given.total(centers)
   for swap in outcome.swaps {
-    expect centers.has(swap.removed) and not centers.has(swap.added)
+    expect centers.has(swap.removed) and not fixed.has(swap.removed) and not centers.has(swap.added)
     expect swap.total_distance < given.total(centers)
     centers = replaced(centers, swap.removed, swap.added)
     expect swap.total_distance == given.total(centers)
   }
 
   expect outcome.assignment.centers == centers
-  expect not given.can_improve(centers)
+  expect not given.can_improve(centers, fixed)
 }

@@ -21,6 +21,8 @@ pub data Options {
   // Items that have to be representatives. They count toward the number of groups, and their groups
   // come first, in this order.
   fixed: List<Int> = [],
+  // The most swaps to make for each number of groups. With none, they go on until none helps.
+  max_swaps: Int? = none,
 }
 
 // The members are in rising order, and include the representative.
@@ -40,6 +42,8 @@ pub data Clustering {
   // The total before any swap, and the swaps that lowered it, in order.
   starting_total: Int,
   swaps: List<Swap>,
+  // Whether no single swap would lower the total. Only `max_swaps` can make this false.
+  converged: Bool,
 }
 
 pub fn Clustering.representatives(self) -> List<Int> { @groups.map(group => group.representative) }
@@ -63,6 +67,7 @@ pub fn cluster<T, E>(
   if items.is_empty() { fail Problem.no_items }
   check_fixed(options.fixed, items.size)
   check_counts(fewest, most, max(options.fixed.size, 1), items.size)
+  if options.max_swaps is some(limit) and limit < 0 { fail Problem.negative_max_swaps }
   weights = options.weights else List.filled(items.size, 1)
   survey(measure(items, weights, distance), fewest, most, options)
 }
@@ -100,7 +105,7 @@ fn find_best(tried: [Clustering]) -> Int {
 }
 
 fn clustering_from(measured: Dataset, start: [Int], options: Options) -> Clustering {
-  outcome = search.improve(measured, start, options.fixed.size)
+  outcome = search.improve(measured, start, options.fixed.size, options.max_swaps)
   group_of = homes(outcome.assignment)
   groups = gather(outcome.assignment.centers, group_of)
   item_silhouettes = silhouette.scores(measured, group_of, groups.size)
@@ -112,6 +117,7 @@ fn clustering_from(measured: Dataset, start: [Int], options: Options) -> Cluster
     item_silhouettes,
     starting_total: outcome.starting_total,
     swaps: outcome.swaps,
+    converged: outcome.converged,
   }
 }
 

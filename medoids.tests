@@ -86,7 +86,7 @@ test "each count gets a sound clustering that no swap improves" (seed: u32) {
   expect found.tried.map(one => one.groups.size) == given.items().map(item => item + 1)
   for clustering in found.tried {
     expect_sound(given, clustering)
-    expect not given.can_improve(clustering.representatives(), [])
+    expect clustering.converged and not given.can_improve(clustering.representatives(), [])
   }
 
   expect found.tried.all(one => one.silhouette <= found.best.silhouette)
@@ -124,6 +124,23 @@ test "fixed representatives come first, and the rest can't be improved" (seed: u
   for clustering in survey_of(given, fixed.size, given.rows.size, Options { fixed }).tried {
     expect_sound(given, clustering)
     expect clustering.representatives()[..fixed.size] == fixed
-    expect not given.can_improve(clustering.representatives(), fixed)
+    expect clustering.converged and not given.can_improve(clustering.representatives(), fixed)
+  }
+}
+
+test "a search that's stopped early says so" {
+  points = [0, 1, 2, 50, 51, 52]
+  stopped = cluster(points, 2, 2, gap, Options { max_swaps: 0 }).best
+  expect not stopped.converged and stopped.total_distance == 5
+  finished = cluster(points, 2, 2, gap, Options { max_swaps: 1 }).best
+  expect finished.converged and finished.swaps == [Swap { removed: 2, added: 1, total_distance: 4 }]
+  expect cluster(points, 2, 2, gap, Options { max_swaps: -1 }) fails Problem.negative_max_swaps
+}
+
+test "a search that's stopped early is still sound" (seed: u32) {
+  given = world(seed)
+  for clustering in survey_of(given, 1, given.rows.size, Options { max_swaps: each(0, 1) }).tried {
+    expect_sound(given, clustering)
+    expect clustering.converged == not given.can_improve(clustering.representatives(), [])
   }
 }

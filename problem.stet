@@ -5,6 +5,7 @@ pub type Problem =
   | fixed_twice(item: Int)
   | empty_range(fewest: Int, most: Int)
   | impossible_count(count: Int, least: Int, greatest: Int)
+  | negative_max_swaps
   | wrong_weight_count(given: Int, needed: Int)
   | negative_weight(item: Int)
   | no_weight
@@ -22,6 +23,7 @@ Problem is Shown {
       :empty_range(fewest, most) => "there's no number of groups from {fewest} to {most}"
       :impossible_count(count, least, greatest) =>
         "the number of groups can't be {count}, and must be from {least} to {greatest}"
+      :negative_max_swaps => "max_swaps is negative"
       :wrong_weight_count(given, needed) => "the number of weights is {given}, and must be {needed}"
       :negative_weight(item) => "item {item} has a negative weight"
       :no_weight => "every weight is 0"

@@ -7,23 +7,29 @@ import ./dataset { Dataset }
 // One representative took another's place, which brought the total down to `total_distance`.
 pub data Swap { removed: Int, added: Int, total_distance: Int }
 
-pub data Outcome { assignment: Assignment, starting_total: Int, swaps: List<Swap> }
+pub data Outcome { assignment: Assignment, starting_total: Int, swaps: List<Swap>, converged: Bool }
 
 type Proposal { slot: Int, candidate: Int }
 
 // The first `fixed_count` centers are never replaced.
-pub fn improve(dataset: Dataset, start: [Int], fixed_count: Size) -> Outcome {
+pub fn improve(dataset: Dataset, start: [Int], fixed_count: Size, max_swaps: Int?) -> Outcome {
   var assignment = Assignment(dataset, start), swaps = List<Swap>(), resume_at = 0
   starting_total = assignment.total
   loop {
     Proposal { slot, candidate } = find_swap(dataset, assignment, fixed_count, resume_at) else break
+
+    // The limit is tested after the search, so that one which was just enough counts as converged.
+    if max_swaps == swaps.size {
+      return Outcome { assignment, starting_total, swaps, converged: false }
+    }
+
     removed = assignment.centers[slot]
     assignment.swap(dataset, slot, candidate)
     swaps.push(Swap { removed, added: candidate, total_distance: assignment.total })
     resume_at = candidate
   }
 
-  Outcome { assignment, starting_total, swaps }
+  Outcome { assignment, starting_total, swaps, converged: true }
 }
 
 // Goes once round the items, beginning at `start`, and stops at the first that's worth swapping in.

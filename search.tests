@@ -3,14 +3,14 @@ import ./model { replaced, world }
 
 test "two centers that start in one clump end up in the middle of both" {
   line = measure([0, 1, 2, 50, 51, 52], [1, 1, 1, 1, 1, 1], (a, b) => (a - b).abs())
-  outcome = improve(line, [0, 1], 0)
+  outcome = improve(line, [0, 1], 0, none)
   expect outcome.assignment.centers.sorted() == [1, 4]
   expect outcome.starting_total == 151 and outcome.assignment.total == 4
 }
 
 test "a swap that only ties isn't made" {
   pair = measure([0, 9], [1, 1], (a, b) => (a - b).abs())
-  expect improve(pair, [1], 0).swaps == []
+  expect improve(pair, [1], 0, none).swaps == []
 }
 
 test "from any start, each swap lowers the total until none can" (
@@ -22,7 +22,7 @@ test "from any start, each swap lowers the total until none can" (
   measured = measure(given.items(), given.weights, (from, to) => given.rows[from][to])
   var centers = given.pick(1 + Int(count) % given.rows.size, seed)
   fixed = copy centers[..Int(fixed_count) % (centers.size + 1)]
-  outcome = improve(measured, centers, fixed.size)
+  outcome = improve(measured, centers, fixed.size, none)
   expect outcome.starting_total == given.total(centers)
   for swap in outcome.swaps {
     expect centers.has(swap.removed) and not fixed.has(swap.removed) and not centers.has(swap.added)
@@ -32,5 +32,20 @@ test "from any start, each swap lowers the total until none can" (
   }
 
   expect outcome.assignment.centers == centers
-  expect not given.can_improve(centers, fixed)
+  expect outcome.converged and not given.can_improve(centers, fixed)
+}
+
+test "a limit cuts the swaps short, and it has converged just if none is left" (
+  seed: u32,
+  count: u8,
+) {
+  given = world(seed)
+  measured = measure(given.items(), given.weights, (from, to) => given.rows[from][to])
+  start = given.pick(1 + Int(count) % given.rows.size, seed)
+  all_swaps = improve(measured, start, 0, none).swaps
+  for limit in 0..=all_swaps.size + 1 {
+    outcome = improve(measured, start, 0, limit)
+    expect outcome.swaps == all_swaps.first_items(limit)
+    expect outcome.converged == not given.can_improve(outcome.assignment.centers, [])
+  }
 }

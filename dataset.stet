@@ -7,9 +7,14 @@ import ./problem { Problem }
 // and visit every item, so this way round they read memory in order.
 pub type Dataset { pub readonly to: List<List<Int>>, pub readonly weights: List<Int> }
 
-// Calls `distance` for each pair of items, and checks its answers and the weights.
-pub fn measure<T, E>(items: [T], weights: [Int], distance: fn(T, T) -> Int fails E) -> Dataset
-    fails Problem | E {
+// Calls `distance` for each pair of items, and checks its answers and the weights. If it's
+// symmetric, each pair is measured in just one direction.
+pub fn measure<T, E>(
+  items: [T],
+  weights: [Int],
+  distance: fn(T, T) -> Int fails E,
+  is_symmetric: Bool = false,
+) -> Dataset fails Problem | E {
   if items.is_empty() { fail Problem.no_items }
   total_weight = checked_total(weights, items.size)
 
@@ -19,6 +24,11 @@ pub fn measure<T, E>(items: [T], weights: [Int], distance: fn(T, T) -> Int fails
   for center in 0..items.size {
     var column = List.filled(items.size, 0)
     for item in 0..items.size {
+      if is_symmetric and item < center {
+        column[item] = to[item][center]
+        continue
+      }
+
       length = distance(items[item], items[center])
       if length < 0 { fail Problem.negative_distance(item, center) }
       if item == center and length != 0 { fail Problem.distance_to_itself(item) }

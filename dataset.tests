@@ -40,3 +40,16 @@ test "the caller's own failure is passed on" {
     fail NoRoute {}
   }) fails NoRoute {}
 }
+
+test "a symmetric distance gives the same table from half the calls" (points: List<u8>) {
+  items = [0] + points.map(point => Int(point))
+  weights = items.map(_ => 1)
+  var calls = 0
+  halved = measure(items, weights, (a, b) => {
+    calls += 1
+    gap(a, b)
+  }, is_symmetric: true)
+
+  expect halved.to == measure(items, weights, gap).to
+  expect calls == items.size * (items.size + 1) / 2
+}

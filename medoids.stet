@@ -23,6 +23,9 @@ pub data Options {
   fixed: List<Int> = [],
   // The most swaps to make for each number of groups. With none, they go on until none helps.
   max_swaps: Int? = none,
+  // Your promise that a distance is the same in both directions, which halves the calls of it. It
+  // isn't checked.
+  is_symmetric: Bool = false,
 }
 
 // The members are in rising order, and include the representative.
@@ -69,7 +72,7 @@ pub fn cluster<T, E>(
   check_counts(fewest, most, max(options.fixed.size, 1), items.size)
   if options.max_swaps is some(limit) and limit < 0 { fail Problem.negative_max_swaps }
   weights = options.weights else List.filled(items.size, 1)
-  survey(measure(items, weights, distance), fewest, most, options)
+  survey(measure(items, weights, distance, options.is_symmetric), fewest, most, options)
 }
 
 fn check_fixed(fixed: [Int], item_count: Size) fails Problem {

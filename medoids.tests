@@ -144,3 +144,14 @@ test "a search that's stopped early is still sound" (seed: u32) {
     expect clustering.converged == not given.can_improve(clustering.representatives(), [])
   }
 }
+
+test "the distance that counts is from an item to its representative" {
+  // It's cheap to go up and dear to come down.
+  found = cluster([0, 1, 2], 1, 1, (from, to) => if from <= to { to - from } else { 9 })
+  expect found.best.representatives() == [2]
+}
+
+test "promising symmetry changes no answer" {
+  points = [3, 90, 14, 15, 92, 65, 35, 89]
+  expect cluster(points, 1, 8, gap, Options { is_symmetric: true }) == cluster(points, 1, 8, gap)
+}

@@ -1,6 +1,7 @@
 // Improves a choice of centers by swapping one at a time. As in FasterPAM (Schubert and Rousseeuw,
 // 2021), it goes round the items, and takes each one that lowers the total as soon as it's found.
 
+import random
 import ./assignment { Assignment }
 import ./dataset { Dataset }
 
@@ -9,14 +10,16 @@ pub data Swap { removed: Int, added: Int, total_distance: Int }
 
 pub data Outcome { assignment: Assignment, starting_total: Int, swaps: List<Swap>, converged: Bool }
 
-type Proposal { slot: Int, candidate: Int }
+// The candidate at position `at` in the queue should replace the center in `slot`.
+type Proposal { slot: Int, at: Int }
 
 // The first `fixed_count` centers are never replaced.
 pub fn improve(dataset: Dataset, start: [Int], fixed_count: Size, max_swaps: Int?) -> Outcome {
-  var assignment = Assignment(dataset, start), swaps = List<Swap>(), resume_at = 0
+  var assignment = Assignment(dataset, start), swaps = List<Swap>()
+  var queue = scrambled(dataset.size())
   starting_total = assignment.total
   loop {
-    Proposal { slot, candidate } = find_swap(dataset, assignment, fixed_count, resume_at) else break
+    Proposal { slot, at } = find_swap(dataset, assignment, fixed_count, queue) else break
 
     // The limit is tested after the search, so that one which was just enough counts as converged.
     if max_swaps == swaps.size {
@@ -24,30 +27,35 @@ pub fn improve(dataset: Dataset, start: [Int], fixed_count: Size, max_swaps: Int
     }
 
     removed = assignment.centers[slot]
-    assignment.swap(dataset, slot, candidate)
-    swaps.push(Swap { removed, added: candidate, total_distance: assignment.total })
-    resume_at = candidate
+    added = queue[at]
+    assignment.swap(dataset, slot, added)
+    swaps.push(Swap { removed, added, total_distance: assignment.total })
+
+    // Those that have just been turned down go to the back.
+    queue = queue[at..] + queue[..at]
   }
 
   Outcome { assignment, starting_total, swaps, converged: true }
 }
 
-// Goes once round the items, beginning at `start`, and stops at the first that's worth swapping in.
-fn find_swap(dataset: Dataset, assignment: Assignment, fixed_count: Size, start: Int) -> Proposal? {
-  find_among(dataset, assignment, fixed_count, start, dataset.size())
-    else find_among(dataset, assignment, fixed_count, 0, start)
+// Items often come sorted. Visited in that order, they'd have a center creep along through
+// thousands of tiny swaps. The seed is fixed, so the same input always gives the same answer.
+fn scrambled(size: Size) -> List<Int> {
+  var order = List.filled_by(size, item => item), rng = random.new(0)
+  rng.shuffle(edit order)
+  order
 }
 
-fn find_among(
+// Returns the first of the candidates that's worth swapping in.
+fn find_swap(
   dataset: Dataset,
   assignment: Assignment,
   fixed_count: Size,
-  from: Int,
-  to: Int,
+  candidates: [Int],
 ) -> Proposal? {
-  for candidate in from..to {
+  for at, candidate in candidates {
     if slot_for(dataset, assignment, fixed_count, candidate) is some(slot) {
-      return Proposal { slot, candidate }
+      return Proposal { slot, at }
     }
   }
 

@@ -3,7 +3,7 @@
 ## Open questions
 SPEC.md is silent on these. Each has the answer that the package gives today.
 - **Must a distance be the same in both directions?** No, since routes often aren't. The one that counts is from an item to its representative.
-- **What does a weight mean to a silhouette?** An item of weight 3 scores as three copies of it would. So multiplying every weight by 10 changes the scores, though not the groups.
+- **What does a weight mean to a silhouette?** Every mean is by weight, and leaves out the item that's being scored. So only the weights' ratios matter, and a heavy item that's alone scores 0, where several copies of it would score 1.
 - **What if part of the range of counts is impossible,** such as up to 8 groups of 5 items? The call is refused, and the range isn't cut down silently.
 
 ## Rules that must always hold

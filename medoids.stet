@@ -15,7 +15,7 @@ pub type Problem = problem.Problem
 pub type Swap = search.Swap
 
 pub data Options {
-  // How much each item counts. One of weight 3 counts as three copies of it, and one of weight 0 is
+  // How much each item counts. Only the ratios affect the groups and scores. An item of weight 0 is
   // grouped, and may represent others, but pulls on nothing. With none, each item counts once.
   weights: List<Int>? = none,
   // Items that have to be representatives. They count toward the number of groups, and their groups

@@ -155,3 +155,12 @@ test "promising symmetry changes no answer" {
   points = [3, 90, 14, 15, 92, 65, 35, 89]
   expect cluster(points, 1, 8, gap, Options { is_symmetric: true }) == cluster(points, 1, 8, gap)
 }
+
+test "only the ratios of the weights matter" (seed: u32) {
+  given = world(seed)
+  scaled = World { ..given, weights: given.weights.map(weight => weight * 8) }
+  before = survey_of(given, 1, given.rows.size, Options {})
+  after = survey_of(scaled, 1, given.rows.size, Options {})
+  expect after.best.groups == before.best.groups
+  expect after.tried.map(one => one.silhouette) == before.tried.map(one => one.silhouette)
+}

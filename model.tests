@@ -49,10 +49,11 @@ pub fn World.can_improve(self, centers: [Int], fixed: [Int]) -> Bool {
   movable.any(removed => outsiders.any(added => @total(replaced(centers, removed, added)) < total))
 }
 
-// Scores an item by the textbook's formula, after writing out each item as often as its weight.
+// Scores an item by the textbook's formula, after writing out each other item as often as its
+// weight.
 pub fn World.silhouette(self, item: Int, group_of: [Int]) -> F64 {
-  var others = @items().flat_map(other => List.filled(@weights[other], other))
-  if others.find(item) is some(at) { _ = others.remove(at) }
+  others =
+    @items().flat_map(other => List.filled(if other == item { 0 } else { @weights[other] }, other))
 
   var home = List<F64>(), away = List<F64>()
   for group, members in others.group_by(other => group_of[other]) {

@@ -1,5 +1,6 @@
 // Scores how much better each item fits its own group than the next best one (Rousseeuw, 1987).
-// An item of weight w is scored as if there were w copies of it.
+// Every mean is by weight, and leaves out the item that's being scored. Counting it as several
+// copies would give a heavy item a perfect score for being alone, and so favor too many groups.
 
 import ./dataset { Dataset }
 
@@ -11,8 +12,7 @@ pub fn scores(dataset: Dataset, group_of: [Int], group_count: Int) -> List<F64> 
     Sums { weight, distances } = add_up(dataset, group_of, group)
     for item, sum in distances {
       if group_of[item] == group {
-        // One of the item's copies is the one being scored, unless it has none.
-        others = weight - min(dataset.weights[item], 1)
+        others = weight - dataset.weights[item]
         if others > 0 { home[item] = F64(sum) / F64(others) }
       } else if weight > 0 {
         mean = F64(sum) / F64(weight)

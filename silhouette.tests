@@ -24,13 +24,12 @@ test "an item scores 0 when it's alone, has no other group, or is no distance fr
   expect scores(line([4, 4, 4], [1, 1, 1]), [0, 0, 1], 2) == [0.0, 0.0, 0.0]
 }
 
-test "a weight of 2 scores as two copies do" {
-  weighted = line([0, 2, 9], [2, 1, 2])
-  copied = line([0, 0, 2, 9, 9], [1, 1, 1, 1, 1])
-  of_weighted = scores(weighted, [0, 0, 1], 2)
-  of_copied = scores(copied, [0, 0, 0, 1, 1], 2)
-  expect of_weighted == [of_copied[0], of_copied[2], of_copied[3]]
-  expect is_close(overall(weighted, of_weighted), overall(copied, of_copied))
+test "means are by weight, and a heavy item that's alone still scores 0" {
+  // The point 0 is a mean of (3 * 1 + 1 * 5) / 4 from the rest of its group.
+  weighted = line([0, 1, 5, 10], [2, 3, 1, 50])
+  found = scores(weighted, [0, 0, 0, 1], 2)
+  expect found[0] == 0.8 and found[3] == 0.0
+  expect is_close(overall(weighted, found), (2.0 * found[0] + 3.0 * found[1] + found[2]) / 56.0)
 }
 
 test "any split scores as the textbook says" (seed: u32) {

@@ -1,0 +1,29 @@
+import system { FakeLog, FakeStdout }
+
+test "the messages fall into three topics" {
+  var stdout = FakeStdout.new()
+  code = with Console = edit stdout, Log = FakeLog.new() { main() }
+  expect code == 0
+  expect stdout.out.utf8_lossy() == """
+    2 topics score 0.21
+    3 topics score 0.51
+    4 topics score 0.36
+
+    please refund this order
+      0.60  please refund this order
+      0.48  refund this broken order
+      0.44  please refund my order
+
+    where is my parcel
+      0.60  where is my parcel
+      0.63  where is my parcel now
+      0.49  my parcel is late
+      0.50  where is the parcel
+
+    i forgot my password
+      0.43  i forgot my password
+      0.39  forgot password again
+      0.67  i forgot my old password
+
+    """
+}

@@ -164,3 +164,33 @@ test "only the ratios of the weights matter" (seed: u32) {
   expect after.best.groups == before.best.groups
   expect after.tried.map(one => one.silhouette) == before.tried.map(one => one.silhouette)
 }
+
+test "the longest distances that are allowed overflow nothing" (seed: u32) {
+  small = world(seed)
+  limit = Int.max_value() / small.weights.sum()
+  rows = small.rows.map(row => row.map(length => if length == 0 { 0 } else { limit - length % 2 }))
+  given = World { ..small, rows }
+  for clustering in survey_of(given, 1, rows.size, Options {}).tried {
+    expect clustering.total_distance == given.total(clustering.representatives())
+    expect not given.can_improve(clustering.representatives(), [])
+    expect -1.0 <= clustering.silhouette <= 1.0
+  }
+}
+
+test "a distance or a weight may be the largest Int" {
+  largest = Int.max_value()
+  far = cluster([0, 1, 2], 1, 3, (a, b) => if a == b { 0 } else { largest }, Options {
+    weights: [0, 0, 1],
+    fixed: [0],
+  })
+
+  expect far.tried.map(one => one.total_distance) == [largest, 0, 0]
+  heavy = cluster([0, 1], 1, 2, gap, Options { weights: [1, largest - 1], fixed: [0] })
+  expect heavy.tried.map(one => one.total_distance) == [largest - 1, 0]
+}
+
+test "a single item is its own group" {
+  found = cluster(["only"], 1, 1, (_, _) => 0).best
+  expect found.groups == [Group { representative: 0, members: [0] }]
+  expect found.converged and found.silhouette == 0.0
+}

@@ -18,15 +18,27 @@ pub type Assignment {
 }
 
 pub fn Assignment.new(dataset: Dataset, centers: [Int]) -> Assignment {
+  proved require dataset.can_center_on(centers)
+  claim result.centers == centers and result.describes(dataset)
+
   nearest = List.filled_by(dataset.size(), item => find_nearest(dataset, centers, item))
   Assignment { centers: copy centers, total: add_up(dataset, nearest), nearest }
 }
 
 // Puts `candidate` in the place of the center in `slot`.
 pub fn Assignment.swap(edit self, dataset: Dataset, slot: Int, candidate: Int) {
+  proved require @describes(dataset) and 0 <= slot < @centers.size
+  proved require 0 <= candidate < dataset.size() and not @centers.has(candidate)
+  claim @centers == (old @centers).with_item_at(slot, candidate) and @describes(dataset)
+
   @centers[slot] = candidate
   for item, distance in dataset.to[candidate] {
+    invariant @nearest.size == dataset.size()
+    invariant every done in 0..item { @nearest[done].is_right(dataset, @centers, done) }
+    invariant every left in item..dataset.size() { @nearest[left] == (old @nearest)[left] }
+
     before = @nearest[item]
+    prove before.is_right(dataset, old @centers, item)
 
     // Only an item that has lost one of its two has to look at every center again.
     @nearest[item] = if before.first.slot == slot or before.second.slot == slot {
@@ -41,14 +53,32 @@ pub fn Assignment.swap(edit self, dataset: Dataset, slot: Int, candidate: Int) {
 
 // Returns, for each slot, what the total would be if `candidate` replaced the center there.
 pub fn Assignment.totals_with(self, dataset: Dataset, candidate: Int) -> List<Int> {
+  proved require @describes(dataset) and 0 <= candidate < dataset.size()
+  claim result.size == @centers.size
+  claim every slot in 0..@centers.size {
+    result[slot] == dataset.total(@centers.with_item_at(slot, candidate))
+  }
+
   // `shared` is the total if no center left. A slot's extra is what its items lose if that one
   // does.
   var shared = 0, extras = List.filled(@centers.size, 0)
   for item, distance in dataset.to[candidate] {
+    invariant extras.size == @centers.size
+    invariant every slot in 0..@centers.size {
+      shared + extras[slot] == dataset.total_before(item, @centers.with_item_at(slot, candidate))
+    }
+
     nearest = @nearest[item]
     weight = dataset.weights[item]
     if_kept = min(distance, nearest.first.distance)
     if_removed = min(distance, nearest.second.distance)
+    prove every slot in 0..@centers.size {
+      dataset.reach(item, @centers.with_item_at(slot, candidate))
+        == if slot == nearest.first.slot { if_removed } else { if_kept }
+    } by {
+      reach_after_swap(dataset, @centers, item, nearest, slot, candidate)
+    }
+
     shared += weight * if_kept
     extras[nearest.first.slot] += weight * (if_removed - if_kept)
   }
@@ -57,9 +87,14 @@ pub fn Assignment.totals_with(self, dataset: Dataset, candidate: Int) -> List<In
 }
 
 fn find_nearest(dataset: Dataset, centers: [Int], item: Int) -> Nearest {
+  proved require dataset.can_center_on(centers) and 0 <= item < dataset.size()
+  claim result.is_right(dataset, centers, item)
+
   first = Link { slot: 0, distance: dataset.to[centers[0]][item] }
   var nearest = Nearest { first, second: nowhere }
   for slot in 1..centers.size {
+    invariant nearest.is_right(dataset, centers[..slot], item)
+
     nearest = nearest.with_link(Link { slot, distance: dataset.to[centers[slot]][item] })
   }
 
@@ -74,7 +109,62 @@ fn Nearest.with_link(self, link: Link) -> Nearest {
 }
 
 fn add_up(dataset: Dataset, nearest: [Nearest]) -> Int {
+  claim every centers: List<Int> {
+    if are_right(nearest, dataset, centers) { result == dataset.total(centers) }
+  }
+
   var total = 0
-  for item, weight in dataset.weights { total += weight * nearest[item].first.distance }
+  for item, weight in dataset.weights {
+    invariant every centers: List<Int> {
+      if are_right(nearest, dataset, centers) { total == dataset.total_before(item, centers) }
+    }
+
+    total += weight * nearest[item].first.distance
+  }
+
   total
+}
+
+// Whether all that's kept here is true of these centers and this dataset.
+pub spec fn Assignment.describes(self, dataset: Dataset) -> Bool {
+  dataset.can_center_on(@centers)
+    and are_right(@nearest, dataset, @centers)
+    and @total == dataset.total(@centers)
+}
+
+spec fn are_right(nearest: [Nearest], dataset: Dataset, centers: [Int]) -> Bool {
+  nearest.size == dataset.size()
+    and every item in 0..nearest.size { nearest[item].is_right(dataset, centers, item) }
+}
+
+// Whether these really are the item's nearest two centers.
+spec fn Nearest.is_right(self, dataset: Dataset, centers: [Int], item: Int) -> Bool {
+  @first.is_real(dataset, centers, item)
+    and (@second.is_real(dataset, centers, item) or @second == nowhere)
+    and @first.slot != @second.slot
+    and @first.distance <= @second.distance
+    and every slot in 0..centers.size {
+      slot == @first.slot or @second.distance <= dataset.distance(item, centers[slot])
+    }
+}
+
+spec fn Link.is_real(self, dataset: Dataset, centers: [Int], item: Int) -> Bool {
+  0 <= @slot < centers.size and @distance == dataset.distance(item, centers[@slot])
+}
+
+// After a swap, an item goes to the candidate or to the nearer of its two that's left.
+proof fn reach_after_swap(
+  dataset: Dataset,
+  centers: [Int],
+  item: Int,
+  nearest: Nearest,
+  slot: Int,
+  candidate: Int,
+) {
+  require nearest.is_right(dataset, centers, item) and 0 <= slot < centers.size
+  require dataset.distance(item, candidate) <= nowhere.distance
+  claim dataset.reach(item, centers.with_item_at(slot, candidate)) == min(
+    dataset.distance(item, candidate),
+    if slot == nearest.first.slot { nearest.second.distance } else { nearest.first.distance },
+  )
 }

@@ -6,6 +6,8 @@ import ./problem { Problem }
 // `to[center][item]` is the distance from `item` to `center`. The hot loops hold one center still
 // and visit every item, so this way round they read memory in order.
 pub type Dataset { pub readonly to: List<List<Int>>, pub readonly weights: List<Int> }
+  claim @weights.size > 0 and is_table(@to, @weights.size) and @to.size == @weights.size
+  claim every weight in @weights { weight >= 0 }
 
 // Calls `distance` for each pair of items, and checks its answers and the weights. If it's
 // symmetric, each pair is measured in just one direction.
@@ -15,6 +17,13 @@ pub fn measure<T, E>(
   distance: fn(T, T) -> Int fails E,
   is_symmetric: Bool = false,
 ) -> Dataset fails Problem | E {
+  claim if succeeds { result.weights == weights and result.size() == items.size }
+  claim if succeeds {
+    every center in 0..items.size {
+      is_measured(result.to, result.to[center], center, items.size, items, distance, is_symmetric)
+    }
+  }
+
   if items.is_empty() { fail Problem.no_items }
   total_weight = checked_total(weights, items.size)
 
@@ -22,8 +31,17 @@ pub fn measure<T, E>(
   longest_allowed = Int.max_value() / total_weight
   var to = List<List<Int>>()
   for center in 0..items.size {
+    invariant to.size == center and is_table(to, items.size)
+    invariant every done in 0..center {
+      is_measured(to, to[done], done, items.size, items, distance, is_symmetric)
+    }
+
     var column = List.filled(items.size, 0)
     for item in 0..items.size {
+      invariant column.size == items.size and column[center] == 0
+      invariant every length in column { length >= 0 }
+      invariant is_measured(to, column, center, item, items, distance, is_symmetric)
+
       if is_symmetric and item < center {
         column[item] = to[item][center]
         continue
@@ -58,4 +76,90 @@ fn checked_total(weights: [Int], item_count: Size) -> Int fails Problem {
   // Every grouping would be as good as any other, and none would have a score.
   if total == 0 { fail :no_weight }
   total
+}
+
+// Each column has a distance for every item. None is negative, and its own center's is 0.
+spec fn is_table(to: [List<Int>], size: Int) -> Bool {
+  to.size <= size and every center, column in to {
+    column.size == size and column[center] == 0 and every length in column { length >= 0 }
+  }
+}
+
+// The claims are written in the terms below, which are never compiled.
+
+pub spec fn Dataset.distance(self, item: Int, center: Int) -> Int {
+  if 0 <= center < @to.size and 0 <= item < @to[center].size { @to[center][item] } else { 0 }
+}
+
+pub spec fn Dataset.weight(self, item: Int) -> Int { @weights.get(item) else 0 }
+
+// Whether `centers` has at least one item, and none twice.
+pub spec fn Dataset.can_center_on(self, centers: [Int]) -> Bool {
+  centers.size > 0 and are_different_items(centers, @weights.size)
+}
+
+pub spec fn are_different_items(items: [Int], item_count: Int) -> Bool {
+  (every item in items { 0 <= item < item_count }) and every i in 0..items.size {
+    every j in 0..i { items[i] != items[j] }
+  }
+}
+
+// The distance from an item to the nearest of the centers.
+pub spec fn Dataset.reach(self, item: Int, centers: [Int]) -> Int {
+  claim every slot in 0..centers.size { result <= @distance(item, centers[slot]) }
+  claim centers.size == 0
+    or any slot in 0..centers.size { result == @distance(item, centers[slot]) }
+
+  if centers.size == 0 { return 0 }
+  last = @distance(item, centers[centers.size - 1])
+  if centers.size == 1 { last } else { min(last, @reach(item, centers[..centers.size - 1])) }
+}
+
+// The total distance, as the spec means it.
+pub spec fn Dataset.total(self, centers: [Int]) -> Int { @total_before(@weights.size, centers) }
+
+// The part of the total that's due to the items before `end`.
+pub spec fn Dataset.total_before(self, end: Int, centers: [Int]) -> Int {
+  claim result >= 0
+
+  if end <= 0 {
+    0
+  } else {
+    @total_before(end - 1, centers) + @weight(end - 1) * @reach(end - 1, centers)
+  }
+}
+
+// Whether putting `candidate` in `slot` is a real swap, and lowers the total.
+pub spec fn Dataset.is_improvement(self, centers: [Int], slot: Int, candidate: Int) -> Bool {
+  0 <= slot < centers.size
+    and not centers.has(candidate)
+    and @total(centers.with_item_at(slot, candidate)) < @total(centers)
+}
+
+// Whether no single swap that spares the first `fixed_count` centers would lower the total.
+pub spec fn Dataset.is_settled(self, centers: [Int], fixed_count: Int) -> Bool {
+  every candidate in 0..@weights.size {
+    every slot in fixed_count..centers.size { not @is_improvement(centers, slot, candidate) }
+  }
+}
+
+// Whether the column's entries before `end` are what `distance` returns, or mirror those that are.
+spec fn is_measured<T: Exact, E>(
+  to: [List<Int>],
+  column: [Int],
+  center: Int,
+  end: Int,
+  items: [T],
+  distance: fn(T, T) -> Int fails E,
+  is_symmetric: Bool,
+) -> Bool {
+  0 <= center < items.size and end <= items.size and end <= column.size and every item in 0..end {
+    if is_symmetric and item < center {
+      item < to.size and center < to[item].size and column[item] == to[item][center]
+    } else if distance(items[item], items[center]) returns length {
+      column[item] == length
+    } else {
+      true
+    }
+  }
 }

@@ -6,6 +6,11 @@ import ./dataset { Dataset }
 
 // Returns `count` different items, beginning with the fixed ones. A tie goes to the earlier item.
 pub fn pick_centers(dataset: Dataset, fixed: [Int], count: Int) -> List<Int> {
+  proved require fixed.is_empty() or dataset.can_center_on(fixed)
+  proved require 1 <= count and fixed.size <= count
+  claim dataset.can_center_on(result) and result.size == count
+  claim every slot in 0..fixed.size { result[slot] == fixed[slot] }
+
   var centers = copy fixed, reach = List.filled(dataset.size(), Int.max_value())
   if centers.is_empty() { centers.push(most_central(dataset)) }
   for center in centers { shorten(edit reach, dataset.to[center]) }
@@ -14,6 +19,9 @@ pub fn pick_centers(dataset: Dataset, fixed: [Int], count: Int) -> List<Int> {
   // ceiling on it. That spares most items from being looked at again.
   var ceilings = List.filled(dataset.size(), Int.max_value())
   while centers.size < count {
+    invariant dataset.can_center_on(centers) and fixed.size <= centers.size <= count
+    invariant every slot in 0..fixed.size { centers[slot] == fixed[slot] }
+
     center = best_addition(dataset, centers, reach, edit ceilings)
     centers.push(center)
     shorten(edit reach, dataset.to[center])
@@ -27,6 +35,8 @@ fn shorten(edit reach: [Int], distances: [Int]) {
 }
 
 fn most_central(dataset: Dataset) -> Int {
+  claim 0 <= result < dataset.size()
+
   var best = 0, lowest = Int.max_value()
   for center, column in dataset.to {
     var total = 0
@@ -40,8 +50,12 @@ fn most_central(dataset: Dataset) -> Int {
 // Returns the item that would gain most as another center. `reach` has each item's distance to the
 // nearest of those so far.
 fn best_addition(dataset: Dataset, centers: [Int], reach: [Int], edit ceilings: [Int]) -> Int {
+  claim 0 <= result < dataset.size() and not centers.has(result)
+
   var best: Int? = none, best_gain = -1
   for candidate in 0..dataset.size() {
+    invariant if best is some(item) { 0 <= item < dataset.size() and not centers.has(item) }
+
     if ceilings[candidate] <= best_gain or centers.has(candidate) { continue }
     ceilings[candidate] = gain(dataset, reach, candidate)
     if ceilings[candidate] > best_gain { (best, best_gain) = (candidate, ceilings[candidate]) }

@@ -5,7 +5,7 @@
 pub module
 
 import ./assignment { Assignment }
-import ./dataset { Dataset, measure }
+import ./dataset { Dataset, are_different_items, measure }
 import ./greedy
 import ./problem
 import ./search
@@ -76,7 +76,11 @@ pub fn cluster<T, E>(
 }
 
 fn check_fixed(fixed: [Int], item_count: Size) fails Problem {
+  claim succeeds == are_different_items(fixed, item_count)
+
   for at, item in fixed {
+    invariant are_different_items(fixed[..at], item_count)
+
     if not 0 <= item < item_count { fail :no_such_item(item) }
     if fixed[..at].has(item) { fail :fixed_twice(item) }
   }
@@ -89,6 +93,9 @@ fn check_counts(fewest: Int, most: Int, least: Int, greatest: Int) fails Problem
 }
 
 fn survey(measured: Dataset, fewest: Int, most: Int, options: Options) -> Survey {
+  proved require are_different_items(options.fixed, measured.size())
+  proved require max(options.fixed.size, 1) <= fewest <= most
+
   picks = greedy.pick_centers(measured, options.fixed, most)
   var tried = List<Clustering>()
   for count in fewest..=most {
@@ -108,6 +115,8 @@ fn find_best(tried: [Clustering]) -> Int {
 }
 
 fn clustering_from(measured: Dataset, start: [Int], options: Options) -> Clustering {
+  proved require measured.can_center_on(start) and options.fixed.size <= start.size
+
   outcome = search.improve(measured, start, options.fixed.size, options.max_swaps)
   group_of = homes(outcome.assignment)
   groups = gather(outcome.assignment.centers, group_of)

@@ -15,10 +15,24 @@ type Proposal { slot: Int, at: Int }
 
 // The first `fixed_count` centers are never replaced.
 pub fn improve(dataset: Dataset, start: [Int], fixed_count: Size, max_swaps: Int?) -> Outcome {
+  proved require dataset.can_center_on(start) and fixed_count <= start.size
+  claim result.assignment.describes(dataset) and result.assignment.centers.size == start.size
+  claim every slot in 0..fixed_count { result.assignment.centers[slot] == start[slot] }
+  claim is_descent(dataset, result.starting_total, result.swaps, result.assignment.centers)
+  claim result.converged == dataset.is_settled(result.assignment.centers, fixed_count)
+  claim result.converged or max_swaps == result.swaps.size
+  claim terminates
+
   var assignment = Assignment(dataset, start), swaps = List<Swap>()
   var queue = scrambled(dataset.size())
   starting_total = assignment.total
   loop {
+    decreases assignment.total
+    invariant assignment.describes(dataset) and assignment.centers.size == start.size
+    invariant every slot in 0..fixed_count { assignment.centers[slot] == start[slot] }
+    invariant is_descent(dataset, starting_total, swaps, assignment.centers)
+    invariant lists_all(queue, dataset.size())
+
     Proposal { slot, at } = find_swap(dataset, assignment, fixed_count, queue) else break
 
     // The limit is tested after the search, so that one which was just enough counts as converged.
@@ -26,12 +40,16 @@ pub fn improve(dataset: Dataset, start: [Int], fixed_count: Size, max_swaps: Int
       return Outcome { assignment, starting_total, swaps, converged: false }
     }
 
+    spec before = assignment.centers
+    spec earlier = swaps
     removed = assignment.centers[slot]
     added = queue[at]
     assignment.swap(dataset, slot, added)
     swaps.push(Swap { removed, added, total_distance: assignment.total })
+    proof descent_goes_on(dataset, starting_total, earlier, before, slot, swaps[swaps.size - 1])
 
     // Those that have just been turned down go to the back.
+    proof rotation_lists_all(queue, dataset.size(), at)
     queue = queue[at..] + queue[..at]
   }
 
@@ -41,7 +59,10 @@ pub fn improve(dataset: Dataset, start: [Int], fixed_count: Size, max_swaps: Int
 // Items often come sorted. Visited in that order, they'd have a center creep along through
 // thousands of tiny swaps. The seed is fixed, so the same input always gives the same answer.
 fn scrambled(size: Size) -> List<Int> {
+  claim lists_all(result, size)
+
   var order = List.filled_by(size, item => item), rng = random.new(0)
+  prove every item in 0..size { order[item] == item and order.has(item) }
   rng.shuffle(edit order)
   order
 }
@@ -53,7 +74,22 @@ fn find_swap(
   fixed_count: Size,
   candidates: [Int],
 ) -> Proposal? {
+  proved require assignment.describes(dataset)
+  proved require every candidate in candidates { 0 <= candidate < dataset.size() }
+  claim match result {
+    some(found) => found.slot >= fixed_count
+      and 0 <= found.at < candidates.size
+      and dataset.is_improvement(assignment.centers, found.slot, candidates[found.at])
+    none => every candidate in candidates {
+      is_useless(dataset, assignment.centers, fixed_count, candidate)
+    }
+  }
+
   for at, candidate in candidates {
+    invariant every done in 0..at {
+      is_useless(dataset, assignment.centers, fixed_count, candidates[done])
+    }
+
     if slot_for(dataset, assignment, fixed_count, candidate) is some(slot) {
       return Proposal { slot, at }
     }
@@ -64,12 +100,76 @@ fn find_swap(
 
 // Returns the slot in which `candidate` would lower the total most, if it would in any.
 fn slot_for(dataset: Dataset, assignment: Assignment, fixed_count: Size, candidate: Int) -> Int? {
+  proved require assignment.describes(dataset) and 0 <= candidate < dataset.size()
+  claim match result {
+    some(slot) =>
+      slot >= fixed_count and dataset.is_improvement(assignment.centers, slot, candidate)
+    none => is_useless(dataset, assignment.centers, fixed_count, candidate)
+  }
+
   if assignment.centers.has(candidate) { return none }
   totals = assignment.totals_with(dataset, candidate)
   var best: Int? = none, lowest = assignment.total
   for slot in fixed_count..totals.size {
+    invariant match best {
+      some(chosen) => fixed_count <= chosen < totals.size
+        and lowest == totals[chosen]
+        and lowest < assignment.total
+      none => lowest == assignment.total
+        and every done in fixed_count..slot { totals[done] >= lowest }
+    }
+
     if totals[slot] < lowest { (best, lowest) = (slot, totals[slot]) }
   }
 
   best
+}
+
+// Whether undoing the swaps one by one, from `centers`, raises the total each time, and passes
+// through just the totals that were reported.
+pub spec fn is_descent(
+  dataset: Dataset,
+  starting_total: Int,
+  swaps: [Swap],
+  centers: [Int],
+) -> Bool {
+  last = swaps.last() else return starting_total == dataset.total(centers)
+  slot = centers.find(last.added) else return false
+  before = centers.with_item_at(slot, last.removed)
+  last.total_distance == dataset.total(centers)
+    and dataset.total(centers) < dataset.total(before)
+    and is_descent(dataset, starting_total, swaps[..swaps.size - 1], before)
+}
+
+spec fn is_useless(dataset: Dataset, centers: [Int], fixed_count: Int, candidate: Int) -> Bool {
+  every slot in fixed_count..centers.size { not dataset.is_improvement(centers, slot, candidate) }
+}
+
+spec fn lists_all(queue: [Int], size: Int) -> Bool {
+  (every item in queue { 0 <= item < size }) and every item in 0..size { queue.has(item) }
+}
+
+proof fn rotation_lists_all(queue: [Int], size: Int, at: Int) {
+  require lists_all(queue, size) and 0 <= at < queue.size
+  claim lists_all(queue[at..] + queue[..at], size)
+}
+
+proof fn descent_goes_on(
+  dataset: Dataset,
+  starting_total: Int,
+  swaps: [Swap],
+  centers: [Int],
+  slot: Int,
+  swap: Swap,
+) {
+  require is_descent(dataset, starting_total, swaps, centers)
+  require dataset.is_improvement(centers, slot, swap.added) and swap.removed == centers[slot]
+  require swap.total_distance == dataset.total(centers.with_item_at(slot, swap.added))
+  claim is_descent(dataset, starting_total, swaps + [swap], centers.with_item_at(slot, swap.added))
+
+  after = centers.with_item_at(slot, swap.added)
+  prove after[slot] == swap.added
+  prove after.find(swap.added) == slot
+  prove after.with_item_at(slot, swap.removed) == centers
+  prove (swaps + [swap])[..swaps.size] == swaps
 }

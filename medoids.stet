@@ -4,6 +4,8 @@
 
 pub module
 
+part rules
+
 import ./assignment { Assignment }
 import ./dataset { Dataset, are_different_items, measure }
 import ./greedy
@@ -67,12 +69,21 @@ pub fn cluster<T, E>(
   distance: fn(T, T) -> Int fails E,
   options: Options = Options {},
 ) -> Survey fails Problem | E {
+  claim if succeeds {
+    measure(items, options.weights_for(items.size), distance, options.is_symmetric) returns measured
+      and result.keeps_rules(measured, fewest, most, options)
+  }
+
   if items.is_empty() { fail Problem.no_items }
   check_fixed(options.fixed, items.size)
   check_counts(fewest, most, max(options.fixed.size, 1), items.size)
   if options.max_swaps is some(limit) and limit < 0 { fail Problem.negative_max_swaps }
-  weights = options.weights else List.filled(items.size, 1)
+  weights = options.weights_for(items.size)
   survey(measure(items, weights, distance, options.is_symmetric), fewest, most, options)
+}
+
+fn Options.weights_for(self, item_count: Size) -> List<Int> {
+  @weights else List.filled(item_count, 1)
 }
 
 fn check_fixed(fixed: [Int], item_count: Size) fails Problem {
@@ -95,10 +106,14 @@ fn check_counts(fewest: Int, most: Int, least: Int, greatest: Int) fails Problem
 fn survey(measured: Dataset, fewest: Int, most: Int, options: Options) -> Survey {
   proved require are_different_items(options.fixed, measured.size())
   proved require max(options.fixed.size, 1) <= fewest <= most
+  claim result.keeps_rules(measured, fewest, most, options)
 
   picks = greedy.pick_centers(measured, options.fixed, most)
   var tried = List<Clustering>()
-  for count in fewest..=most {
+  for count in fewest..most + 1 {
+    invariant tried.size == count - fewest
+    invariant every at, done in tried { done.keeps_rules(measured, fewest + at, options) }
+
     tried.push(clustering_from(measured, picks[..count], options))
   }
 
@@ -106,8 +121,15 @@ fn survey(measured: Dataset, fewest: Int, most: Int, options: Options) -> Survey
 }
 
 fn find_best(tried: [Clustering]) -> Int {
+  proved require tried.size > 0
+  claim 0 <= result < tried.size
+  claim every other in tried { not other.silhouette > tried[result].silhouette }
+
   var best = 0
   for at, clustering in tried {
+    invariant 0 <= best < tried.size
+    invariant every done in 0..at { not tried[done].silhouette > tried[best].silhouette }
+
     if clustering.silhouette > tried[best].silhouette { best = at }
   }
 
@@ -116,10 +138,19 @@ fn find_best(tried: [Clustering]) -> Int {
 
 fn clustering_from(measured: Dataset, start: [Int], options: Options) -> Clustering {
   proved require measured.can_center_on(start) and options.fixed.size <= start.size
+  proved require every slot, item in options.fixed { start[slot] == item }
+  claim result.keeps_rules(measured, start.size, options)
 
   outcome = search.improve(measured, start, options.fixed.size, options.max_swaps)
+  centers = outcome.assignment.centers
   group_of = homes(outcome.assignment)
-  groups = gather(outcome.assignment.centers, group_of)
+  prove every item, slot in group_of {
+    0 <= slot < centers.size
+      and measured.distance(item, centers[slot]) == measured.reach(item, centers)
+  }
+
+  groups = gather(centers, group_of)
+  prove groups.map(group => group.representative) == centers
   item_silhouettes = silhouette.scores(measured, group_of, groups.size)
   Clustering {
     groups,
@@ -135,15 +166,44 @@ fn clustering_from(measured: Dataset, start: [Int], options: Options) -> Cluster
 
 // Returns the slot that each item belongs to.
 fn homes(assigned: Assignment) -> List<Int> {
+  proved require are_different_items(assigned.centers, assigned.nearest.size)
+  claim result.size == assigned.nearest.size
+  claim every slot, center in assigned.centers { result[center] == slot }
+  claim every item, slot in result {
+    slot == assigned.nearest[item].first.slot or assigned.centers.get(slot) == item
+  }
+
   var slots = assigned.nearest.map(nearest => nearest.first.slot)
 
   // Two centers may be no distance apart, and each still has to be in its own group.
-  for slot, center in assigned.centers { slots[center] = slot }
+  for slot, center in assigned.centers {
+    invariant slots.size == assigned.nearest.size
+    invariant every done in 0..slot { slots[assigned.centers[done]] == done }
+    invariant every item, home in slots {
+      home == assigned.nearest[item].first.slot or assigned.centers.get(home) == item
+    }
+
+    slots[center] = slot
+  }
+
   slots
 }
 
 fn gather(centers: [Int], group_of: [Int]) -> List<Group> {
+  claim result.size == centers.size
+  claim every slot, group in result {
+    group.representative == centers[slot] and group.holds_just(group_of, slot, group_of.size)
+  }
+
   var groups = centers.map(center => Group { representative: center, members: [] })
-  for item, slot in group_of { groups[slot].members.push(item) }
+  for item, slot in group_of {
+    invariant groups.size == centers.size
+    invariant every at, group in groups {
+      group.representative == centers[at] and group.holds_just(group_of, at, item)
+    }
+
+    groups[slot].members.push(item)
+  }
+
   groups
 }

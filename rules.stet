@@ -1,0 +1,46 @@
+// The rules that `cluster` is proved to keep. These definitions are never compiled.
+
+part of medoids
+
+// There's a sound clustering for each count, and none scores higher than the best.
+spec fn Survey.keeps_rules(
+  self,
+  measured: Dataset,
+  fewest: Int,
+  most: Int,
+  options: Options,
+) -> Bool {
+  @tried.size == most - fewest + 1
+    and (every at, one in @tried { one.keeps_rules(measured, fewest + at, options) })
+    and (any one in @tried { identical(one, @best) })
+    and every one in @tried { not one.silhouette > @best.silhouette }
+}
+
+spec fn Clustering.keeps_rules(self, measured: Dataset, count: Int, options: Options) -> Bool {
+  centers = @groups.map(group => group.representative)
+  @groups.size == count
+    and measured.can_center_on(centers)
+    and (every slot, item in options.fixed { centers.get(slot) == item })
+    and @is_partition(measured.size())
+    and (every item, slot in @group_of {
+      measured.distance(item, centers[slot]) == measured.reach(item, centers)
+    })
+    and @total_distance == measured.total(centers)
+    and search.is_descent(measured, @starting_total, @swaps, centers)
+    and @converged == measured.is_settled(centers, options.fixed.size)
+    and (@converged or options.max_swaps == @swaps.size)
+}
+
+// Each item is in one group, which `group_of` names, and each representative is in its own.
+spec fn Clustering.is_partition(self, item_count: Int) -> Bool {
+  @group_of.size == item_count
+    and (every slot in @group_of { 0 <= slot < @groups.size })
+    and every slot, group in @groups {
+      @group_of.get(group.representative) == slot and group.holds_just(@group_of, slot, item_count)
+    }
+}
+
+// Whether the members are the items before `end` that belong to `slot`, in order and once each.
+spec fn Group.holds_just(self, group_of: [Int], slot: Int, end: Int) -> Bool {
+  @members == range_list(0, end).filter(item => group_of.get(item) == slot)
+}

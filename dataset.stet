@@ -17,11 +17,8 @@ pub fn measure<T, E>(
   distance: fn(T, T) -> Int fails E,
   is_symmetric: Bool = false,
 ) -> Dataset fails Problem | E {
-  claim if succeeds { result.weights == weights and result.size() == items.size }
   claim if succeeds {
-    every center in 0..items.size {
-      is_measured(result.to, result.to[center], center, items.size, items, distance, is_symmetric)
-    }
+    result.weights == weights and result.has_distances(items, distance, is_symmetric)
   }
 
   if items.is_empty() { fail Problem.no_items }
@@ -140,6 +137,18 @@ pub spec fn Dataset.is_improvement(self, centers: [Int], slot: Int, candidate: I
 pub spec fn Dataset.is_settled(self, centers: [Int], fixed_count: Int) -> Bool {
   every candidate in 0..@weights.size {
     every slot in fixed_count..centers.size { not @is_improvement(centers, slot, candidate) }
+  }
+}
+
+// Whether the table holds what `distance` returns for these items.
+pub spec fn Dataset.has_distances<T: Exact, E>(
+  self,
+  items: [T],
+  distance: fn(T, T) -> Int fails E,
+  is_symmetric: Bool,
+) -> Bool {
+  @weights.size == items.size and every center, column in @to {
+    is_measured(@to, column, center, items.size, items, distance, is_symmetric)
   }
 }
 

@@ -70,20 +70,20 @@ pub fn cluster<T, E>(
   options: Options = Options {},
 ) -> Survey fails Problem | E {
   claim if succeeds {
-    measure(items, options.weights_for(items.size), distance, options.is_symmetric) returns measured
-      and result.keeps_rules(measured, fewest, most, options)
+    any measured: Dataset {
+      measured.has_distances(items, distance, options.is_symmetric)
+        and options.gives_weights(measured.weights)
+        and result.keeps_rules(measured, fewest, most, options)
+    }
   }
 
   if items.is_empty() { fail Problem.no_items }
   check_fixed(options.fixed, items.size)
   check_counts(fewest, most, max(options.fixed.size, 1), items.size)
   if options.max_swaps is some(limit) and limit < 0 { fail Problem.negative_max_swaps }
-  weights = options.weights_for(items.size)
-  survey(measure(items, weights, distance, options.is_symmetric), fewest, most, options)
-}
-
-fn Options.weights_for(self, item_count: Size) -> List<Int> {
-  @weights else List.filled(item_count, 1)
+  weights = options.weights else List.filled(items.size, 1)
+  measured = measure(items, weights, distance, options.is_symmetric)
+  survey(measured, fewest, most, options)
 }
 
 fn check_fixed(fixed: [Int], item_count: Size) fails Problem {

@@ -2,6 +2,14 @@
 
 part of medoids
 
+spec fn Options.gives_weights(self, weights: [Int]) -> Bool {
+  if @weights is some(given) {
+    weights == given
+  } else {
+    every weight in weights { weight == 1 }
+  }
+}
+
 // There's a sound clustering for each count, and none scores higher than the best.
 spec fn Survey.keeps_rules(
   self,

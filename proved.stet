@@ -1,0 +1,53 @@
+// This file is only here for its proofs, and the package's users can't import it.
+//
+// A function that takes a closure is proved for the closures that it's given. Any distance between
+// a list's items can be written out as a table, so this gives `cluster` an arbitrary table.
+
+import ./dataset { Dataset }
+import ./medoids { Options, Survey, cluster }
+
+// `rows[from][to]` is a distance. These claims say what mustn't happen to a caller in terms of that
+// table alone, and use none of the definitions that the package's own claims do.
+pub fn cluster_table(rows: [List<Int>], fewest: Int, most: Int, options: Options) -> Survey {
+  require every row in rows { row.size == rows.size }
+  require not options.is_symmetric or every from in 0..rows.size {
+    every to in 0..rows.size { rows[from][to] == rows[to][from] }
+  }
+
+  // No item is left out, or would be nearer to another group's representative.
+  claim if succeeds {
+    every one in result.tried {
+      one.group_of.size == rows.size and every item, home in one.group_of {
+        every other in one.groups {
+          rows[item][one.groups[home].representative] <= rows[item][other.representative]
+        }
+      }
+    }
+  }
+
+  // No fixed item loses its group.
+  claim if succeeds {
+    every one in result.tried {
+      every slot, item in options.fixed {
+        one.groups[slot].representative == item and one.group_of[item] == slot
+      }
+    }
+  }
+
+  // A caller who sets no limit never gets an unfinished search.
+  claim if succeeds and options.max_swaps is none {
+    every one in result.tried { one.converged }
+  }
+
+  items = List.filled_by(rows.size, item => item)
+  found = cluster(items, fewest, most, (from, to) => rows[from][to], options)
+  prove every measured: Dataset {
+    if measured.has_distances(items, (from, to) => rows[from][to], options.is_symmetric) {
+      every to in 0..rows.size {
+        every from in 0..rows.size { measured.distance(from, to) == rows[from][to] }
+      }
+    }
+  }
+
+  found
+}

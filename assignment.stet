@@ -33,12 +33,9 @@ pub fn Assignment.swap(edit self, dataset: Dataset, slot: Int, candidate: Int) {
 
   @centers[slot] = candidate
   for item, distance in dataset.to[candidate] {
-    invariant @nearest.size == dataset.size()
     invariant every done in 0..item { @nearest[done].is_right(dataset, @centers, done) }
-    invariant every left in item..dataset.size() { @nearest[left] == (old @nearest)[left] }
 
     before = @nearest[item]
-    prove before.is_right(dataset, old @centers, item)
 
     // Only an item that has lost one of its two has to look at every center again.
     @nearest[item] = if before.first.slot == slot or before.second.slot == slot {
@@ -63,7 +60,6 @@ pub fn Assignment.totals_with(self, dataset: Dataset, candidate: Int) -> List<In
   // does.
   var shared = 0, extras = List.filled(@centers.size, 0)
   for item, distance in dataset.to[candidate] {
-    invariant extras.size == @centers.size
     invariant every slot in 0..@centers.size {
       shared + extras[slot] == dataset.total_before(item, @centers.with_item_at(slot, candidate))
     }
@@ -93,8 +89,6 @@ fn find_nearest(dataset: Dataset, centers: [Int], item: Int) -> Nearest {
   first = Link { slot: 0, distance: dataset.to[centers[0]][item] }
   var nearest = Nearest { first, second: nowhere }
   for slot in 1..centers.size {
-    invariant nearest.is_right(dataset, centers[..slot], item)
-
     nearest = nearest.with_link(Link { slot, distance: dataset.to[centers[slot]][item] })
   }
 

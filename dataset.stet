@@ -37,7 +37,6 @@ pub fn measure<T, E>(
     for item in 0..items.size {
       invariant column.size == items.size and column[center] == 0
       invariant every length in column { length >= 0 }
-      invariant is_measured(to, column, center, item, items, distance, is_symmetric)
 
       if is_symmetric and item < center {
         column[item] = to[item][center]

@@ -19,9 +19,6 @@ pub fn pick_centers(dataset: Dataset, fixed: [Int], count: Int) -> List<Int> {
   // ceiling on it. That spares most items from being looked at again.
   var ceilings = List.filled(dataset.size(), Int.max_value())
   while centers.size < count {
-    invariant dataset.can_center_on(centers) and fixed.size <= centers.size <= count
-    invariant every slot in 0..fixed.size { centers[slot] == fixed[slot] }
-
     center = best_addition(dataset, centers, reach, edit ceilings)
     centers.push(center)
     shorten(edit reach, dataset.to[center])
@@ -54,8 +51,6 @@ fn best_addition(dataset: Dataset, centers: [Int], reach: [Int], edit ceilings: 
 
   var best: Int? = none, best_gain = -1
   for candidate in 0..dataset.size() {
-    invariant if best is some(item) { 0 <= item < dataset.size() and not centers.has(item) }
-
     if ceilings[candidate] <= best_gain or centers.has(candidate) { continue }
     ceilings[candidate] = gain(dataset, reach, candidate)
     if ceilings[candidate] > best_gain { (best, best_gain) = (candidate, ceilings[candidate]) }

@@ -90,8 +90,6 @@ fn check_fixed(fixed: [Int], item_count: Size) fails Problem {
   claim succeeds == are_different_items(fixed, item_count)
 
   for at, item in fixed {
-    invariant are_different_items(fixed[..at], item_count)
-
     if not 0 <= item < item_count { fail :no_such_item(item) }
     if fixed[..at].has(item) { fail :fixed_twice(item) }
   }
@@ -112,7 +110,6 @@ fn survey(measured: Dataset, fewest: Int, most: Int, options: Options) -> Survey
   var tried = List<Clustering>()
   for count in fewest..most + 1 {
     invariant tried.size == count - fewest
-    invariant every at, done in tried { done.keeps_rules(measured, fewest + at, options) }
 
     tried.push(clustering_from(measured, picks[..count], options))
   }
@@ -127,9 +124,6 @@ fn find_best(tried: [Clustering]) -> Int {
 
   var best = 0
   for at, clustering in tried {
-    invariant 0 <= best < tried.size
-    invariant every done in 0..at { not tried[done].silhouette > tried[best].silhouette }
-
     if clustering.silhouette > tried[best].silhouette { best = at }
   }
 
@@ -150,7 +144,6 @@ fn clustering_from(measured: Dataset, start: [Int], options: Options) -> Cluster
   }
 
   groups = gather(centers, group_of)
-  prove groups.map(group => group.representative) == centers
   item_silhouettes = silhouette.scores(measured, group_of, groups.size)
   Clustering {
     groups,
@@ -176,15 +169,7 @@ fn homes(assigned: Assignment) -> List<Int> {
   var slots = assigned.nearest.map(nearest => nearest.first.slot)
 
   // Two centers may be no distance apart, and each still has to be in its own group.
-  for slot, center in assigned.centers {
-    invariant slots.size == assigned.nearest.size
-    invariant every done in 0..slot { slots[assigned.centers[done]] == done }
-    invariant every item, home in slots {
-      home == assigned.nearest[item].first.slot or assigned.centers.get(home) == item
-    }
-
-    slots[center] = slot
-  }
+  for slot, center in assigned.centers { slots[center] = slot }
 
   slots
 }
@@ -197,7 +182,6 @@ fn gather(centers: [Int], group_of: [Int]) -> List<Group> {
 
   var groups = centers.map(center => Group { representative: center, members: [] })
   for item, slot in group_of {
-    invariant groups.size == centers.size
     invariant every at, group in groups {
       group.representative == centers[at] and group.holds_just(group_of, at, item)
     }

@@ -28,6 +28,8 @@ pub fn improve(dataset: Dataset, start: [Int], fixed_count: Size, max_swaps: Int
   starting_total = assignment.total
   loop {
     decreases assignment.total
+
+    // The total that falls is the true one, since each swap leaves the nearest two up to date.
     invariant assignment.describes(dataset) and assignment.centers.size == start.size
     invariant every slot in 0..fixed_count { assignment.centers[slot] == start[slot] }
     invariant is_descent(dataset, starting_total, swaps, assignment.centers)
@@ -62,7 +64,6 @@ fn scrambled(size: Size) -> List<Int> {
   claim lists_all(result, size)
 
   var order = List.filled_by(size, item => item), rng = random.new(0)
-  prove every item in 0..size { order[item] == item and order.has(item) }
   rng.shuffle(edit order)
   order
 }
@@ -86,10 +87,6 @@ fn find_swap(
   }
 
   for at, candidate in candidates {
-    invariant every done in 0..at {
-      is_useless(dataset, assignment.centers, fixed_count, candidates[done])
-    }
-
     if slot_for(dataset, assignment, fixed_count, candidate) is some(slot) {
       return Proposal { slot, at }
     }

@@ -1,0 +1,17 @@
+fn message(problem: Problem) -> Text { "{problem}" }
+
+test message {
+  :no_items                   => "there are no items to group"
+  :no_such_item(9)            => "item 9 can't be fixed, since there's no such item"
+  :fixed_twice(1)             => "item 1 is fixed twice"
+  :empty_range(3, 2)          => "there's no number of groups from 3 to 2"
+  :impossible_count(8, 2, 5)  => "the number of groups can't be 8, and must be from 2 to 5"
+  :negative_max_swaps         => "max_swaps is negative"
+  :wrong_weight_count(1, 2)   => "the number of weights is 1, and must be 2"
+  :negative_weight(4)         => "item 4 has a negative weight"
+  :no_weight                  => "every weight is 0"
+  :weights_too_large          => "the weights add up to more than an Int can hold"
+  :negative_distance(1, 0)    => "the distance from item 1 to item 0 is negative"
+  :distance_to_itself(3)      => "the distance from item 3 to itself isn't 0"
+  :distance_too_long(1, 0, 7) => "the distance from item 1 to item 0 is over 7, so a total could overflow"
+}

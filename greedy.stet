@@ -19,6 +19,8 @@ pub fn pick_centers(dataset: Dataset, fixed: [Int], count: Int) -> List<Int> {
   // ceiling on it. That spares most items from being looked at again.
   var ceilings = List.filled(dataset.size(), Int.max_value())
   while centers.size < count {
+    decreases count - centers.size
+
     center = best_addition(dataset, centers, reach, edit ceilings)
     centers.push(center)
     shorten(edit reach, dataset.to[center])

@@ -69,6 +69,7 @@ pub fn cluster<T, E>(
   distance: fn(T, T) -> Int fails E,
   options: Options = Options {},
 ) -> Survey fails Problem | E {
+  claim terminates
   claim if succeeds {
     any measured: Dataset {
       measured.has_distances(items, distance, options.is_symmetric)

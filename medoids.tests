@@ -194,3 +194,19 @@ test "a single item is its own group" {
   expect found.groups == [Group { representative: 0, members: [0] }]
   expect found.converged and found.silhouette == 0.0
 }
+
+test "bad counts, options and weights are refused before anything is measured" {
+  options = each(
+    Options { fixed: [5] },
+    Options { fixed: [0, 1] },
+    Options { max_swaps: -1 },
+    Options { weights: [0, 0] },
+  )
+  var calls = 0
+  expect cluster([1, 2], 1, 2, (a, b) => {
+    calls += 1
+    gap(a, b)
+  }, options) fails _
+
+  expect calls == 0
+}

@@ -14,3 +14,11 @@ SPEC.md is silent on these. Each has the answer that the package gives today.
 5. If the result says that it has converged, no single permitted swap would lower the total.
 6. An item's silhouette says how much better it fits at home than next door, and the count that's recommended has the best score.
 7. Input that makes no sense is refused with a reason. It never gives a crash or a wrong answer.
+
+## Other rules
+- An item that's equally near to two representatives may go to either, unless it's a representative itself.
+- Apart from those of fixed representatives, the groups are in no particular order. A group's members are in rising order.
+- A count's clustering doesn't depend on which other counts were tried with it.
+- A permitted swap replaces one representative that isn't fixed with one item that isn't a representative. One that would leave the total the same isn't made.
+- Weights that are all 0 are refused, since every grouping would be as good as any other.
+- The counts, options and weights are checked before `distance` is first called.

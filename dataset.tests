@@ -41,7 +41,10 @@ test "the caller's own failure is passed on" {
   }) fails NoRoute {}
 }
 
-test "a symmetric distance gives the same table from half the calls" (points: List<u8>) {
+// The table grows as the square of this.
+type Points = List<u8> where it.size <= 200
+
+test "a symmetric distance gives the same table from half the calls" (points: Points) {
   items = [0] + points.map(point => Int(point))
   weights = items.map(_ => 1)
   var calls = 0

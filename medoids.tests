@@ -151,9 +151,12 @@ test "the distance that counts is from an item to its representative" {
   expect found.best.representatives() == [2]
 }
 
-test "promising symmetry changes no answer" {
+test "promising symmetry changes no answer" (seed: u32) {
   points = [3, 90, 14, 15, 92, 65, 35, 89]
   expect cluster(points, 1, 8, gap, Options { is_symmetric: true }) == cluster(points, 1, 8, gap)
+  given = world(seed).mirrored()
+  promised = survey_of(given, 1, given.rows.size, Options { is_symmetric: true })
+  expect promised == survey_of(given, 1, given.rows.size, Options {})
 }
 
 test "only the ratios of the weights matter" (seed: u32) {
@@ -209,4 +212,45 @@ test "bad counts, options and weights are refused before anything is measured" {
   }, options) fails _
 
   expect calls == 0
+}
+
+// Returns the pairs that a successful `cluster` measured, in rising order and with any repeats.
+fn pairs_measured(given: World, most: Int, options: Options) -> List<(Int, Int)> {
+  var pairs = List<(Int, Int)>()
+  _ = cluster(given.items(), max(options.fixed.size, 1), most, (from, to) => {
+    pairs.push((from, to))
+    given.rows[from][to]
+  }, options)
+
+  pairs.sorted()
+}
+
+test "each ordered pair is measured once, however many counts are tried" (seed: u32) {
+  given = world(seed)
+  options = each(Options {}, Options { weights: given.weights, fixed: [0], max_swaps: 1 })
+  all_pairs = given.items().flat_map(from => given.items().map(to => (from, to)))
+  for most in 1..=given.rows.size { expect pairs_measured(given, most, options) == all_pairs }
+}
+
+test "with a promise of symmetry, each pair is measured in just one direction" (seed: u32) {
+  given = world(seed).mirrored()
+  all_pairs = given.items().flat_map(low => given.items()[low..].map(high => (low, high)))
+  for most in 1..=given.rows.size {
+    pairs = pairs_measured(given, most, Options { is_symmetric: true })
+    expect pairs.map(((from, to)) => (min(from, to), max(from, to))).sorted() == all_pairs
+  }
+}
+
+data NoRoute {}
+
+test "a failure of any one distance is passed on, and nothing is measured after it" {
+  broken = (each(0..3), each(0..3))
+  var pairs = List<(Int, Int)>()
+  expect cluster([0, 1, 2], 1, 3, (from, to) => {
+    pairs.push((from, to))
+    if (from, to) == broken { fail NoRoute {} }
+    gap(from, to)
+  }) fails NoRoute {}
+
+  expect pairs.last() == broken
 }

@@ -22,6 +22,12 @@ pub fn world(seed: u32) -> World {
 
 pub fn World.items(self) -> List<Int> { List.filled_by(@rows.size, item => item) }
 
+// Makes every distance the same both ways.
+pub fn World.mirrored(self) -> World {
+  rows = @items().map(from => @items().map(to => @rows[min(from, to)][max(from, to)]))
+  World { ..self, rows }
+}
+
 // Picks `count` different items.
 pub fn World.pick(self, count: Size, seed: u32) -> List<Int> {
   var rng = random.stream(seed, 1)

@@ -161,11 +161,30 @@ test "promising symmetry changes no answer" (seed: u32) {
 
 test "only the ratios of the weights matter" (seed: u32) {
   given = world(seed)
-  scaled = World { ..given, weights: given.weights.map(weight => weight * 8) }
+
+  // Floats scale exactly by a power of two. The last factor takes sums past what one can hold.
+  factor = each(8, 3, 100_000_000_000_001)
+  scaled = World { ..given, weights: given.weights.map(weight => weight * factor) }
   before = survey_of(given, 1, given.rows.size, Options {})
   after = survey_of(scaled, 1, given.rows.size, Options {})
   expect after.best.groups == before.best.groups
   expect after.tried.map(one => one.silhouette) == before.tried.map(one => one.silhouette)
+  expect after.best.item_silhouettes == before.best.item_silhouettes
+}
+
+test "tripling the weights doesn't break a tie between counts" {
+  rows: List<List<Int>> = [
+    [0, 0, 0, 0, 0, 0],
+    [0, 0, 0, 1, 1, 1],
+    [0, 0, 0, 0, 1, 1],
+    [1, 1, 0, 0, 0, 1],
+    [0, 0, 0, 0, 0, 1],
+    [0, 1, 0, 0, 1, 0],
+  ]
+
+  factor = each(1, 3)
+  weights = [0, 1, 4, 3, 0, 2].map(weight => weight * factor)
+  expect survey_of(World { rows, weights }, 1, 3, Options {}).best.groups.size == 1
 }
 
 test "the longest distances that are allowed overflow nothing" (seed: u32) {

@@ -6,13 +6,15 @@ import ./dataset { Dataset }
 
 // Returns each item's score, from -1 to 1. `group_of` gives each item a number below `group_count`.
 pub fn scores(dataset: Dataset, group_of: [Int], group_count: Int) -> List<F64> {
+  weights = lowest_terms(dataset.weights)
+
   // Each item's mean distance to the rest of its own group, and its lowest to another group.
   var home = List<F64?>.filled(dataset.size(), none), away = List<F64?>.filled(dataset.size(), none)
   for group in 0..group_count {
-    Sums { weight, distances } = add_up(dataset, group_of, group)
+    Sums { weight, distances } = add_up(dataset, weights, group_of, group)
     for item, sum in distances {
       if group_of[item] == group {
-        others = weight - dataset.weights[item]
+        others = weight - weights[item]
         if others > 0 { home[item] = F64(sum) / F64(others) }
       } else if weight > 0 {
         mean = F64(sum) / F64(weight)
@@ -26,19 +28,28 @@ pub fn scores(dataset: Dataset, group_of: [Int], group_count: Int) -> List<F64> 
 
 // Returns the mean of the items' scores, by weight.
 pub fn overall(dataset: Dataset, item_scores: [F64]) -> F64 {
+  weights = lowest_terms(dataset.weights)
   var sum = 0.0
-  for item, weight in dataset.weights { sum += F64(weight) * item_scores[item] }
+  for item, weight in weights { sum += F64(weight) * item_scores[item] }
 
   // The weights are added up as floats too, so that rounding can't take the mean past 1 or -1.
-  sum / dataset.weights.sum(weight => F64(weight))
+  sum / weights.sum(weight => F64(weight))
+}
+
+// Divides out the weights' common factor. Otherwise weights in the same ratios would round
+// differently, which is enough to break a tie between counts.
+fn lowest_terms(weights: [Int]) -> List<Int> {
+  var factor = 0
+  for weight in weights { factor = factor.gcd(weight) }
+  weights.map(weight => weight / factor)
 }
 
 // A group's weight, and for every item, the weighted sum of its distances to the group's members.
 type Sums { weight: Int, distances: List<Int> }
 
-fn add_up(dataset: Dataset, group_of: [Int], group: Int) -> Sums {
+fn add_up(dataset: Dataset, weights: [Int], group_of: [Int], group: Int) -> Sums {
   var group_weight = 0, distances = List.filled(dataset.size(), 0)
-  for member, weight in dataset.weights {
+  for member, weight in weights {
     if group_of[member] != group { continue }
     group_weight += weight
     for item, distance in dataset.to[member] { distances[item] += weight * distance }

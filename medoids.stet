@@ -105,6 +105,7 @@ fn check_counts(fewest: Int, most: Int, least: Int, greatest: Int) fails Problem
 fn survey(measured: Dataset, fewest: Int, most: Int, options: Options) -> Survey {
   proved require are_different_items(options.fixed, measured.size())
   proved require max(options.fixed.size, 1) <= fewest <= most
+  proved require (options.max_swaps else 0) >= 0
   claim result.keeps_rules(measured, fewest, most, options)
 
   picks = greedy.pick_centers(measured, options.fixed, most)
@@ -134,6 +135,7 @@ fn find_best(tried: [Clustering]) -> Int {
 fn clustering_from(measured: Dataset, start: [Int], options: Options) -> Clustering {
   proved require measured.can_center_on(start) and options.fixed.size <= start.size
   proved require every slot, item in options.fixed { start[slot] == item }
+  proved require (options.max_swaps else 0) >= 0
   claim result.keeps_rules(measured, start.size, options)
 
   outcome = search.improve(measured, start, options.fixed.size, options.max_swaps)

@@ -1,4 +1,4 @@
-import ./model { World, is_close, world }
+import ./model { World, is_close, replaced, world }
 
 fn gap(a: Int, b: Int) -> Int { (a - b).abs() }
 
@@ -142,6 +142,25 @@ test "a search that's stopped early is still sound" (seed: u32) {
   for clustering in survey_of(given, 1, given.rows.size, Options { max_swaps: each(0, 1) }).tried {
     expect_sound(given, clustering)
     expect clustering.converged == not given.can_improve(clustering.representatives(), [])
+  }
+}
+
+test "undoing the swaps moves no fixed item, and a limit keeps the first few" (seed: u32) {
+  given = world(seed)
+  fixed = given.pick(min(each(0, 1, 2), given.rows.size), seed)
+  for full in survey_of(given, max(fixed.size, 1), given.rows.size, Options { fixed }).tried {
+    var centers = full.representatives()
+    for made, swap in reverse full.swaps {
+      expect centers.has(swap.added) and not centers.has(swap.removed)
+      expect not fixed.has(swap.added) and not fixed.has(swap.removed)
+      expect swap.total_distance == given.total(centers)
+      centers = replaced(centers, swap.added, swap.removed)
+      stopped =
+        survey_of(given, centers.size, centers.size, Options { fixed, max_swaps: made }).best
+      expect stopped.swaps == full.swaps[..made] and stopped.representatives() == centers
+    }
+
+    expect full.starting_total == given.total(centers)
   }
 }
 

@@ -34,6 +34,18 @@ pub fn cluster_table(rows: [List<Int>], fewest: Int, most: Int, options: Options
     }
   }
 
+  // No fixed item is swapped out, even for a while.
+  claim if succeeds {
+    every one in result.tried {
+      every swap in one.swaps { not options.fixed.has(swap.removed) }
+    }
+  }
+
+  // A limit is never passed, whether or not the search converged.
+  claim if succeeds and options.max_swaps is some(limit) {
+    every one in result.tried { one.swaps.size <= limit }
+  }
+
   // A caller who sets no limit never gets an unfinished search.
   claim if succeeds and options.max_swaps is none {
     every one in result.tried { one.converged }

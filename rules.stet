@@ -35,6 +35,8 @@ spec fn Clustering.keeps_rules(self, measured: Dataset, count: Int, options: Opt
     })
     and @total_distance == measured.total(centers)
     and search.is_descent(measured, @starting_total, @swaps, centers)
+    and search.spares(@swaps, options.fixed)
+    and @swaps.size <= (options.max_swaps else @swaps.size)
     and @converged == measured.is_settled(centers, options.fixed.size)
     and (@converged or options.max_swaps == @swaps.size)
 }

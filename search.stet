@@ -16,11 +16,14 @@ type Proposal { slot: Int, at: Int }
 // The first `fixed_count` centers are never replaced.
 pub fn improve(dataset: Dataset, start: [Int], fixed_count: Size, max_swaps: Int?) -> Outcome {
   proved require dataset.can_center_on(start) and fixed_count <= start.size
+  proved require (max_swaps else 0) >= 0
   claim result.assignment.describes(dataset) and result.assignment.centers.size == start.size
   claim every slot in 0..fixed_count { result.assignment.centers[slot] == start[slot] }
+  claim spares(result.swaps, start[..fixed_count])
   claim is_descent(dataset, result.starting_total, result.swaps, result.assignment.centers)
   claim result.converged == dataset.is_settled(result.assignment.centers, fixed_count)
   claim result.converged or max_swaps == result.swaps.size
+  claim if max_swaps is some(limit) { result.swaps.size <= limit }
   claim terminates
 
   var assignment = Assignment(dataset, start), swaps = List<Swap>()
@@ -32,6 +35,8 @@ pub fn improve(dataset: Dataset, start: [Int], fixed_count: Size, max_swaps: Int
     // The total that falls is the true one, since each swap leaves the nearest two up to date.
     invariant assignment.describes(dataset) and assignment.centers.size == start.size
     invariant every slot in 0..fixed_count { assignment.centers[slot] == start[slot] }
+    invariant spares(swaps, start[..fixed_count])
+    invariant if max_swaps is some(limit) { swaps.size <= limit }
     invariant is_descent(dataset, starting_total, swaps, assignment.centers)
     invariant lists_all(queue, dataset.size())
 
@@ -122,8 +127,13 @@ fn slot_for(dataset: Dataset, assignment: Assignment, fixed_count: Size, candida
   best
 }
 
+// Whether no swap takes out one of the fixed items, or brings one in.
+pub spec fn spares(swaps: [Swap], fixed: [Int]) -> Bool {
+  every swap in swaps { not fixed.has(swap.removed) and not fixed.has(swap.added) }
+}
+
 // Whether undoing the swaps one by one, from `centers`, raises the total each time, and passes
-// through just the totals that were reported.
+// through just the totals that were reported. Each has to put back an item that isn't a center.
 pub spec fn is_descent(
   dataset: Dataset,
   starting_total: Int,
@@ -133,7 +143,9 @@ pub spec fn is_descent(
   last = swaps.last() else return starting_total == dataset.total(centers)
   slot = centers.find(last.added) else return false
   before = centers.with_item_at(slot, last.removed)
-  last.total_distance == dataset.total(centers)
+  0 <= last.removed < dataset.weights.size
+    and not centers.has(last.removed)
+    and last.total_distance == dataset.total(centers)
     and dataset.total(centers) < dataset.total(before)
     and is_descent(dataset, starting_total, swaps[..swaps.size - 1], before)
 }
@@ -159,7 +171,7 @@ proof fn descent_goes_on(
   slot: Int,
   swap: Swap,
 ) {
-  require is_descent(dataset, starting_total, swaps, centers)
+  require dataset.can_center_on(centers) and is_descent(dataset, starting_total, swaps, centers)
   require dataset.is_improvement(centers, slot, swap.added) and swap.removed == centers[slot]
   require swap.total_distance == dataset.total(centers.with_item_at(slot, swap.added))
   claim is_descent(dataset, starting_total, swaps + [swap], centers.with_item_at(slot, swap.added))

@@ -17,6 +17,9 @@ pub fn measure<T, E>(
   distance: fn(T, T) -> Int fails E,
   is_symmetric: Bool = false,
 ) -> Dataset fails Problem | E {
+  claim succeeds
+    == (are_good_weights(weights, items.size)
+      and are_good_distances(items, distance, is_symmetric, weights.sum()))
   claim if succeeds {
     result.weights == weights and result.has_distances(items, distance, is_symmetric)
   }
@@ -33,10 +36,19 @@ pub fn measure<T, E>(
       is_measured(to, to[done], done, items.size, items, distance, is_symmetric)
     }
 
+    invariant every done in 0..center {
+      every item in 0..items.size {
+        is_good_pair(items, distance, is_symmetric, total_weight, item, done)
+      }
+    }
+
     var column = List.filled(items.size, 0)
     for item in 0..items.size {
       invariant column.size == items.size and column[center] == 0
       invariant every length in column { length >= 0 }
+      invariant every done in 0..item {
+        is_good_pair(items, distance, is_symmetric, total_weight, done, center)
+      }
 
       if is_symmetric and item < center {
         column[item] = to[item][center]
@@ -62,6 +74,9 @@ pub fn measure<T, E>(
 pub fn Dataset.size(self) -> Size { @weights.size }
 
 fn checked_total(weights: [Int], item_count: Size) -> Int fails Problem {
+  claim succeeds == are_good_weights(weights, item_count)
+  claim if succeeds { result == weights.sum() }
+
   if weights.size != item_count { fail :wrong_weight_count(weights.size, item_count) }
   var total = 0
   for item, weight in weights {
@@ -136,6 +151,44 @@ pub spec fn Dataset.is_improvement(self, centers: [Int], slot: Int, candidate: I
 pub spec fn Dataset.is_settled(self, centers: [Int], fixed_count: Int) -> Bool {
   every candidate in 0..@weights.size {
     every slot in fixed_count..centers.size { not @is_improvement(centers, slot, candidate) }
+  }
+}
+
+// There's one for each item, none is negative, and their total is a positive Int.
+pub spec fn are_good_weights(weights: [Int], item_count: Int) -> Bool {
+  weights.size == item_count
+    and (every weight in weights { weight >= 0 })
+    and 0 < weights.sum() <= Int.max_value()
+}
+
+pub spec fn are_good_distances<T: Exact, E>(
+  items: [T],
+  distance: fn(T, T) -> Int fails E,
+  is_symmetric: Bool,
+  total_weight: Int,
+) -> Bool {
+  every to in 0..items.size {
+    every from in 0..items.size {
+      is_good_pair(items, distance, is_symmetric, total_weight, from, to)
+    }
+  }
+}
+
+// Whether `distance` gives this pair a length that makes sense, unless it's never asked for one.
+spec fn is_good_pair<T: Exact, E>(
+  items: [T],
+  distance: fn(T, T) -> Int fails E,
+  is_symmetric: Bool,
+  total_weight: Int,
+  from: Int,
+  to: Int,
+) -> Bool {
+  if not (0 <= from < items.size and 0 <= to < items.size) { return false }
+  if is_symmetric and from < to { return true }
+  if distance(items[from], items[to]) returns length {
+    length >= 0 and (from != to or length == 0) and length * total_weight <= Int.max_value()
+  } else {
+    false
   }
 }
 

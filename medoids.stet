@@ -7,7 +7,7 @@ pub module
 part rules
 
 import ./assignment { Assignment }
-import ./dataset { Dataset, are_different_items, measure }
+import ./dataset { Dataset, are_different_items, are_good_distances, are_good_weights, measure }
 import ./greedy
 import ./problem
 import ./search
@@ -70,6 +70,7 @@ pub fn cluster<T, E>(
   options: Options = Options {},
 ) -> Survey fails Problem | E {
   claim terminates
+  claim succeeds == is_good_input(items, fewest, most, distance, options)
   claim if succeeds {
     any measured: Dataset {
       measured.has_distances(items, distance, options.is_symmetric)

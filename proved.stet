@@ -63,3 +63,31 @@ pub fn cluster_table(rows: [List<Int>], fewest: Int, most: Int, options: Options
 
   found
 }
+
+data NoRoute {}
+
+// Here a distance fails where the table has none, and a promise of symmetry may be false.
+pub fn cluster_with_gaps(rows: [List<Int?>], fewest: Int, most: Int, options: Options) -> Survey {
+  require every row in rows { row.size == rows.size }
+
+  // No answer rests on a distance that failed, or that makes no sense.
+  claim if succeeds and not options.is_symmetric {
+    every from, row in rows {
+      every to, entry in row {
+        entry is some(length) and length >= 0 and (from != to or length == 0)
+      }
+    }
+  }
+
+  // An everyday call is never refused.
+  spec is_everyday = 1 <= fewest <= most <= rows.size <= 1_000_000 and every from, row in rows {
+    every to, entry in row {
+      entry is some(length) and 0 <= length <= 1_000_000_000_000 and (from != to or length == 0)
+    }
+  }
+
+  claim if is_everyday and options == Options {} { succeeds }
+
+  items = List.filled_by(rows.size, item => item)
+  cluster(items, fewest, most, (from, to) => rows[from][to] else fail NoRoute {}, options)
+}

@@ -2,6 +2,23 @@
 
 part of medoids
 
+// What `cluster` accepts. It refuses everything else.
+spec fn is_good_input<T: Exact, E>(
+  items: [T],
+  fewest: Int,
+  most: Int,
+  distance: fn(T, T) -> Int fails E,
+  options: Options,
+) -> Bool {
+  total_weight = if options.weights is some(given) { given.sum() } else { items.size }
+  1 <= fewest <= most <= items.size
+    and are_different_items(options.fixed, items.size)
+    and options.fixed.size <= fewest
+    and (options.max_swaps else 0) >= 0
+    and (if options.weights is some(given) { are_good_weights(given, items.size) })
+    and are_good_distances(items, distance, options.is_symmetric, total_weight)
+}
+
 spec fn Options.gives_weights(self, weights: [Int]) -> Bool {
   if @weights is some(given) {
     weights == given

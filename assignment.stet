@@ -1,7 +1,7 @@
 // A choice of centers, with each item's nearest and second-nearest one. Knowing both is what lets
 // one pass over the items price a candidate against every center that it could replace.
 
-import ./dataset { Dataset }
+import ./dataset { Dataset, ceiling, longest, stays_in_range }
 
 // A center, by its position in the list of centers, and an item's distance to it.
 pub data Link { slot: Int, distance: Int }
@@ -56,12 +56,18 @@ pub fn Assignment.totals_with(self, dataset: Dataset, candidate: Int) -> List<In
     result[slot] == dataset.total(@centers.with_item_at(slot, candidate))
   }
 
+  claim never panics
+
   // `shared` is the total if no center left. A slot's extra is what its items lose if that one
   // does.
   var shared = 0, extras = List.filled(@centers.size, 0)
   for item, distance in dataset.to[candidate] {
     invariant every slot in 0..@centers.size {
       shared + extras[slot] == dataset.total_before(item, @centers.with_item_at(slot, candidate))
+    }
+
+    invariant shared >= 0 and every extra in extras {
+      extra >= 0 and shared + extra <= ceiling(dataset.weights, item)
     }
 
     nearest = @nearest[item]
@@ -75,6 +81,8 @@ pub fn Assignment.totals_with(self, dataset: Dataset, candidate: Int) -> List<In
       reach_after_swap(dataset, @centers, item, nearest, slot, candidate)
     }
 
+    proof stays_in_range(dataset.weights, item, if_kept)
+    proof stays_in_range(dataset.weights, item, if_removed)
     shared += weight * if_kept
     extras[nearest.first.slot] += weight * (if_removed - if_kept)
   }
@@ -103,6 +111,9 @@ fn Nearest.with_link(self, link: Link) -> Nearest {
 }
 
 fn add_up(dataset: Dataset, nearest: [Nearest]) -> Int {
+  proved require nearest.size == dataset.size()
+  proved require every one in nearest { 0 <= one.first.distance <= longest(dataset.weights) }
+  claim never panics
   claim every centers: List<Int> {
     if are_right(nearest, dataset, centers) { result == dataset.total(centers) }
   }
@@ -113,6 +124,9 @@ fn add_up(dataset: Dataset, nearest: [Nearest]) -> Int {
       if are_right(nearest, dataset, centers) { total == dataset.total_before(item, centers) }
     }
 
+    invariant 0 <= total <= ceiling(dataset.weights, item)
+
+    proof stays_in_range(dataset.weights, item, nearest[item].first.distance)
     total += weight * nearest[item].first.distance
   }
 

@@ -8,6 +8,9 @@ import ./problem { Problem }
 pub type Dataset { pub readonly to: List<List<Int>>, pub readonly weights: List<Int> }
   claim @weights.size > 0 and is_table(@to, @weights.size) and @to.size == @weights.size
   claim every weight in @weights { weight >= 0 }
+  // This is why no total overflows.
+  claim 0 < @weights.sum() <= Int.max_value()
+  claim every column in @to { all_fit(column, @weights) }
 
 // Calls `distance` for each pair of items, and checks its answers and the weights. If it's
 // symmetric, each pair is measured in just one direction.
@@ -94,6 +97,31 @@ spec fn is_table(to: [List<Int>], size: Int) -> Bool {
   to.size <= size and every center, column in to {
     column.size == size and column[center] == 0 and every length in column { length >= 0 }
   }
+}
+
+// The longest distance that's allowed with these weights.
+pub spec fn longest(weights: [Int]) -> Int {
+  if weights.sum() > 0 { Int.max_value() / weights.sum() } else { 0 }
+}
+
+pub spec fn all_fit(lengths: [Int], weights: [Int]) -> Bool {
+  every length in lengths { 0 <= length <= longest(weights) }
+}
+
+// The most that the items before `end` can add to a total.
+pub spec fn ceiling(weights: [Int], end: Int) -> Int {
+  if 0 <= end <= weights.size { weights[..end].sum() * longest(weights) } else { 0 }
+}
+
+// Adding one more item's weighted distance keeps a total under its ceiling, and so within an Int.
+pub proof fn stays_in_range(weights: [Int], item: Int, length: Int) {
+  require every weight in weights { weight >= 0 }
+  require 0 <= item < weights.size and 0 <= length <= longest(weights)
+  claim 0 <= weights[item] * length <= ceiling(weights, item + 1) - ceiling(weights, item)
+  claim 0 <= ceiling(weights, item) and ceiling(weights, item + 1) <= Int.max_value()
+
+  prove weights[..item + 1].sum() == weights[..item].sum() + weights[item]
+  prove weights[..item + 1].sum() <= weights.sum()
 }
 
 // The claims are written in the terms below, which are never compiled.

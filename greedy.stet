@@ -2,24 +2,32 @@
 // total most (PAM's BUILD). The first k picks are the start for k groups, so one run serves a whole
 // range of counts.
 
-import ./dataset { Dataset }
+import ./dataset { Dataset, all_fit, ceiling, stays_in_range }
 
 // Returns `count` different items, beginning with the fixed ones. A tie goes to the earlier item.
 pub fn pick_centers(dataset: Dataset, fixed: [Int], count: Int) -> List<Int> {
   proved require fixed.is_empty() or dataset.can_center_on(fixed)
-  proved require 1 <= count and fixed.size <= count
+  proved require 1 <= count and fixed.size <= count <= dataset.size()
+  claim never panics
   claim dataset.can_center_on(result) and result.size == count
   claim every slot in 0..fixed.size { result[slot] == fixed[slot] }
 
   var centers = copy fixed, reach = List.filled(dataset.size(), Int.max_value())
   if centers.is_empty() { centers.push(most_central(dataset)) }
-  for center in centers { shorten(edit reach, dataset.to[center]) }
+  for at, center in centers {
+    invariant reach.size == dataset.size() and every length in reach { length >= 0 }
+    invariant at == 0 or all_fit(reach, dataset.weights)
+
+    shorten(edit reach, dataset.to[center])
+  }
 
   // An item's gain can only shrink as centers are added, so the last one that was worked out is a
   // ceiling on it. That spares most items from being looked at again.
   var ceilings = List.filled(dataset.size(), Int.max_value())
   while centers.size < count {
     decreases count - centers.size
+    invariant reach.size == dataset.size() and all_fit(reach, dataset.weights)
+    invariant ceilings.size == dataset.size() and every most in ceilings { most >= 0 }
 
     center = best_addition(dataset, centers, reach, edit ceilings)
     centers.push(center)
@@ -30,6 +38,9 @@ pub fn pick_centers(dataset: Dataset, fixed: [Int], count: Int) -> List<Int> {
 }
 
 fn shorten(edit reach: [Int], distances: [Int]) {
+  proved require reach.size == distances.size
+  claim every item, length in reach { length == min((old reach)[item], distances[item]) }
+
   for item, distance in distances { reach[item] = min(reach[item], distance) }
 }
 
@@ -39,7 +50,13 @@ fn most_central(dataset: Dataset) -> Int {
   var best = 0, lowest = Int.max_value()
   for center, column in dataset.to {
     var total = 0
-    for item, distance in column { total += dataset.weights[item] * distance }
+    for item, distance in column {
+      invariant 0 <= total <= ceiling(dataset.weights, item)
+
+      proof stays_in_range(dataset.weights, item, distance)
+      total += dataset.weights[item] * distance
+    }
+
     if total < lowest { (best, lowest) = (center, total) }
   }
 
@@ -49,13 +66,30 @@ fn most_central(dataset: Dataset) -> Int {
 // Returns the item that would gain most as another center. `reach` has each item's distance to the
 // nearest of those so far.
 fn best_addition(dataset: Dataset, centers: [Int], reach: [Int], edit ceilings: [Int]) -> Int {
+  proved require centers.size < dataset.size()
+  proved require reach.size == dataset.size() and all_fit(reach, dataset.weights)
+  proved require ceilings.size == dataset.size() and every most in ceilings { most >= 0 }
   claim 0 <= result < dataset.size() and not centers.has(result)
+  claim every most in ceilings { most >= 0 }
+  claim never panics
 
   var best: Int? = none, best_gain = -1
   for candidate in 0..dataset.size() {
+    invariant every most in ceilings { most >= 0 }
+    invariant if best is none {
+      best_gain == -1 and every done in 0..candidate { centers.has(done) }
+    }
+
     if ceilings[candidate] <= best_gain or centers.has(candidate) { continue }
     ceilings[candidate] = gain(dataset, reach, candidate)
     if ceilings[candidate] > best_gain { (best, best_gain) = (candidate, ceilings[candidate]) }
+  }
+
+  // There are more items than centers, so one of them is free.
+  prove best is not none by {
+    if best is none {
+      pigeonhole(range_list(0, dataset.size()), item => item, centers)
+    }
   }
 
   best else panic("there are fewer centers than items")
@@ -63,8 +97,16 @@ fn best_addition(dataset: Dataset, centers: [Int], reach: [Int], edit ceilings: 
 
 // How much the total would fall if `candidate` were a center too.
 fn gain(dataset: Dataset, reach: [Int], candidate: Int) -> Int {
+  proved require reach.size == dataset.size() and all_fit(reach, dataset.weights)
+  proved require 0 <= candidate < dataset.size()
+  claim result >= 0
+  claim never panics
+
   var saved = 0
   for item, distance in dataset.to[candidate] {
+    invariant 0 <= saved <= ceiling(dataset.weights, item)
+
+    proof stays_in_range(dataset.weights, item, max(reach[item] - distance, 0))
     saved += dataset.weights[item] * max(reach[item] - distance, 0)
   }
 

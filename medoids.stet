@@ -105,7 +105,7 @@ fn check_counts(fewest: Int, most: Int, least: Int, greatest: Int) fails Problem
 
 fn survey(measured: Dataset, fewest: Int, most: Int, options: Options) -> Survey {
   proved require are_different_items(options.fixed, measured.size())
-  proved require max(options.fixed.size, 1) <= fewest <= most
+  proved require max(options.fixed.size, 1) <= fewest <= most <= measured.size()
   proved require (options.max_swaps else 0) >= 0
   claim result.keeps_rules(measured, fewest, most, options)
 

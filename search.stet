@@ -25,6 +25,7 @@ pub fn improve(dataset: Dataset, start: [Int], fixed_count: Size, max_swaps: Int
   claim result.converged or max_swaps == result.swaps.size
   claim if max_swaps is some(limit) { result.swaps.size <= limit }
   claim terminates
+  claim never panics
 
   var assignment = Assignment(dataset, start), swaps = List<Swap>()
   var queue = scrambled(dataset.size())

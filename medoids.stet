@@ -108,6 +108,7 @@ fn survey(measured: Dataset, fewest: Int, most: Int, options: Options) -> Survey
   proved require max(options.fixed.size, 1) <= fewest <= most <= measured.size()
   proved require (options.max_swaps else 0) >= 0
   claim result.keeps_rules(measured, fewest, most, options)
+  claim never panics
 
   picks = greedy.pick_centers(measured, options.fixed, most)
   var tried = List<Clustering>()
@@ -179,6 +180,7 @@ fn homes(assigned: Assignment) -> List<Int> {
 }
 
 fn gather(centers: [Int], group_of: [Int]) -> List<Group> {
+  proved require every slot in group_of { 0 <= slot < centers.size }
   claim result.size == centers.size
   claim every slot, group in result {
     group.representative == centers[slot] and group.holds_just(group_of, slot, group_of.size)

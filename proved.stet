@@ -70,6 +70,9 @@ data NoRoute {}
 pub fn cluster_with_gaps(rows: [List<Int?>], fewest: Int, most: Int, options: Options) -> Survey {
   require every row in rows { row.size == rows.size }
 
+  // No input makes it crash. This can't be claimed of `cluster`, since a caller's `distance` might.
+  claim never panics
+
   // No answer rests on a distance that failed, or that makes no sense.
   claim if succeeds and not options.is_symmetric {
     every from, row in rows {

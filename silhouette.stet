@@ -2,11 +2,15 @@
 // Every mean is by weight, and leaves out the item that's being scored. Counting it as several
 // copies would give a heavy item a perfect score for being alone, and so favor too many groups.
 
-import ./dataset { Dataset }
+import ./dataset { Dataset, ceiling, stays_in_range }
 
 // Returns each item's score, from -1 to 1. `group_of` gives each item a number below `group_count`.
 pub fn scores(dataset: Dataset, group_of: [Int], group_count: Int) -> List<F64> {
-  weights = lowest_terms(dataset.weights)
+  proved require group_of.size == dataset.size()
+  claim result.size == dataset.size()
+  claim never panics
+
+  weights = lowest_terms(dataset)
 
   // Each item's mean distance to the rest of its own group, and its lowest to another group.
   var home = List<F64?>.filled(dataset.size(), none), away = List<F64?>.filled(dataset.size(), none)
@@ -28,7 +32,10 @@ pub fn scores(dataset: Dataset, group_of: [Int], group_count: Int) -> List<F64> 
 
 // Returns the mean of the items' scores, by weight.
 pub fn overall(dataset: Dataset, item_scores: [F64]) -> F64 {
-  weights = lowest_terms(dataset.weights)
+  proved require item_scores.size == dataset.size()
+  claim never panics
+
+  weights = lowest_terms(dataset)
   var sum = 0.0
   for item, weight in weights { sum += F64(weight) * item_scores[item] }
 
@@ -38,21 +45,50 @@ pub fn overall(dataset: Dataset, item_scores: [F64]) -> F64 {
 
 // Divides out the weights' common factor. Otherwise weights in the same ratios would round
 // differently, which is enough to break a tie between counts.
-fn lowest_terms(weights: [Int]) -> List<Int> {
+fn lowest_terms(dataset: Dataset) -> List<Int> {
+  claim are_scaled_down(result, dataset)
+  claim never panics
+
   var factor = 0
-  for weight in weights { factor = factor.gcd(weight) }
-  weights.map(weight => weight / factor)
+  for item, weight in dataset.weights {
+    invariant factor >= 0 and (factor == 0) == (dataset.weights[..item].sum() == 0)
+
+    factor = factor.gcd(weight)
+  }
+
+  dataset.weights.map(weight => weight / factor)
+}
+
+spec fn are_scaled_down(weights: [Int], dataset: Dataset) -> Bool {
+  weights.size == dataset.size()
+    and every item, weight in weights { 0 <= weight <= dataset.weights[item] }
 }
 
 // A group's weight, and for every item, the weighted sum of its distances to the group's members.
 type Sums { weight: Int, distances: List<Int> }
 
 fn add_up(dataset: Dataset, weights: [Int], group_of: [Int], group: Int) -> Sums {
+  proved require are_scaled_down(weights, dataset) and group_of.size == dataset.size()
+  claim result.weight >= 0 and result.distances.size == dataset.size()
+  claim every sum in result.distances { sum >= 0 }
+  claim never panics
+
   var group_weight = 0, distances = List.filled(dataset.size(), 0)
   for member, weight in weights {
+    invariant 0 <= group_weight <= dataset.weights[..member].sum()
+    invariant every sum in distances { 0 <= sum <= ceiling(dataset.weights, member) }
+
+    proof stays_in_range(dataset.weights, member, 0)
     if group_of[member] != group { continue }
     group_weight += weight
-    for item, distance in dataset.to[member] { distances[item] += weight * distance }
+    for item, distance in dataset.to[member] {
+      invariant every at, sum in distances {
+        0 <= sum <= ceiling(dataset.weights, if at < item { member + 1 } else { member })
+      }
+
+      proof stays_in_range(dataset.weights, member, distance)
+      distances[item] += weight * distance
+    }
   }
 
   Sums { weight: group_weight, distances }

@@ -122,9 +122,10 @@ fn survey(measured: Dataset, fewest: Int, most: Int, options: Options) -> Survey
 }
 
 fn find_best(tried: [Clustering]) -> Int {
-  proved require tried.size > 0
+  proved require tried.size > 0 and every one in tried { -1.0 <= one.silhouette <= 1.0 }
   claim 0 <= result < tried.size
-  claim every other in tried { not other.silhouette > tried[result].silhouette }
+  claim every other in tried { other.silhouette <= tried[result].silhouette }
+  claim every earlier in 0..result { tried[earlier].silhouette < tried[result].silhouette }
 
   var best = 0
   for at, clustering in tried {

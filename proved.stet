@@ -82,6 +82,14 @@ pub fn cluster_with_gaps(rows: [List<Int?>], fewest: Int, most: Int, options: Op
     }
   }
 
+  // No score is a NaN or out of range, and the recommended count's is as high as any.
+  claim if succeeds {
+    every one in result.tried {
+      -1.0 <= one.silhouette <= result.best.silhouette <= 1.0
+        and every item in 0..rows.size { -1.0 <= one.item_silhouettes[item] <= 1.0 }
+    }
+  }
+
   // An everyday call is never refused.
   spec is_everyday = 1 <= fewest <= most <= rows.size <= 1_000_000 and every from, row in rows {
     every to, entry in row {

@@ -27,7 +27,7 @@ spec fn Options.gives_weights(self, weights: [Int]) -> Bool {
   }
 }
 
-// There's a sound clustering for each count, and none scores higher than the best.
+// There's a sound clustering for each count, and the best is the first with the highest score.
 spec fn Survey.keeps_rules(
   self,
   measured: Dataset,
@@ -38,7 +38,10 @@ spec fn Survey.keeps_rules(
   @tried.size == most - fewest + 1
     and (every at, one in @tried { one.keeps_rules(measured, fewest + at, options) })
     and (any one in @tried { identical(one, @best) })
-    and every one in @tried { not one.silhouette > @best.silhouette }
+    and (every one in @tried { one.silhouette <= @best.silhouette })
+    and every one in @tried {
+      if one.groups.size < @best.groups.size { one.silhouette < @best.silhouette }
+    }
 }
 
 spec fn Clustering.keeps_rules(self, measured: Dataset, count: Int, options: Options) -> Bool {
@@ -56,6 +59,9 @@ spec fn Clustering.keeps_rules(self, measured: Dataset, count: Int, options: Opt
     and @swaps.size <= (options.max_swaps else @swaps.size)
     and @converged == measured.is_settled(centers, options.fixed.size)
     and (@converged or options.max_swaps == @swaps.size)
+    and @item_silhouettes.size == measured.size()
+    and (every score in @item_silhouettes { -1.0 <= score <= 1.0 })
+    and -1.0 <= @silhouette <= 1.0
 }
 
 // Each item is in one group, which `group_of` names, and each representative is in its own.

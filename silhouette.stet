@@ -7,7 +7,7 @@ import ./dataset { Dataset, ceiling, stays_in_range }
 // Returns each item's score, from -1 to 1. `group_of` gives each item a number below `group_count`.
 pub fn scores(dataset: Dataset, group_of: [Int], group_count: Int) -> List<F64> {
   proved require group_of.size == dataset.size()
-  claim result.size == dataset.size()
+  claim result.size == dataset.size() and every one in result { -1.0 <= one <= 1.0 }
   claim never panics
 
   weights = lowest_terms(dataset)
@@ -15,13 +15,17 @@ pub fn scores(dataset: Dataset, group_of: [Int], group_count: Int) -> List<F64> 
   // Each item's mean distance to the rest of its own group, and its lowest to another group.
   var home = List<F64?>.filled(dataset.size(), none), away = List<F64?>.filled(dataset.size(), none)
   for group in 0..group_count {
+    invariant (every mean in home { is_mean(mean) }) and every mean in away { is_mean(mean) }
+
     Sums { weight, distances } = add_up(dataset, weights, group_of, group)
     for item, sum in distances {
+      invariant (every mean in home { is_mean(mean) }) and every mean in away { is_mean(mean) }
+
       if group_of[item] == group {
         others = weight - weights[item]
-        if others > 0 { home[item] = F64(sum) / F64(others) }
+        if others > 0 { home[item] = mean_of(sum, others) }
       } else if weight > 0 {
-        mean = F64(sum) / F64(weight)
+        mean = mean_of(sum, weight)
         away[item] = min(mean, away[item] else mean)
       }
     }
@@ -33,30 +37,49 @@ pub fn scores(dataset: Dataset, group_of: [Int], group_count: Int) -> List<F64> 
 // Returns the mean of the items' scores, by weight.
 pub fn overall(dataset: Dataset, item_scores: [F64]) -> F64 {
   proved require item_scores.size == dataset.size()
+  proved require every one in item_scores { -1.0 <= one <= 1.0 }
+  claim -1.0 <= result <= 1.0
   claim never panics
 
   weights = lowest_terms(dataset)
-  var sum = 0.0
-  for item, weight in weights { sum += F64(weight) * item_scores[item] }
 
-  // The weights are added up as floats too, so that rounding can't take the mean past 1 or -1.
-  sum / weights.sum(weight => F64(weight))
+  // Rounding can't take the mean past 1 or -1, since each of the two sums stays within the total
+  // weight, which is added up as a float too.
+  var above = 0.0, below = 0.0, total_weight = 0.0
+  for item, weight in weights {
+    invariant 0.0 <= above <= total_weight and 0.0 <= below <= total_weight
+    invariant total_weight <= 1e40
+    invariant total_weight >= 1.0 or every done in 0..item { weights[done] == 0 }
+
+    above += F64(weight) * max(item_scores[item], 0.0)
+    below += F64(weight) * max(-item_scores[item], 0.0)
+    total_weight += F64(weight)
+  }
+
+  prove -total_weight <= above - below <= total_weight
+  (above - below) / total_weight
 }
 
 // Divides out the weights' common factor. Otherwise weights in the same ratios would round
 // differently, which is enough to break a tie between counts.
 fn lowest_terms(dataset: Dataset) -> List<Int> {
-  claim are_scaled_down(result, dataset)
+  claim are_scaled_down(result, dataset) and not every weight in result { weight == 0 }
   claim never panics
 
   var factor = 0
   for item, weight in dataset.weights {
     invariant factor >= 0 and (factor == 0) == (dataset.weights[..item].sum() == 0)
+    invariant factor == 0 or any done in 0..item { factor <= dataset.weights[done] }
 
     factor = factor.gcd(weight)
   }
 
-  dataset.weights.map(weight => weight / factor)
+  weights = dataset.weights.map(weight => weight / factor)
+  prove every item, weight in weights {
+    if factor <= dataset.weights[item] { weight > 0 }
+  }
+
+  weights
 }
 
 spec fn are_scaled_down(weights: [Int], dataset: Dataset) -> Bool {
@@ -94,9 +117,27 @@ fn add_up(dataset: Dataset, weights: [Int], group_of: [Int], group: Int) -> Sums
   Sums { weight: group_weight, distances }
 }
 
+fn mean_of(sum: Int, weight: Int) -> F64 {
+  proved require sum >= 0 and weight > 0
+  claim is_mean(result)
+
+  F64(sum) / F64(weight)
+}
+
 // By convention, an item scores 0 if it's alone in its group or there's no other group.
 fn score(home: F64?, away: F64?) -> F64 {
+  proved require is_mean(home) and is_mean(away)
+  claim -1.0 <= result <= 1.0
+
   own = home else return 0.0
   other = away else return 0.0
+  prove other - own <= other
+  prove other - own >= -own
+  prove -max(own, other) <= other - own <= max(own, other)
   if own == other { 0.0 } else { (other - own) / max(own, other) }
+}
+
+// A mean of whole numbers, by whole weights, is either 0 or well clear of it.
+spec fn is_mean(mean: F64?) -> Bool {
+  if mean is some(value) { value == 0.0 or 1e-20 <= value <= 1e20 } else { true }
 }

@@ -2,24 +2,33 @@
 // Every mean is by weight, and leaves out the item that's being scored. Counting it as several
 // copies would give a heavy item a perfect score for being alone, and so favor too many groups.
 
+part silhouette_rules, proofs/silhouette
+
 import ./dataset { Dataset, ceiling, stays_in_range }
 
 // Returns each item's score, from -1 to 1. `group_of` gives each item a number below `group_count`.
 pub fn scores(dataset: Dataset, group_of: [Int], group_count: Int) -> List<F64> {
   proved require group_of.size == dataset.size()
+  proved require every group in group_of { 0 <= group < group_count }
   claim result.size == dataset.size() and every one in result { -1.0 <= one <= 1.0 }
+  claim are_silhouettes(result, dataset, group_of, group_count)
   claim never panics
 
   weights = lowest_terms(dataset)
+  spec split = Split { dataset, weights, group_of }
 
   // Each item's mean distance to the rest of its own group, and its lowest to another group.
   var home = List<F64?>.filled(dataset.size(), none), away = List<F64?>.filled(dataset.size(), none)
   for group in 0..group_count {
     invariant (every mean in home { is_mean(mean) }) and every mean in away { is_mean(mean) }
+    invariant every at in 0..dataset.size() { split.has_means(at, group, home[at], away[at]) }
 
     Sums { weight, distances } = add_up(dataset, weights, group_of, group)
     for item, sum in distances {
       invariant (every mean in home { is_mean(mean) }) and every mean in away { is_mean(mean) }
+      invariant every at in 0..dataset.size() {
+        split.has_means(at, if at < item { group + 1 } else { group }, home[at], away[at])
+      }
 
       if group_of[item] == group {
         others = weight - weights[item]
@@ -31,7 +40,9 @@ pub fn scores(dataset: Dataset, group_of: [Int], group_count: Int) -> List<F64> 
     }
   }
 
-  List.filled_by(dataset.size(), item => score(home[item], away[item]))
+  found = List.filled_by(dataset.size(), item => score(home[item], away[item]))
+  prove split.has_scores(found, group_count)
+  found
 }
 
 // Returns the mean of the items' scores, by weight.
@@ -63,6 +74,7 @@ pub fn overall(dataset: Dataset, item_scores: [F64]) -> F64 {
 // Divides out the weights' common factor. Otherwise weights in the same ratios would round
 // differently, which is enough to break a tie between counts.
 fn lowest_terms(dataset: Dataset) -> List<Int> {
+  claim are_in_proportion(result, dataset.weights)
   claim are_scaled_down(result, dataset) and not every weight in result { weight == 0 }
   claim never panics
 
@@ -71,7 +83,13 @@ fn lowest_terms(dataset: Dataset) -> List<Int> {
     invariant factor >= 0 and (factor == 0) == (dataset.weights[..item].sum() == 0)
     invariant factor == 0 or any done in 0..item { factor <= dataset.weights[done] }
 
+    invariant every done in 0..item { divides(factor, dataset.weights[done]) }
+
+    spec before = factor
     factor = factor.gcd(weight)
+    prove every done in 0..item { divides(factor, dataset.weights[done]) } by {
+      divides_in_turn(factor, before, dataset.weights[done])
+    }
   }
 
   weights = dataset.weights.map(weight => weight / factor)
@@ -79,12 +97,8 @@ fn lowest_terms(dataset: Dataset) -> List<Int> {
     if factor <= dataset.weights[item] { weight > 0 }
   }
 
+  prove every item, weight in weights { weight * factor == dataset.weights[item] }
   weights
-}
-
-spec fn are_scaled_down(weights: [Int], dataset: Dataset) -> Bool {
-  weights.size == dataset.size()
-    and every item, weight in weights { 0 <= weight <= dataset.weights[item] }
 }
 
 // A group's weight, and for every item, the weighted sum of its distances to the group's members.
@@ -93,13 +107,19 @@ type Sums { weight: Int, distances: List<Int> }
 fn add_up(dataset: Dataset, weights: [Int], group_of: [Int], group: Int) -> Sums {
   proved require are_scaled_down(weights, dataset) and group_of.size == dataset.size()
   claim result.weight >= 0 and result.distances.size == dataset.size()
+  spec split = Split { dataset, weights, group_of }
   claim every sum in result.distances { sum >= 0 }
+  claim every item, sum in result.distances {
+    split.has_sums(item, group, weights.size, result.weight, sum)
+  }
+
   claim never panics
 
   var group_weight = 0, distances = List.filled(dataset.size(), 0)
   for member, weight in weights {
     invariant 0 <= group_weight <= dataset.weights[..member].sum()
     invariant every sum in distances { 0 <= sum <= ceiling(dataset.weights, member) }
+    invariant every at, sum in distances { split.has_sums(at, group, member, group_weight, sum) }
 
     proof stays_in_range(dataset.weights, member, 0)
     if group_of[member] != group { continue }
@@ -107,6 +127,10 @@ fn add_up(dataset: Dataset, weights: [Int], group_of: [Int], group: Int) -> Sums
     for item, distance in dataset.to[member] {
       invariant every at, sum in distances {
         0 <= sum <= ceiling(dataset.weights, if at < item { member + 1 } else { member })
+      }
+
+      invariant every at, sum in distances {
+        sum == split.distance_to(at, group, if at < item { member + 1 } else { member })
       }
 
       proof stays_in_range(dataset.weights, member, distance)
@@ -135,9 +159,4 @@ fn score(home: F64?, away: F64?) -> F64 {
   prove other - own >= -own
   prove -max(own, other) <= other - own <= max(own, other)
   if own == other { 0.0 } else { (other - own) / max(own, other) }
-}
-
-// A mean of whole numbers, by whole weights, is either 0 or well clear of it.
-spec fn is_mean(mean: F64?) -> Bool {
-  if mean is some(value) { value == 0.0 or 1e-20 <= value <= 1e20 } else { true }
 }

@@ -1,0 +1,77 @@
+// What an item's silhouette is, in the README's words. These definitions are never compiled.
+
+part of silhouette
+
+// Whether these are the items' scores, by weights that are in the same ratios as the caller's.
+pub spec fn are_silhouettes(
+  found: [F64],
+  dataset: Dataset,
+  group_of: [Int],
+  group_count: Int,
+) -> Bool {
+  any weights: List<Int> {
+    are_in_proportion(weights, dataset.weights)
+      and Split { dataset, weights, group_of }.has_scores(found, group_count)
+  }
+}
+
+spec fn are_in_proportion(weights: [Int], given: [Int]) -> Bool {
+  weights.size == given.size and any factor: Int {
+    factor > 0 and every item, weight in weights { weight * factor == given[item] }
+  }
+}
+
+spec data Split { dataset: Dataset, weights: List<Int>, group_of: List<Int> }
+
+spec fn Split.has_scores(self, found: [F64], group_count: Int) -> Bool {
+  every item, one in found { identical(one, @silhouette(item, group_count)) }
+}
+
+spec fn Split.silhouette(self, item: Int, group_count: Int) -> F64 {
+  home = @mean_to(item, @group(item)) else return 0.0
+  away = @away(item, group_count) else return 0.0
+  if home == away { 0.0 } else { (away - home) / max(home, away) }
+}
+
+// The item's lowest mean distance to one of the other groups before `end`, if any has weight.
+spec fn Split.away(self, item: Int, end: Int) -> F64? {
+  if end <= 0 { return none }
+  earlier = @away(item, end - 1)
+  if end - 1 == @group(item) { return earlier }
+  mean = @mean_to(item, end - 1) else return earlier
+  min(mean, earlier else mean)
+}
+
+// The item's mean distance to a group's members other than itself, if they have any weight.
+spec fn Split.mean_to(self, item: Int, group: Int) -> F64? {
+  weight = @weight_of(item, group, @weights.size)
+  sum = @distance_to(item, group, @weights.size)
+
+  // Only an Int converts to a float. `add_up` proves that both of these always are one.
+  if 0 < weight <= Int.max_value() and 0 <= sum <= Int.max_value() {
+    F64(sum) / F64(weight)
+  } else {
+    none
+  }
+}
+
+// The weight of the group's members before `end`, other than `item`.
+spec fn Split.weight_of(self, item: Int, group: Int, end: Int) -> Int {
+  if end <= 0 { return 0 }
+  @weight_of(item, group, end - 1) + @share(item, group, end - 1)
+}
+
+// The weighted sum of the item's distances to those members.
+spec fn Split.distance_to(self, item: Int, group: Int, end: Int) -> Int {
+  if end <= 0 { return 0 }
+  @distance_to(item, group, end - 1)
+    + @share(item, group, end - 1) * @dataset.distance(item, end - 1)
+}
+
+// How much `other` counts in the item's mean distance to a group.
+spec fn Split.share(self, item: Int, group: Int, other: Int) -> Int {
+  if other != item and @group(other) == group { @weight(other) } else { 0 }
+}
+
+spec fn Split.weight(self, item: Int) -> Int { @weights.get(item) else 0 }
+spec fn Split.group(self, item: Int) -> Int { @group_of.get(item) else -1 }

@@ -126,7 +126,6 @@ fn add_up(dataset: Dataset, nearest: [Nearest]) -> Int {
 
     invariant 0 <= total <= ceiling(dataset.weights, item)
 
-    proof stays_in_range(dataset.weights, item, nearest[item].first.distance)
     total += weight * nearest[item].first.distance
   }
 

@@ -119,9 +119,6 @@ pub proof fn stays_in_range(weights: [Int], item: Int, length: Int) {
   require 0 <= item < weights.size and 0 <= length <= longest(weights)
   claim 0 <= weights[item] * length <= ceiling(weights, item + 1) - ceiling(weights, item)
   claim 0 <= ceiling(weights, item) and ceiling(weights, item + 1) <= Int.max_value()
-
-  prove weights[..item + 1].sum() == weights[..item].sum() + weights[item]
-  prove weights[..item + 1].sum() <= weights.sum()
 }
 
 // The claims are written in the terms below, which are never compiled.

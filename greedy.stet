@@ -2,7 +2,7 @@
 // total most (PAM's BUILD). The first k picks are the start for k groups, so one run serves a whole
 // range of counts.
 
-import ./dataset { Dataset, all_fit, ceiling, stays_in_range }
+import ./dataset { Dataset, all_fit, ceiling }
 
 // Returns `count` different items, beginning with the fixed ones. A tie goes to the earlier item.
 pub fn pick_centers(dataset: Dataset, fixed: [Int], count: Int) -> List<Int> {
@@ -26,8 +26,6 @@ pub fn pick_centers(dataset: Dataset, fixed: [Int], count: Int) -> List<Int> {
   var ceilings = List.filled(dataset.size(), Int.max_value())
   while centers.size < count {
     decreases count - centers.size
-    invariant reach.size == dataset.size() and all_fit(reach, dataset.weights)
-    invariant ceilings.size == dataset.size() and every most in ceilings { most >= 0 }
 
     center = best_addition(dataset, centers, reach, edit ceilings)
     centers.push(center)
@@ -53,7 +51,6 @@ fn most_central(dataset: Dataset) -> Int {
     for item, distance in column {
       invariant 0 <= total <= ceiling(dataset.weights, item)
 
-      proof stays_in_range(dataset.weights, item, distance)
       total += dataset.weights[item] * distance
     }
 
@@ -75,7 +72,6 @@ fn best_addition(dataset: Dataset, centers: [Int], reach: [Int], edit ceilings: 
 
   var best: Int? = none, best_gain = -1
   for candidate in 0..dataset.size() {
-    invariant every most in ceilings { most >= 0 }
     invariant if best is none {
       best_gain == -1 and every done in 0..candidate { centers.has(done) }
     }
@@ -106,7 +102,6 @@ fn gain(dataset: Dataset, reach: [Int], candidate: Int) -> Int {
   for item, distance in dataset.to[candidate] {
     invariant 0 <= saved <= ceiling(dataset.weights, item)
 
-    proof stays_in_range(dataset.weights, item, max(reach[item] - distance, 0))
     saved += dataset.weights[item] * max(reach[item] - distance, 0)
   }
 

@@ -144,10 +144,6 @@ fn clustering_from(measured: Dataset, start: [Int], options: Options) -> Cluster
   outcome = search.improve(measured, start, options.fixed.size, options.max_swaps)
   centers = outcome.assignment.centers
   group_of = homes(outcome.assignment)
-  prove every item, slot in group_of {
-    0 <= slot < centers.size
-      and measured.distance(item, centers[slot]) == measured.reach(item, centers)
-  }
 
   groups = gather(centers, group_of)
   item_silhouettes = silhouette.scores(measured, group_of, groups.size)

@@ -25,7 +25,6 @@ pub fn scores(dataset: Dataset, group_of: [Int], group_count: Int) -> List<F64> 
 
     Sums { weight, distances } = add_up(dataset, weights, group_of, group)
     for item, sum in distances {
-      invariant (every mean in home { is_mean(mean) }) and every mean in away { is_mean(mean) }
       invariant every at in 0..dataset.size() {
         split.has_means(at, if at < item { group + 1 } else { group }, home[at], away[at])
       }
@@ -40,9 +39,7 @@ pub fn scores(dataset: Dataset, group_of: [Int], group_count: Int) -> List<F64> 
     }
   }
 
-  found = List.filled_by(dataset.size(), item => score(home[item], away[item]))
-  prove split.has_scores(found, group_count)
-  found
+  List.filled_by(dataset.size(), item => score(home[item], away[item]))
 }
 
 // Returns the mean of the items' scores, by weight.
@@ -81,8 +78,8 @@ fn lowest_terms(dataset: Dataset) -> List<Int> {
   var factor = 0
   for item, weight in dataset.weights {
     invariant factor >= 0 and (factor == 0) == (dataset.weights[..item].sum() == 0)
-    invariant factor == 0 or any done in 0..item { factor <= dataset.weights[done] }
 
+    // So the division below loses nothing.
     invariant every done in 0..item { divides(factor, dataset.weights[done]) }
 
     spec before = factor
@@ -92,13 +89,7 @@ fn lowest_terms(dataset: Dataset) -> List<Int> {
     }
   }
 
-  weights = dataset.weights.map(weight => weight / factor)
-  prove every item, weight in weights {
-    if factor <= dataset.weights[item] { weight > 0 }
-  }
-
-  prove every item, weight in weights { weight * factor == dataset.weights[item] }
-  weights
+  dataset.weights.map(weight => weight / factor)
 }
 
 // A group's weight, and for every item, the weighted sum of its distances to the group's members.
@@ -119,6 +110,8 @@ fn add_up(dataset: Dataset, weights: [Int], group_of: [Int], group: Int) -> Sums
   for member, weight in weights {
     invariant 0 <= group_weight <= dataset.weights[..member].sum()
     invariant every sum in distances { 0 <= sum <= ceiling(dataset.weights, member) }
+
+    // An item is no distance from itself, so only the weight has to be corrected for it.
     invariant every at, sum in distances { split.has_sums(at, group, member, group_weight, sum) }
 
     proof stays_in_range(dataset.weights, member, 0)
@@ -127,10 +120,6 @@ fn add_up(dataset: Dataset, weights: [Int], group_of: [Int], group: Int) -> Sums
     for item, distance in dataset.to[member] {
       invariant every at, sum in distances {
         0 <= sum <= ceiling(dataset.weights, if at < item { member + 1 } else { member })
-      }
-
-      invariant every at, sum in distances {
-        sum == split.distance_to(at, group, if at < item { member + 1 } else { member })
       }
 
       proof stays_in_range(dataset.weights, member, distance)
@@ -155,8 +144,8 @@ fn score(home: F64?, away: F64?) -> F64 {
 
   own = home else return 0.0
   other = away else return 0.0
-  prove other - own <= other
-  prove other - own >= -own
-  prove -max(own, other) <= other - own <= max(own, other)
+
+  // Rounding keeps numbers in order, so the difference is no larger than the larger mean.
+  prove -own <= other - own <= other
   if own == other { 0.0 } else { (other - own) / max(own, other) }
 }

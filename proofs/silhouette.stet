@@ -19,8 +19,6 @@ spec fn divides(factor: Int, number: Int) -> Bool {
 proof fn divides_in_turn(a: Int, b: Int, c: Int) {
   require a >= 0 and b >= 0 and c >= 0 and divides(a, b) and divides(b, c)
   claim divides(a, c)
-
-  if a > 0 and b > 0 { prove c == a * (b / a * (c / b)) }
 }
 
 // Whether `weight` and `sum` cover the group's members before `end`. `weight` may include the

@@ -47,6 +47,7 @@ pub fn overall(dataset: Dataset, item_scores: [F64]) -> F64 {
   proved require item_scores.size == dataset.size()
   proved require every one in item_scores { -1.0 <= one <= 1.0 }
   claim -1.0 <= result <= 1.0
+  claim is_weighted_mean(result, item_scores, dataset.weights)
   claim never panics
 
   weights = lowest_terms(dataset)
@@ -57,6 +58,9 @@ pub fn overall(dataset: Dataset, item_scores: [F64]) -> F64 {
   for item, weight in weights {
     invariant 0.0 <= above <= total_weight and 0.0 <= below <= total_weight
     invariant total_weight <= 1e40
+    invariant identical(above, sum_above(item_scores, weights, item))
+    invariant identical(below, sum_below(item_scores, weights, item))
+    invariant identical(total_weight, sum_of(weights, item))
     invariant total_weight >= 1.0 or every done in 0..item { weights[done] == 0 }
 
     above += F64(weight) * max(item_scores[item], 0.0)

@@ -1,4 +1,4 @@
-// What an item's silhouette is, in the README's words. These definitions are never compiled.
+// What the silhouettes are, in the README's words. These definitions are never compiled.
 
 part of silhouette
 
@@ -75,3 +75,35 @@ spec fn Split.share(self, item: Int, group: Int, other: Int) -> Int {
 
 spec fn Split.weight(self, item: Int) -> Int { @weights.get(item) else 0 }
 spec fn Split.group(self, item: Int) -> Int { @group_of.get(item) else -1 }
+
+// Whether this is the scores' mean, by weights that are in the same ratios as the caller's. Floats
+// round at each step, so this has to say in what order they're added.
+pub spec fn is_weighted_mean(mean: F64, found: [F64], given: [Int]) -> Bool {
+  any weights: List<Int> {
+    are_in_proportion(weights, given) and identical(mean, weighted_mean(found, weights))
+  }
+}
+
+spec fn weighted_mean(found: [F64], weights: [Int]) -> F64 {
+  end = weights.size
+  (sum_above(found, weights, end) - sum_below(found, weights, end)) / sum_of(weights, end)
+}
+
+// How far above 0 the scores before `end` are, in all and by weight.
+spec fn sum_above(found: [F64], weights: [Int], end: Int) -> F64 {
+  if end <= 0 { return 0.0 }
+  sum_above(found, weights, end - 1)
+    + float_at(weights, end - 1) * max(found.get(end - 1) else 0.0, 0.0)
+}
+
+spec fn sum_below(found: [F64], weights: [Int], end: Int) -> F64 {
+  if end <= 0 { return 0.0 }
+  sum_below(found, weights, end - 1)
+    + float_at(weights, end - 1) * max(-(found.get(end - 1) else 0.0), 0.0)
+}
+
+spec fn sum_of(weights: [Int], end: Int) -> F64 {
+  if end <= 0 { 0.0 } else { sum_of(weights, end - 1) + float_at(weights, end - 1) }
+}
+
+spec fn float_at(weights: [Int], item: Int) -> F64 { F64(Int.of(weights.get(item) else 0) else 0) }

@@ -65,14 +65,30 @@ All distances are kept in memory, at 8 bytes for each ordered pair. bench/main.s
 | 20,000 | 2 to 10 | 37 s | 3.1 GB |
 
 ## What's proved
-Whenever `cluster` returns a result, there's one clustering for each count, and in each of them:
+`cluster` returns a result exactly when the input is good, as described above, and `distance` doesn't fail. No input makes the package's own code overflow or panic, and the call always ends if your `distance` does.
+
+A result has one clustering for each count, and in each of them:
 - Every item is in exactly one group, and no other representative is nearer to it than its own.
 - The representatives are different items, and each is in its own group.
-- Every fixed item is a representative.
-- The totals are the true ones for your distances and weights, and each swap lowered the total.
+- Every fixed item is a representative, their groups come first, and no swap removed one.
+- The totals are the true ones for your distances and weights. Each swap replaced a representative with an item that wasn't one, and lowered the total.
+- There are at most `max_swaps` swaps, whether or not it converged.
 - `converged` is true exactly when no single permitted swap would lower the total. Only `max_swaps` can make it false.
+- Each item's silhouette is the formula above, and `silhouette` is their mean by weight. All of them are numbers from -1 to 1, and never NaN.
 
-The call always ends if your `distance` does, and `best` is one of those tried, with none that has a higher `silhouette`. The rules are in rules.stet. They're proved for any table of distances (proved.stet), so they take it that your `distance` gives the same answer each time for the same pair, and that an `is_symmetric` promise is true.
+`best` is one of those tried. None has a higher `silhouette`, and each with fewer groups has a lower one.
+
+The rules are in rules.stet and silhouette_rules.stet. Their proofs stop here:
+- They're proved for any table of distances (proved.stet), so they take it that your `distance` gives the same answer each time for the same pair. If an `is_symmetric` promise is false, they hold of the distances that were measured, and their mirror images.
+- They don't cover a panic in your `distance`, or running out of memory.
+- The silhouettes' formulas are worked out in F64. How far rounding takes them from the exact values isn't proved.
 
 ## What's only tested
-The silhouettes and the greedy start are compared with slow, plain versions, on generated problems with ties, zero weights and one-way distances. Tests also cover how a tie for `best` is broken, that good input is accepted and bad input gets the right `Problem`, and that the largest allowed numbers overflow nothing. Sums and indexes that aren't proved safe are checked at run time.
+- `distance` is called once for each ordered pair, or with `is_symmetric` in just one direction. It isn't called if the counts, options or weights are bad, or again after it has failed.
+- A refusal has the right `Problem`, or your `distance`'s own failure.
+- The start is the greedy one, and the silhouettes are within 1e-12 of the textbook's. Both are compared with slow, plain versions, on generated problems of up to 12 items with ties, small and zero weights, and one-way distances.
+- Multiplying every weight by the same number changes no score or recommendation.
+- A count's clustering doesn't depend on the other counts, and `max_swaps` only cuts the same swaps short.
+- `representatives()` lists the groups' representatives.
+
+Many sums and indexes still have a check at run time, though it's proved that none can fail.

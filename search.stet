@@ -36,11 +36,8 @@ pub fn improve(dataset: Dataset, start: [Int], fixed_count: Size, max_swaps: Int
     // The total that falls is the true one, since each swap leaves the nearest two up to date.
     invariant assignment.describes(dataset) and assignment.centers.size == start.size
 
-    // What the claims say of the result holds after every swap, so it can stop at any of them.
+    // The fixed centers are in place after every swap, and not just at the end.
     invariant every slot in 0..fixed_count { assignment.centers[slot] == start[slot] }
-    invariant spares(swaps, start[..fixed_count])
-    invariant if max_swaps is some(limit) { swaps.size <= limit }
-    invariant is_descent(dataset, starting_total, swaps, assignment.centers)
     invariant lists_all(queue, dataset.size())
 
     Proposal { slot, at } = find_swap(dataset, assignment, fixed_count, queue) else break

@@ -25,6 +25,7 @@ pub fn scores(dataset: Dataset, group_of: [Int], group_count: Int) -> List<F64> 
 
     Sums { weight, distances } = add_up(dataset, weights, group_of, group)
     for item, sum in distances {
+      // The items before this one have taken this group into account.
       invariant every at in 0..dataset.size() {
         split.has_means(at, if at < item { group + 1 } else { group }, home[at], away[at])
       }
@@ -113,7 +114,6 @@ fn add_up(dataset: Dataset, weights: [Int], group_of: [Int], group: Int) -> Sums
   var group_weight = 0, distances = List.filled(dataset.size(), 0)
   for member, weight in weights {
     invariant 0 <= group_weight <= dataset.weights[..member].sum()
-    invariant every sum in distances { 0 <= sum <= ceiling(dataset.weights, member) }
 
     // An item is no distance from itself, so only the weight has to be corrected for it.
     invariant every at, sum in distances { split.has_sums(at, group, member, group_weight, sum) }

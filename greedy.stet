@@ -70,6 +70,12 @@ fn best_addition(dataset: Dataset, centers: [Int], reach: [Int], edit ceilings: 
   claim every most in ceilings { most >= 0 }
   claim never panics
 
+  // Wherever it is in the list, an item isn't priced again if its ceiling shows that it can't win.
+  claim every item, most in old ceilings {
+    is_behind = most < ceilings[result] or (most == ceilings[result] and item > result)
+    if is_behind { ceilings[item] == most }
+  }
+
   var best: Int? = none, best_gain = -1
   for candidate in 0..dataset.size() {
     invariant if best is none {

@@ -1,34 +1,47 @@
 // Checks that the order in which the items come doesn't make the built package slow.
 
 import medoids { Options }
+import random
 
-const size = 2000
-const group_count = 400
+const size = 1500
+const group_count = 300
 
-data TooSlow { took: Duration, allowed: Duration }
+// Items are numbers, which are also their weights. In `unrelated` they have nothing in common, in
+// `star` every route goes through a hub, and in `tree` each branch is longer than the last.
+type Shape = unrelated | star | tree | line | scattered
 
-// An item is its own weight, and has nothing in common with any other.
-fn time_for(items: [Int]) -> Duration {
-  options = Options { weights: copy items }
-  start = Clock.monotonic()
-  _ = medoids.cluster(
-    items,
-    group_count,
-    group_count,
-    (a, b) => if a == b { 0 } else { 100 },
-    options,
-  )
-  Clock.monotonic() - start
+data TooSlow { shape: Shape, times: List<Duration> }
+
+fn distance(shape: Shape, a: Int, b: Int) -> Int {
+  if a == b { return 0 }
+  match shape {
+    :unrelated => 100
+    :star => a + b
+    :tree => max(a, b)
+    :line => (a - b).abs()
+    :scattered => (a * a * b + a * 7919) % 1009
+  }
 }
 
-// Other work on the machine can only add time, so this takes the best of three runs.
-fn best_time(items: [Int]) -> Duration {
-  min(time_for(items), min(time_for(items), time_for(items)))
+fn time_for(shape: Shape, items: [Int]) -> Duration {
+  options = Options { weights: copy items }
+  start = Clock.monotonic()
+  _ = medoids.cluster(items, group_count, group_count, (a, b) => distance(shape, a, b), options)
+  Clock.monotonic() - start
 }
 
 fn main() {
   rising = List.filled_by(size, at => at + 1)
-  allowed = best_time(rising.reversed()) * 8
-  took = best_time(rising)
-  if took > allowed { fail TooSlow { took, allowed } }
+  var shuffled = copy rising, rng = random.new(1)
+  rng.shuffle(edit shuffled)
+  orders = [rising, rising.reversed(), shuffled]
+  for shape in Shape.all {
+    // Other work on the machine can only add time, so each order keeps the best of three runs.
+    var times = orders.map(items => time_for(shape, items))
+    for _ in 0..2 {
+      for at, items in orders { times[at] = min(times[at], time_for(shape, items)) }
+    }
+
+    if times.any(slow => times.any(fast => slow > fast * 8)) { fail TooSlow { shape, times } }
+  }
 }

@@ -4,6 +4,9 @@
 
 import ./dataset { Dataset, all_fit, ceiling }
 
+// This stands in for a center's gain. It's below any real one, so no item is picked twice.
+const taken = -1
+
 // Returns `count` different items, beginning with the fixed ones. A tie goes to the earlier item.
 pub fn pick_centers(dataset: Dataset, fixed: [Int], count: Int) -> List<Int> {
   proved require fixed.is_empty() or dataset.can_center_on(fixed)
@@ -24,11 +27,26 @@ pub fn pick_centers(dataset: Dataset, fixed: [Int], count: Int) -> List<Int> {
   // An item's gain can only shrink as centers are added, so the last one that was worked out is a
   // ceiling on it. That spares most items from being looked at again.
   var ceilings = List.filled(dataset.size(), Int.max_value())
+  for at, center in centers {
+    invariant marks_centers(ceilings, centers[..at])
+
+    ceilings[center] = taken
+  }
+
   while centers.size < count {
     decreases count - centers.size
+    invariant ceilings.size == dataset.size() and marks_centers(ceilings, centers)
 
-    center = best_addition(dataset, centers, reach, edit ceilings)
+    // There are more items than centers, so one of them is free.
+    prove any most in ceilings { most != taken } by {
+      if every most in ceilings { most == taken } {
+        pigeonhole(range_list(0, dataset.size()), item => item, centers)
+      }
+    }
+
+    center = best_addition(dataset, reach, edit ceilings)
     centers.push(center)
+    ceilings[center] = taken
     shorten(edit reach, dataset.to[center])
   }
 
@@ -62,12 +80,14 @@ fn most_central(dataset: Dataset) -> Int {
 
 // Returns the item that would gain most as another center. `reach` has each item's distance to the
 // nearest of those so far.
-fn best_addition(dataset: Dataset, centers: [Int], reach: [Int], edit ceilings: [Int]) -> Int {
-  proved require centers.size < dataset.size()
+fn best_addition(dataset: Dataset, reach: [Int], edit ceilings: [Int]) -> Int {
   proved require reach.size == dataset.size() and all_fit(reach, dataset.weights)
-  proved require ceilings.size == dataset.size() and every most in ceilings { most >= 0 }
-  claim 0 <= result < dataset.size() and not centers.has(result)
-  claim every most in ceilings { most >= 0 }
+  proved require ceilings.size == dataset.size() and any most in ceilings { most > taken }
+  claim 0 <= result < dataset.size() and (old ceilings)[result] > taken
+  claim every item, most in old ceilings {
+    ceilings[item] == most or (most > taken and ceilings[item] > taken)
+  }
+
   claim never panics
 
   // Wherever it is in the list, an item isn't priced again if its ceiling shows that it can't win.
@@ -76,25 +96,21 @@ fn best_addition(dataset: Dataset, centers: [Int], reach: [Int], edit ceilings: 
     if is_behind { ceilings[item] == most }
   }
 
-  var best: Int? = none, best_gain = -1
-  for candidate in 0..dataset.size() {
-    invariant if best is none {
-      best_gain == -1 and every done in 0..candidate { centers.has(done) }
+  // Only the item with the highest ceiling is priced. If it reaches that, no other can beat it.
+  loop {
+    decreases ceilings.sum(most => max(most, 0))
+    invariant any most in ceilings { most > taken }
+    invariant every item, most in old ceilings {
+      ceilings[item] == most
+        or (taken < ceilings[item] < most
+          and every other, now in ceilings { now < most or (now == most and other >= item) })
     }
 
-    if ceilings[candidate] <= best_gain or centers.has(candidate) { continue }
-    ceilings[candidate] = gain(dataset, reach, candidate)
-    if ceilings[candidate] > best_gain { (best, best_gain) = (candidate, ceilings[candidate]) }
+    candidate = ceilings.find_max_by(most => most) else panic("there are items")
+    saved = gain(dataset, reach, candidate)
+    if saved >= ceilings[candidate] { return candidate }
+    ceilings[candidate] = saved
   }
-
-  // There are more items than centers, so one of them is free.
-  prove best is not none by {
-    if best is none {
-      pigeonhole(range_list(0, dataset.size()), item => item, centers)
-    }
-  }
-
-  best else panic("there are fewer centers than items")
 }
 
 // How much the total would fall if `candidate` were a center too.
@@ -112,4 +128,10 @@ fn gain(dataset: Dataset, reach: [Int], candidate: Int) -> Int {
   }
 
   saved
+}
+
+spec fn marks_centers(ceilings: [Int], centers: [Int]) -> Bool {
+  every item, most in ceilings {
+    if centers.has(item) { most == taken } else { most > taken }
+  }
 }

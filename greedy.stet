@@ -2,7 +2,9 @@
 // total most (PAM's BUILD). The first k picks are the start for k groups, so one run serves a whole
 // range of counts.
 
-import ./dataset { Dataset, all_fit, ceiling }
+part proofs/greedy
+
+import ./dataset { Dataset, all_fit, ceiling, stays_in_range }
 
 // This stands in for a center's gain. It's below any real one, so no item is picked twice.
 const taken = -1
@@ -14,12 +16,16 @@ pub fn pick_centers(dataset: Dataset, fixed: [Int], count: Int) -> List<Int> {
   claim never panics
   claim dataset.can_center_on(result) and result.size == count
   claim every slot in 0..fixed.size { result[slot] == fixed[slot] }
+  claim every at in fixed.size..count { is_best_next(dataset, result[..at], result[at]) }
 
   var centers = copy fixed, reach = List.filled(dataset.size(), Int.max_value())
   if centers.is_empty() { centers.push(most_central(dataset)) }
   for at, center in centers {
     invariant reach.size == dataset.size() and every length in reach { length >= 0 }
     invariant at == 0 or all_fit(reach, dataset.weights)
+    invariant every item, length in reach {
+      length == if at == 0 { Int.max_value() } else { dataset.reach(item, centers[..at]) }
+    }
 
     shorten(edit reach, dataset.to[center])
   }
@@ -33,9 +39,19 @@ pub fn pick_centers(dataset: Dataset, fixed: [Int], count: Int) -> List<Int> {
     ceilings[center] = taken
   }
 
+  prove every item in 0..dataset.size() {
+    saving(dataset, reach, item, reach.size) <= Int.max_value()
+  } by {
+    saving_fits(dataset, reach, item, reach.size)
+  }
+
   while centers.size < count {
     decreases count - centers.size
     invariant ceilings.size == dataset.size() and marks_centers(ceilings, centers)
+    invariant is_reach(reach, dataset, centers) and are_ceilings(ceilings, dataset, reach)
+    invariant every at in fixed.size..centers.size {
+      is_best_next(dataset, centers[..at], centers[at])
+    }
 
     // There are more items than centers, so one of them is free.
     prove any most in ceilings { most != taken } by {
@@ -45,9 +61,23 @@ pub fn pick_centers(dataset: Dataset, fixed: [Int], count: Int) -> List<Int> {
     }
 
     center = best_addition(dataset, reach, edit ceilings)
+    prove every item in 0..dataset.size() {
+      dataset.total(centers + [item])
+        == dataset.total(centers) - saving(dataset, reach, item, reach.size)
+    } by {
+      saving_lowers_total(dataset, centers, reach, item, reach.size)
+    }
+
+    prove is_best_next(dataset, centers, center)
+    spec before = reach
     centers.push(center)
     ceilings[center] = taken
     shorten(edit reach, dataset.to[center])
+    prove every item in 0..dataset.size() {
+      saving(dataset, reach, item, reach.size) <= saving(dataset, before, item, reach.size)
+    } by {
+      saving_shrinks(dataset, before, reach, item, reach.size)
+    }
   }
 
   centers
@@ -61,13 +91,22 @@ fn shorten(edit reach: [Int], distances: [Int]) {
 }
 
 fn most_central(dataset: Dataset) -> Int {
-  claim 0 <= result < dataset.size()
+  claim 0 <= result < dataset.size() and is_best_next(dataset, [], result)
 
   var best = 0, lowest = Int.max_value()
   for center, column in dataset.to {
+    invariant if center == 0 {
+      best == 0 and lowest == Int.max_value()
+    } else {
+      0 <= best < center and lowest == dataset.total([best])
+    }
+
+    invariant every done in 0..center { (lowest, best) <= (dataset.total([done]), done) }
+
     var total = 0
     for item, distance in column {
       invariant 0 <= total <= ceiling(dataset.weights, item)
+      invariant total == dataset.total_before(item, [center])
 
       total += dataset.weights[item] * distance
     }
@@ -83,7 +122,14 @@ fn most_central(dataset: Dataset) -> Int {
 fn best_addition(dataset: Dataset, reach: [Int], edit ceilings: [Int]) -> Int {
   proved require reach.size == dataset.size() and all_fit(reach, dataset.weights)
   proved require ceilings.size == dataset.size() and any most in ceilings { most > taken }
+  proved require are_ceilings(ceilings, dataset, reach)
   claim 0 <= result < dataset.size() and (old ceilings)[result] > taken
+  claim are_ceilings(ceilings, dataset, reach)
+    and ceilings[result] == saving(dataset, reach, result, reach.size)
+  claim every item, most in ceilings {
+    most < ceilings[result] or (most == ceilings[result] and item >= result)
+  }
+
   claim every item, most in old ceilings {
     ceilings[item] == most or (most > taken and ceilings[item] > taken)
   }
@@ -100,6 +146,7 @@ fn best_addition(dataset: Dataset, reach: [Int], edit ceilings: [Int]) -> Int {
   loop {
     decreases ceilings.sum(most => max(most, 0))
     invariant any most in ceilings { most > taken }
+    invariant are_ceilings(ceilings, dataset, reach)
     invariant every item, most in old ceilings {
       ceilings[item] == most
         or (taken < ceilings[item] < most
@@ -117,12 +164,13 @@ fn best_addition(dataset: Dataset, reach: [Int], edit ceilings: [Int]) -> Int {
 fn gain(dataset: Dataset, reach: [Int], candidate: Int) -> Int {
   proved require reach.size == dataset.size() and all_fit(reach, dataset.weights)
   proved require 0 <= candidate < dataset.size()
-  claim result >= 0
+  claim result >= 0 and result == saving(dataset, reach, candidate, reach.size)
   claim never panics
 
   var saved = 0
   for item, distance in dataset.to[candidate] {
     invariant 0 <= saved <= ceiling(dataset.weights, item)
+    invariant saved == saving(dataset, reach, candidate, item)
 
     saved += dataset.weights[item] * max(reach[item] - distance, 0)
   }
@@ -130,8 +178,11 @@ fn gain(dataset: Dataset, reach: [Int], candidate: Int) -> Int {
   saved
 }
 
-spec fn marks_centers(ceilings: [Int], centers: [Int]) -> Bool {
-  every item, most in ceilings {
-    if centers.has(item) { most == taken } else { most > taken }
+// Whether no item would give a lower total as the next center, and no earlier one the same.
+spec fn is_best_next(dataset: Dataset, centers: [Int], pick: Int) -> Bool {
+  lowest = dataset.total(centers + [pick])
+  every other in 0..dataset.weights.size {
+    total = dataset.total(centers + [other])
+    centers.has(other) or lowest < total or (lowest == total and pick <= other)
   }
 }

@@ -1,3 +1,4 @@
+import sim
 import ./model { World, is_close, replaced, world }
 
 fn gap(a: Int, b: Int) -> Int { (a - b).abs() }
@@ -234,6 +235,52 @@ test "a single item is its own group" {
   found = cluster(["only"], 1, 1, (_, _) => 0).best
   expect found.groups == [Group { representative: 0, members: [0] }]
   expect found.converged and found.silhouette == 0.0
+}
+
+test "a refusal names the count or the fixed item that's wrong" (seed: u32) {
+  given = world(seed)
+  size = given.rows.size
+  fixed = given.pick(1 + Sim.below(size), seed)
+  good = fixed.size + Sim.below(size - fixed.size + 1)
+  few = fixed.size - 1 - Sim.below(3)
+  many = size + 1 + Sim.below(3)
+  expect survey_of(given, few, good, Options { fixed }) fails Problem.impossible_count(
+    few, fixed.size, size,
+  )
+  expect survey_of(given, good, many, Options { fixed }) fails Problem.impossible_count(
+    many, fixed.size, size,
+  )
+  expect survey_of(given, size + 1, size, Options {}) fails Problem.empty_range(size + 1, size)
+
+  again = sim.one_of(fixed)
+  expect survey_of(given, size, size, Options { fixed: fixed + [again] }) fails Problem.fixed_twice(
+    again
+  )
+  missing = sim.one_of([-many, many - 1])
+  expect survey_of(given, size, size, Options {
+    fixed: fixed + [missing],
+  }) fails Problem.no_such_item(missing)
+}
+
+test "a refusal names the weight or the distance that's wrong" (seed: u32) {
+  given = world(seed)
+  from = Sim.below(given.rows.size)
+  to = Sim.below(given.rows.size)
+  limit = Int.max_value() / given.weights.sum()
+  var spoiled = copy given
+  spoiled.rows[from][to] = -1
+  expect survey_of(spoiled, 1, 1, Options {}) fails Problem.negative_distance(from, to)
+  if from == to {
+    spoiled.rows[from][to] = 1
+    expect survey_of(spoiled, 1, 1, Options {}) fails Problem.distance_to_itself(from)
+  } else if limit < Int.max_value() {
+    spoiled.rows[from][to] = limit + 1
+    expect survey_of(spoiled, 1, 1, Options {}) fails Problem.distance_too_long(from, to, limit)
+  }
+
+  spoiled = given
+  spoiled.weights[from] = -1
+  expect survey_of(spoiled, 1, 1, Options {}) fails Problem.negative_weight(from)
 }
 
 test "bad counts, options and weights are refused before anything is measured" {

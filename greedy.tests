@@ -17,9 +17,5 @@ test "each pick is the earliest item that gives the lowest total" (seed: u32, fi
   fixed = given.pick(Int(fixed_count) % (given.rows.size + 1), seed)
   picks = pick_centers(measured, fixed, given.rows.size)
   expect picks.size == given.rows.size and picks[..fixed.size] == fixed
-  for at in fixed.size..picks.size {
-    earlier = copy picks[..at]
-    left = given.items().filter(item => not earlier.has(item))
-    expect left.min_by(item => (given.total(earlier + [item]), item)) == picks[at]
-  }
+  for at in fixed.size..picks.size { expect picks[at] == given.best_next(picks[..at]) }
 }

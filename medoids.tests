@@ -138,6 +138,17 @@ test "a search that's stopped early says so" {
   expect cluster(points, 2, 2, gap, Options { max_swaps: -1 }) fails Problem.negative_max_swaps
 }
 
+test "with no swaps, the representatives are the greedy picks" (seed: u32) {
+  given = world(seed)
+  fixed = given.pick(min(each(0, 2), given.rows.size), seed)
+  options = Options { fixed, max_swaps: 0 }
+  var picks = copy fixed
+  for clustering in survey_of(given, max(fixed.size, 1), given.rows.size, options).tried {
+    if picks.size < clustering.groups.size { picks.push(given.best_next(picks)) }
+    expect clustering.representatives() == picks
+  }
+}
+
 test "a search that's stopped early is still sound" (seed: u32) {
   given = world(seed)
   for clustering in survey_of(given, 1, given.rows.size, Options { max_swaps: each(0, 1) }).tried {

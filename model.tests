@@ -43,6 +43,12 @@ pub fn World.total(self, centers: [Int]) -> Int {
   @items().sum(item => @weights[item] * @distances(item, centers)[0])
 }
 
+// The earliest item that gives the lowest total as one more center.
+pub fn World.best_next(self, centers: List<Int>) -> Int {
+  left = @items().filter(item => not centers.has(item))
+  left.min_by(item => (@total(centers + [item]), item)) else panic("an item is left")
+}
+
 pub fn replaced(centers: [Int], removed: Int, added: Int) -> List<Int> {
   centers.map(center => if center == removed { added } else { center })
 }

@@ -51,7 +51,12 @@ pub data Clustering {
   converged: Bool,
 }
 
-pub fn Clustering.representatives(self) -> List<Int> { @groups.map(group => group.representative) }
+pub fn Clustering.representatives(self) -> List<Int> {
+  claim result.size == @groups.size
+  claim every at, group in @groups { result[at] == group.representative }
+
+  @groups.map(group => group.representative)
+}
 
 pub data Survey {
   // The one with the highest silhouette. A tie goes to the one with fewer groups.

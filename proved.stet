@@ -14,6 +14,12 @@ pub fn cluster_table(rows: [List<Int>], fewest: Int, most: Int, options: Options
     every to in 0..rows.size { rows[from][to] == rows[to][from] }
   }
 
+  // No count is left out, or gets the wrong number of representatives.
+  claim if succeeds {
+    result.tried.size == most - fewest + 1
+      and every at, one in result.tried { one.representatives().size == fewest + at }
+  }
+
   // No item is left out, or would be nearer to another group's representative.
   claim if succeeds {
     every one in result.tried {

@@ -108,6 +108,7 @@ fn most_central(dataset: Dataset) -> Int {
       invariant 0 <= total <= ceiling(dataset.weights, item)
       invariant total == dataset.total_before(item, [center])
 
+      proof stays_in_range(dataset.weights, item, distance)
       total += dataset.weights[item] * distance
     }
 
@@ -172,6 +173,7 @@ fn gain(dataset: Dataset, reach: [Int], candidate: Int) -> Int {
     invariant 0 <= saved <= ceiling(dataset.weights, item)
     invariant saved == saving(dataset, reach, candidate, item)
 
+    proof stays_in_range(dataset.weights, item, max(reach[item] - distance, 0))
     saved += dataset.weights[item] * max(reach[item] - distance, 0)
   }
 

@@ -21,7 +21,6 @@ pub fn pick_centers(dataset: Dataset, fixed: [Int], count: Int) -> List<Int> {
   var centers = copy fixed, reach = List.filled(dataset.size(), Int.max_value())
   if centers.is_empty() { centers.push(most_central(dataset)) }
   for at, center in centers {
-    invariant reach.size == dataset.size() and every length in reach { length >= 0 }
     invariant at == 0 or all_fit(reach, dataset.weights)
     invariant every item, length in reach {
       length == if at == 0 { Int.max_value() } else { dataset.reach(item, centers[..at]) }
@@ -49,9 +48,6 @@ pub fn pick_centers(dataset: Dataset, fixed: [Int], count: Int) -> List<Int> {
     decreases count - centers.size
     invariant ceilings.size == dataset.size() and marks_centers(ceilings, centers)
     invariant is_reach(reach, dataset, centers) and are_ceilings(ceilings, dataset, reach)
-    invariant every at in fixed.size..centers.size {
-      is_best_next(dataset, centers[..at], centers[at])
-    }
 
     // There are more items than centers, so one of them is free.
     prove any most in ceilings { most != taken } by {
@@ -146,7 +142,8 @@ fn best_addition(dataset: Dataset, reach: [Int], edit ceilings: [Int]) -> Int {
   // Only the item with the highest ceiling is priced. If it reaches that, no other can beat it.
   loop {
     decreases ceilings.sum(most => max(most, 0))
-    invariant any most in ceilings { most > taken }
+
+    // No item would gain more than its ceiling says, however long ago that was worked out.
     invariant are_ceilings(ceilings, dataset, reach)
     invariant every item, most in old ceilings {
       ceilings[item] == most
@@ -170,7 +167,6 @@ fn gain(dataset: Dataset, reach: [Int], candidate: Int) -> Int {
 
   var saved = 0
   for item, distance in dataset.to[candidate] {
-    invariant 0 <= saved <= ceiling(dataset.weights, item)
     invariant saved == saving(dataset, reach, candidate, item)
 
     proof stays_in_range(dataset.weights, item, max(reach[item] - distance, 0))

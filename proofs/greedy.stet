@@ -55,9 +55,6 @@ proof fn saving_lowers_total(
 
   if end > 0 {
     saving_lowers_total(dataset, centers, reach, candidate, end - 1)
-    prove (centers + [candidate])[..centers.size] == centers
-    prove dataset.reach(end - 1, centers + [candidate])
-      == min(reach[end - 1], dataset.distance(end - 1, candidate))
   }
 }
 

@@ -37,7 +37,7 @@ The options can be left out, or given as in `medoids.Options { fixed: [0], max_s
 | `max_swaps` | Limits the swaps for each count. By default they go on until none helps. |
 | `is_symmetric` | Promises that a distance is the same both ways, which halves the calls of `distance`. The promise isn't checked. |
 
-The result's `tried` has a `Clustering` for each count, in rising order. Its `best` is the one with the highest silhouette, or on a tie the one with fewer groups.
+The result's `tried` has a `Clustering` for each count, in rising order. Its `best` is the one with the highest silhouette, or on a tie the one with fewer groups. Only the same float is a tie, so 0.6 beats 0.5999999999999999.
 
 | In a `Clustering` | What it is |
 |-|-|
@@ -64,6 +64,8 @@ All distances are kept in memory, at 8 bytes for each ordered pair. bench/main.s
 | 5,000 | 100 | 0.8 s | 200 MB |
 | 20,000 | 2 to 10 | 37 s | 3.1 GB |
 
+Other data can take several times as long, such as points on a line with rising weights. Each count has a search of its own, so a wide range is slow: 1,500 items take 39 s for every count from 1 to 1,500.
+
 ## What's proved
 `cluster` returns a result exactly when the input is good, as described above, and `distance` doesn't fail. No input makes the package's own code overflow or panic, and the call always ends if your `distance` does.
 
@@ -76,19 +78,21 @@ A result has one clustering for each count, and in each of them:
 - `converged` is true exactly when no single permitted swap would lower the total. Only `max_swaps` can make it false.
 - Each item's silhouette is the formula above, and `silhouette` is their mean by weight. All of them are numbers from -1 to 1, and never NaN.
 
-`best` is one of those tried. None has a higher `silhouette`, and each with fewer groups has a lower one.
+`best` is one of those tried. None has a higher `silhouette`, and each with fewer groups has a lower one. `representatives()` lists the groups' representatives, in their order.
+
+Each greedy pick is the earliest item that gives the lowest total. That the search starts from those picks is only tested.
 
 The rules are in rules.stet and silhouette_rules.stet. Their proofs stop here:
 - They're proved for any table of distances (proved.stet), so they take it that your `distance` gives the same answer each time for the same pair. If an `is_symmetric` promise is false, they hold of the distances that were measured, and their mirror images.
 - They don't cover a panic in your `distance`, or running out of memory.
-- The silhouettes' formulas are worked out in F64. How far rounding takes them from the exact values isn't proved.
+- The silhouettes' formulas are worked out in F64. How far rounding takes them from the exact values isn't proved. A score within about 1e-16 of 0 can have the wrong sign.
 
 ## What's only tested
 - `distance` is called once for each ordered pair, or with `is_symmetric` in just one direction. It isn't called if the counts, options or weights are bad, or again after it has failed.
 - A refusal has the right `Problem`, or your `distance`'s own failure.
-- The start is the greedy one, and the silhouettes are within 1e-12 of the textbook's. Both are compared with slow, plain versions, on generated problems of up to 12 items with ties, small and zero weights, and one-way distances.
-- Multiplying every weight by the same number changes no score or recommendation.
+- The search starts from the greedy picks, and the silhouettes are within 1e-12 of the textbook's. Both are compared with slow, plain versions, on generated problems of up to 12 items with ties, small and zero weights, and one-way distances.
+- Multiplying every weight by the same number changes no score or recommendation, unless the totals get too large and the call is refused.
 - A count's clustering doesn't depend on the other counts, and `max_swaps` only cuts the same swaps short.
-- `representatives()` lists the groups' representatives.
+- Items take about as long whether they come in rising, falling or shuffled order.
 
-Many sums and indexes still have a check at run time, though it's proved that none can fail.
+Many sums and indexes still have a check at run time, though it's proved that none can fail. Because of them, a file that says `must not panic` can't call `cluster`. Write `claim never panics` on the function that calls it instead.

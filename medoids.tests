@@ -1,7 +1,9 @@
 import sim
-import ./model { World, is_close, replaced, world }
+import ./model { World, are_close, is_close, replaced, world }
 
 fn gap(a: Int, b: Int) -> Int { (a - b).abs() }
+
+fn Survey.scores(self) -> List<F64> { @tried.map(one => one.silhouette) }
 
 test "two clumps are grouped around their middles" {
   found = cluster([50, 0, 51, 1, 52, 2], 2, 2, gap).best
@@ -52,6 +54,19 @@ test "the silhouette finds how many clumps there are" (clumps: u8) {
 
 test "counts that score the same go to the fewest groups" {
   expect cluster([7, 7, 7, 7], 2, 4, gap).best.groups.size == 2
+}
+
+test "counts that only rounding parts go to the fewest groups" {
+  found = cluster([0, 2, 3, 3, 3, 4, 6], 2, 3, gap)
+  expect are_close(found.scores(), [13.0 / 28.0, 13.0 / 28.0])
+  expect found.best.groups.size == 2
+}
+
+test "a score that rounds to just above 0 doesn't beat a single group" {
+  rows = [[0, 1, 2, 2, 2], [2, 0, 4, 2, 2], [1, 3, 0, 2, 4], [3, 3, 4, 0, 1], [1, 1, 2, 2, 0]]
+  found = cluster([0, 1, 2, 3, 4], 1, 5, (from, to) => rows[from][to])
+  expect are_close(found.scores(), [0.0, 0.0, -31.0 / 150.0, -0.1, 0.0])
+  expect found.best.groups.size == 1
 }
 
 fn expect_sound(given: World, found: Clustering) {

@@ -85,3 +85,7 @@ pub fn World.mean_silhouette(self, group_of: [Int]) -> F64 {
 
 // Two ways of working out a score may round differently.
 pub fn is_close(a: F64, b: F64) -> Bool { (a - b).abs() < 1e-12 }
+
+pub fn are_close(found: [F64], exact: [F64]) -> Bool {
+  found.size == exact.size and every at in 0..found.size { is_close(found[at], exact[at]) }
+}

@@ -131,6 +131,7 @@ fn find_best(tried: [Clustering]) -> Int {
   claim 0 <= result < tried.size
   claim every other in tried { other.silhouette <= tried[result].silhouette }
   claim every earlier in 0..result { tried[earlier].silhouette < tried[result].silhouette }
+  claim every earlier in 0..result { not tried[earlier].ties_for_highest(tried) }
 
   var best = 0
   for at, clustering in tried {

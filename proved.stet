@@ -96,6 +96,15 @@ pub fn cluster_with_gaps(rows: [List<Int?>], fewest: Int, most: Int, options: Op
     }
   }
 
+  // Rounding alone never gets a caller more groups: each smaller count is clearly beaten.
+  claim if succeeds {
+    every fewer in result.tried {
+      if fewer.groups.size < result.best.groups.size {
+        any other in result.tried { other.silhouette - fewer.silhouette > 1e-12 }
+      }
+    }
+  }
+
   // An everyday call is never refused.
   spec is_everyday = 1 <= fewest <= most <= rows.size <= 1_000_000 and every from, row in rows {
     every to, entry in row {

@@ -40,8 +40,14 @@ spec fn Survey.keeps_rules(
     and (any one in @tried { identical(one, @best) })
     and (every one in @tried { one.silhouette <= @best.silhouette })
     and every one in @tried {
-      if one.groups.size < @best.groups.size { one.silhouette < @best.silhouette }
+      if one.groups.size < @best.groups.size {
+        one.silhouette < @best.silhouette and not one.ties_for_highest(@tried)
+      }
     }
+}
+
+spec fn Clustering.ties_for_highest(self, tried: [Clustering]) -> Bool {
+  every other in tried { other.silhouette - @silhouette <= 1e-12 }
 }
 
 spec fn Clustering.keeps_rules(self, measured: Dataset, count: Int, options: Options) -> Bool {

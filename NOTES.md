@@ -5,7 +5,6 @@ SPEC.md is silent on these. Each has the answer that the package gives today.
 - **Must a distance be the same in both directions?** No, since routes often aren't. The one that counts is from an item to its representative.
 - **What does a weight mean to a silhouette?** Every mean is by weight, and leaves out the item that's being scored. So only the weights' ratios matter, and a heavy item that's alone scores 0, where several copies of it would score 1. So the points 0, 100 and 200 with a weight of 50 each are recommended 2 groups, and 50 copies of each get 3. Counting a weight as copies would make those agree, but larger weights would then lead to more groups.
 - **What if part of the range of counts is impossible,** such as up to 8 groups of 5 items? The call is refused, and the range isn't cut down silently.
-- **Should counts tie for `best` if only rounding parts their silhouettes?** They don't, so the one with more groups can win, even by 1e-17 over a single group's 0. That happened in 9 of 10,000 small problems with distances from 0 to 3. Weights in the same ratios round in the same way. Treating scores within 1e-12 as a tie would prevent it, but `best` would no longer always have the highest silhouette.
 - **Should a false `is_symmetric` promise be caught?** It isn't, so the groups and totals can be wrong for the directions that weren't measured. Checking every pair would cost all that the promise saves, and a sample would catch only some.
 - **Should a call that's too large for memory be refused?** It isn't, since no limit suits every machine. 100,000 items need 80 GB, and the program ends if it runs out. The alternatives are a limit as an option, or measuring distances again in place of keeping them.
 
@@ -15,7 +14,7 @@ SPEC.md is silent on these. Each has the answer that the package gives today.
 3. A representative that I fixed is never replaced, even for a while.
 4. Each swap lowers the total distance, and the total that I'm told is the true one. There are no more swaps than I allowed.
 5. If the result says that it has converged, no single permitted swap would lower the total.
-6. An item's silhouette says how much better it fits at home than next door, as a number from -1 to 1, and the count that's recommended has the best score.
+6. An item's silhouette says how much better it fits at home than next door, as a number from -1 to 1. Rounding alone never gets me more groups: `best` has the fewest groups of those that score within 1e-12 of the highest.
 7. Input that makes no sense is refused with a reason. It never gives a crash or a wrong answer. All other input is accepted. A false promise of symmetry and running out of memory are the exceptions, as above.
 
 ## Other rules

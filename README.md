@@ -37,7 +37,7 @@ The options can be left out, or given as in `medoids.Options { fixed: [0], max_s
 | `max_swaps` | Limits the swaps for each count. By default they go on until none helps. |
 | `is_symmetric` | Promises that a distance is the same both ways, which halves the calls of `distance`. The promise isn't checked. |
 
-The result's `tried` has a `Clustering` for each count, in rising order. Its `best` is the one with the highest silhouette, or on a tie the one with fewer groups. Only the same float is a tie, so 0.6 beats 0.5999999999999999.
+The result's `tried` has a `Clustering` for each count, in rising order. Its `best` is the one with the fewest groups whose `silhouette` is at most 1e-12 below the highest, so that rounding alone doesn't get you more groups.
 
 | In a `Clustering` | What it is |
 |-|-|
@@ -78,7 +78,7 @@ A result has one clustering for each count, and in each of them:
 - `converged` is true exactly when no single permitted swap would lower the total. Only `max_swaps` can make it false.
 - Each item's silhouette is the formula above, and `silhouette` is their mean by weight. All of them are numbers from -1 to 1, and never NaN.
 
-`best` is one of those tried. None has a higher `silhouette`, and each with fewer groups has a lower one. `representatives()` lists the groups' representatives, in their order.
+`best` is one of those tried. Its `silhouette` is at most 1e-12 below the highest, and each with fewer groups is further below than that. `representatives()` lists the groups' representatives, in their order.
 
 Each greedy pick is the earliest item that gives the lowest total. That the search starts from those picks is only tested.
 

@@ -16,6 +16,10 @@ import ./silhouette
 pub type Problem = problem.Problem
 pub type Swap = search.Swap
 
+// A silhouette that's this close to the highest ties with it, since rounding may be all that parts
+// them.
+const tie_margin = 1e-12
+
 pub data Options {
   // How much each item counts. Only the ratios affect the groups and scores. An item of weight 0 is
   // grouped, and may represent others, but pulls on nothing. With none, each item counts once.
@@ -59,7 +63,7 @@ pub fn Clustering.representatives(self) -> List<Int> {
 }
 
 pub data Survey {
-  // The one with the highest silhouette. A tie goes to the one with fewer groups.
+  // The one with the fewest groups whose silhouette is at most 1e-12 below the highest.
   best: Clustering,
   // One for each count, from the fewest groups to the most.
   tried: List<Clustering>,
@@ -129,16 +133,34 @@ fn survey(measured: Dataset, fewest: Int, most: Int, options: Options) -> Survey
 fn find_best(tried: [Clustering]) -> Int {
   proved require tried.size > 0 and every one in tried { -1.0 <= one.silhouette <= 1.0 }
   claim 0 <= result < tried.size
-  claim every other in tried { other.silhouette <= tried[result].silhouette }
-  claim every earlier in 0..result { tried[earlier].silhouette < tried[result].silhouette }
+  claim tried[result].ties_for_highest(tried)
   claim every earlier in 0..result { not tried[earlier].ties_for_highest(tried) }
 
-  var best = 0
+  var highest = 0
   for at, clustering in tried {
-    if clustering.silhouette > tried[best].silhouette { best = at }
+    invariant 0 <= highest < tried.size
+    invariant every done in 0..at { tried[done].silhouette <= tried[highest].silhouette }
+
+    if clustering.silhouette > tried[highest].silhouette { highest = at }
   }
 
-  best
+  for at in 0..highest {
+    if tried[highest].silhouette - tried[at].silhouette <= tie_margin {
+      prove every other in tried { other.silhouette - tried[at].silhouette <= tie_margin } by {
+        keeps_order(other.silhouette, tried[highest].silhouette, tried[at].silhouette)
+      }
+
+      return at
+    }
+  }
+
+  highest
+}
+
+// Taking the same score from two others leaves them in order, however it rounds.
+proof fn keeps_order(low: F64, high: F64, taken: F64) {
+  require -1.0 <= low <= high <= 1.0 and -1.0 <= taken <= 1.0
+  claim low - taken <= high - taken
 }
 
 fn clustering_from(measured: Dataset, start: [Int], options: Options) -> Clustering {

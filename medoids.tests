@@ -69,6 +69,31 @@ test "a score that rounds to just above 0 doesn't beat a single group" {
   expect found.best.groups.size == 1
 }
 
+test "more groups win by a lead of 1.7e-11, but not by one of 1.7e-15" {
+  (weight, count) = each((1_000_000_000, 3), (10_000_000_000_000, 2))
+  var weights = List.filled(7, weight)
+  weights[1] += 1
+  found = cluster([0, 2, 3, 3, 3, 4, 6], 2, 3, gap, Options { weights })
+  expect found.tried[1].silhouette > found.tried[0].silhouette
+  expect found.best.groups.size == count
+}
+
+fn best_of(scores: [F64]) -> Int {
+  sample = cluster([0], 1, 1, gap).best
+  find_best(scores.map(score => Clustering { ..sample, silhouette: score }))
+}
+
+test "a tie is measured from the highest score, and includes a gap of just 1e-12" {
+  expect best_of([0.0, 0.8e-12, 1.6e-12]) == 1
+  expect best_of([0.0, 0.8e-12, 1.6e-12, 2.4e-12]) == 2
+  expect best_of([0.0, -0.5, 0.8e-12]) == 0
+  expect best_of([0.0, 1e-12]) == 0
+  expect best_of([0.0, 1.0001e-12]) == 1
+
+  // This subtraction rounds down, so it leaves a gap of a little over 1e-12.
+  expect best_of([0.25 - 1e-12, 0.25]) == 1
+}
+
 fn expect_sound(given: World, found: Clustering) {
   centers = found.representatives()
   expect found.groups.flat_map(group => group.members).sorted() == given.items()
@@ -91,6 +116,11 @@ fn expect_sound(given: World, found: Clustering) {
   }
 }
 
+fn expect_best(found: Survey) {
+  highest = found.scores().max() else panic("a count was tried")
+  expect found.tried.first_where(one => highest - one.silhouette <= 1e-12) == found.best
+}
+
 fn survey_of(given: World, fewest: Int, most: Int, options: Options) -> Survey {
   weighted = Options { ..options, weights: given.weights }
   cluster(given.items(), fewest, most, (from, to) => given.rows[from][to], weighted)
@@ -105,8 +135,7 @@ test "each count gets a sound clustering that no swap improves" (seed: u32) {
     expect clustering.converged and not given.can_improve(clustering.representatives(), [])
   }
 
-  expect found.tried.all(one => one.silhouette <= found.best.silhouette)
-  expect found.tried.first_where(one => one.silhouette == found.best.silhouette) == found.best
+  expect_best(found)
 }
 
 test "a count's clustering doesn't depend on the range around it" (seed: u32) {

@@ -88,10 +88,12 @@ pub fn cluster_with_gaps(rows: [List<Int?>], fewest: Int, most: Int, options: Op
     }
   }
 
-  // No score is a NaN or out of range, and the recommended count's is as high as any.
+  // No score is a NaN or out of range, and none clearly beats the recommended count's.
   claim if succeeds {
     every one in result.tried {
-      -1.0 <= one.silhouette <= result.best.silhouette <= 1.0
+      -1.0 <= one.silhouette <= 1.0
+        and -1.0 <= result.best.silhouette <= 1.0
+        and one.silhouette - result.best.silhouette <= 1e-12
         and every item in 0..rows.size { -1.0 <= one.item_silhouettes[item] <= 1.0 }
     }
   }

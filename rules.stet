@@ -27,7 +27,7 @@ spec fn Options.gives_weights(self, weights: [Int]) -> Bool {
   }
 }
 
-// There's a sound clustering for each count, and the best is the first with the highest score.
+// There's a sound clustering for each count, and the best is the first that ties for highest.
 spec fn Survey.keeps_rules(
   self,
   measured: Dataset,
@@ -38,11 +38,9 @@ spec fn Survey.keeps_rules(
   @tried.size == most - fewest + 1
     and (every at, one in @tried { one.keeps_rules(measured, fewest + at, options) })
     and (any one in @tried { identical(one, @best) })
-    and (every one in @tried { one.silhouette <= @best.silhouette })
+    and @best.ties_for_highest(@tried)
     and every one in @tried {
-      if one.groups.size < @best.groups.size {
-        one.silhouette < @best.silhouette and not one.ties_for_highest(@tried)
-      }
+      if one.groups.size < @best.groups.size { not one.ties_for_highest(@tried) }
     }
 }
 

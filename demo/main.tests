@@ -27,3 +27,17 @@ test "the messages fall into three topics" {
 
     """
 }
+
+fn sent_once(text: Str) -> Message { Message { text, times_sent: 1 } }
+
+test "a blank message is 0 from another, and 100 from one with words" {
+  blank = sent_once(each("", "   ", "\t\n"))
+  parcel = sent_once("where is my parcel")
+  expect difference(sent_once(""), blank) == 0
+  expect difference(blank, parcel) == 100 and difference(parcel, blank) == 100
+}
+
+test "a blank message is grouped with the rest" {
+  found = medoids.cluster(messages + [sent_once("")], 2, 4, difference)
+  expect found.best.groups.sum(group => group.members.size) == messages.size + 1
+}

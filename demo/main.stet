@@ -19,6 +19,10 @@ const messages: List<Message> = [
 
 // The percentage of the two messages' words that they don't share.
 fn difference(a: Message, b: Message) -> Int {
+  // People copy this for their own sentences, so it has to work for any text.
+  claim never panics
+  claim 0 <= result <= 100
+
   ours = Set.of(a.text.words().list())
   theirs = Set.of(b.text.words().list())
   100 - 100 * ours.intersection(theirs).size / ours.union(theirs).size

@@ -41,3 +41,8 @@ test "a blank message is grouped with the rest" {
   found = medoids.cluster(messages + [sent_once("")], 2, 4, difference)
   expect found.best.groups.sum(group => group.members.size) == messages.size + 1
 }
+
+test "any messages can be grouped" (first: Text, others: List<Text>) {
+  given = [sent_once(first)] + others.map(text => sent_once(text))
+  expect medoids.cluster(given, 1, 1, difference).best.group_of.size == given.size
+}

@@ -25,7 +25,9 @@ fn difference(a: Message, b: Message) -> Int {
 
   ours = Set.of(a.text.words().list())
   theirs = Set.of(b.text.words().list())
-  100 - 100 * ours.intersection(theirs).size / ours.union(theirs).size
+  word_count = ours.union(theirs).size
+  if word_count == 0 { return 0 }  // Two blank messages are alike.
+  100 - 100 * ours.intersection(theirs).size / word_count
 }
 
 fn main() {

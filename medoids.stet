@@ -21,8 +21,9 @@ pub type Swap = search.Swap
 const tie_margin = 1e-12
 
 pub data Options {
-  // How much each item counts. Only the ratios affect the groups and scores. An item of weight 0 is
-  // grouped, and may represent others, but pulls on nothing. With none, each item counts once.
+  // How much each item counts. Only the ratios affect the groups, and by default the scores. An
+  // item of weight 0 is grouped, and may represent others, but pulls on nothing. With none, each
+  // item counts once.
   weights: List<Int>? = none,
   // Items that have to be representatives. They count toward the number of groups, and their groups
   // come first, in this order.
@@ -32,6 +33,9 @@ pub data Options {
   // Your promise that a distance is the same in both directions, which halves the calls of it. It
   // isn't checked.
   is_symmetric: Bool = false,
+  // Scores an item of weight w as one of w copies, which suits weights that count duplicates. It
+  // changes only the silhouettes, and so which count is best.
+  weights_are_copies: Bool = false,
 }
 
 // The members are in rising order, and include the representative.
@@ -174,7 +178,7 @@ fn clustering_from(measured: Dataset, start: [Int], options: Options) -> Cluster
   group_of = homes(outcome.assignment)
 
   groups = gather(centers, group_of)
-  item_silhouettes = silhouette.scores(measured, group_of, groups.size)
+  item_silhouettes = silhouette.scores(measured, group_of, groups.size, options.weights_are_copies)
   Clustering {
     groups,
     group_of,

@@ -57,7 +57,8 @@ test "counts that score the same go to the fewest groups" {
 }
 
 test "counts that only rounding parts go to the fewest groups" {
-  found = cluster([0, 2, 3, 3, 3, 4, 6], 2, 3, gap)
+  found =
+    cluster([0, 2, 3, 3, 3, 4, 6], 2, 3, gap, Options { weights_are_copies: each(false, true) })
   expect are_close(found.scores(), [13.0 / 28.0, 13.0 / 28.0])
   expect found.best.groups.size == 2
 }
@@ -262,6 +263,90 @@ test "tripling the weights doesn't break a tie between counts" {
   expect survey_of(World { rows, weights }, 1, 3, Options {}).best.groups.size == 1
 }
 
+fn Options.as_copies(self) -> Options { Options { ..self, weights_are_copies: true } }
+
+fn Clustering.members(self) -> List<List<Int>> { @groups.map(group => group.members).sorted() }
+
+test "as copies, heavy items score well alone" {
+  options = Options { weights: [50, 50, 50] }
+  copied = cluster([0, 100, 200], 1, 3, gap, options.as_copies())
+  expect are_close(copied.scores(), [0.0, 74.0 / 99.0, 1.0]) and copied.best.groups.size == 3
+  plain = cluster([0, 100, 200], 1, 3, gap, options)
+  expect are_close(plain.scores(), [0.0, 1.0 / 6.0, 0.0]) and plain.best.groups.size == 2
+}
+
+test "as copies, only the items that weigh more than 1 score differently" {
+  options = Options { weights: [3, 1, 0, 2, 1] }
+  copied = cluster([0, 2, 3, 10, 30], 3, 3, gap, options.as_copies()).best
+  plain = cluster([0, 2, 3, 10, 30], 3, 3, gap, options).best
+  for found in [copied, plain] {
+    expect found.members() == [[0, 1, 2], [3], [4]] and found.total_distance == 2
+  }
+
+  expect are_close(copied.item_silhouettes, [14.0 / 15.0, 0.75, 9.0 / 14.0, 1.0, 0.0])
+  expect is_close(copied.silhouette, 111.0 / 140.0)
+  expect is_close(cluster([0, 0, 0, 2, 10, 10, 30], 3, 3, gap).best.silhouette, 111.0 / 140.0)
+  expect are_close(plain.item_silhouettes, [0.8, 0.75, 9.0 / 14.0, 0.0, 0.0])
+  expect is_close(plain.silhouette, 9.0 / 20.0)
+}
+
+test "as copies, a much repeated item is recommended a group of its own" {
+  points = [10, 11, 12, 30, 100, 101, 102]
+  options = Options { weights: [1, 1, 1, 20, 1, 1, 1] }
+  copied = cluster(points, 2, 4, gap, options.as_copies())
+  plain = cluster(points, 2, 4, gap, options)
+  for found in [copied, plain] {
+    expect found.tried.map(one => one.total_distance) == [59, 4, 3]
+  }
+
+  expect copied.best.members() == [[0, 1, 2], [3], [4, 5, 6]]
+  expect copied.best.silhouette.to_fixed(4) == "0.9897"
+  expect plain.best.members() == [[0, 1, 2, 3], [4, 5, 6]]
+  expect plain.best.silhouette.to_fixed(4) == "0.7698"
+}
+
+test "as copies, an item scores what each of them would if they were written out" (seed: u32) {
+  small = world(seed)
+  factor = each(1, 3)
+  given = World { ..small, weights: small.weights.map(weight => weight * factor) }
+  written = given.written_out()
+  found = survey_of(given, 1, given.rows.size, Options { weights_are_copies: true })
+  for clustering in found.tried {
+    group_of = given.copies().map(item => clustering.group_of[item])
+    expected = written.items().map(one => written.silhouette(one, group_of))
+    expect are_close(given.copies().map(item => clustering.item_silhouettes[item]), expected)
+    expect is_close(clustering.silhouette, expected.sum() / F64(expected.size))
+  }
+
+  expect_best(found)
+}
+
+test "weights as copies change nothing but the scores of items that have weight" (seed: u32) {
+  small = world(seed)
+  factor = each(1, 100_000_000_000_001)
+  given = World { ..small, weights: small.weights.map(weight => weight * factor) }
+  options = each(Options {}, Options { fixed: given.pick(1, seed), max_swaps: Sim.below(2) })
+  plain = survey_of(given, 1, given.rows.size, options)
+  copied = survey_of(given, 1, given.rows.size, options.as_copies())
+  for at, before in plain.tried {
+    Clustering { silhouette: mean, item_silhouettes, .. } = copied.tried[at]
+    expect copied.tried[at] == Clustering { ..before, silhouette: mean, item_silhouettes }
+    for item, weight in given.weights {
+      if weight == 0 {
+        expect item_silhouettes[item] == before.item_silhouettes[item]
+      }
+    }
+  }
+}
+
+test "there may be as many copies as an Int can count" {
+  largest = Int.max_value()
+  light = each(1, largest / 7)  // The second is the weights' common factor.
+  options = Options { weights: [light, largest - light], weights_are_copies: true }
+  found = cluster([0, 1], 1, 2, gap, options)
+  expect found.best.item_silhouettes == [if light == 1 { 0.0 } else { 1.0 }, 1.0]
+}
+
 test "the longest distances that are allowed overflow nothing" (seed: u32) {
   small = world(seed)
   limit = Int.max_value() / small.weights.sum()
@@ -367,7 +452,11 @@ fn pairs_measured(given: World, most: Int, options: Options) -> List<(Int, Int)>
 
 test "each ordered pair is measured once, however many counts are tried" (seed: u32) {
   given = world(seed)
-  options = each(Options {}, Options { weights: given.weights, fixed: [0], max_swaps: 1 })
+  options = each(
+    Options {},
+    Options { weights: given.weights, fixed: [0], max_swaps: 1 },
+    Options { weights: given.weights, weights_are_copies: true },
+  )
   all_pairs = given.items().flat_map(from => given.items().map(to => (from, to)))
   for most in 1..=given.rows.size { expect pairs_measured(given, most, options) == all_pairs }
 }
@@ -375,8 +464,9 @@ test "each ordered pair is measured once, however many counts are tried" (seed: 
 test "with a promise of symmetry, each pair is measured in just one direction" (seed: u32) {
   given = world(seed).mirrored()
   all_pairs = given.items().flat_map(low => given.items()[low..].map(high => (low, high)))
+  options = Options { is_symmetric: true, weights_are_copies: each(false, true) }
   for most in 1..=given.rows.size {
-    pairs = pairs_measured(given, most, Options { is_symmetric: true })
+    pairs = pairs_measured(given, most, options)
     expect pairs.map(((from, to)) => (min(from, to), max(from, to))).sorted() == all_pairs
   }
 }

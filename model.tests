@@ -28,6 +28,17 @@ pub fn World.mirrored(self) -> World {
   World { ..self, rows }
 }
 
+// Lists each item as often as its weight.
+pub fn World.copies(self) -> List<Int> {
+  @items().flat_map(item => List.filled(@weights[item], item))
+}
+
+// Makes each of those copies an item of its own.
+pub fn World.written_out(self) -> World {
+  copies = @copies()
+  World { rows: copies.map(from => copies.map(to => @rows[from][to])), weights: copies.map(_ => 1) }
+}
+
 // Picks `count` different items.
 pub fn World.pick(self, count: Size, seed: u32) -> List<Int> {
   var rng = random.stream(seed, 1)
@@ -79,7 +90,7 @@ pub fn World.silhouette(self, item: Int, group_of: [Int]) -> F64 {
 }
 
 pub fn World.mean_silhouette(self, group_of: [Int]) -> F64 {
-  copies = @items().flat_map(item => List.filled(@weights[item], item))
+  copies = @copies()
   copies.sum(item => @silhouette(item, group_of)) / F64(copies.size)
 }
 

@@ -65,7 +65,9 @@ spec fn Clustering.keeps_rules(self, measured: Dataset, count: Int, options: Opt
     and (@converged or options.max_swaps == @swaps.size)
     and @item_silhouettes.size == measured.size()
     and (every score in @item_silhouettes { -1.0 <= score <= 1.0 })
-    and silhouette.are_silhouettes(@item_silhouettes, measured, @group_of, count)
+    and silhouette.are_silhouettes(
+      @item_silhouettes, measured, @group_of, count, options.weights_are_copies,
+    )
     and silhouette.is_weighted_mean(@silhouette, @item_silhouettes, measured.weights)
     and -1.0 <= @silhouette <= 1.0
 }

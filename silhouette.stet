@@ -1,36 +1,55 @@
 // Scores how much better each item fits its own group than the next best one (Rousseeuw, 1987).
-// Every mean is by weight, and leaves out the item that's being scored. Counting it as several
-// copies would give a heavy item a perfect score for being alone, and so favor too many groups.
+// Every mean is by weight, and leaves out the item that's being scored. If weights are copies, it
+// leaves out just one of that item's copies.
 
 part silhouette_rules, proofs/silhouette
 
 import ./dataset { Dataset, ceiling, stays_in_range }
 
 // Returns each item's score, from -1 to 1. `group_of` gives each item a number below `group_count`.
-pub fn scores(dataset: Dataset, group_of: [Int], group_count: Int) -> List<F64> {
+pub fn scores(
+  dataset: Dataset,
+  group_of: [Int],
+  group_count: Int,
+  weights_are_copies: Bool = false,
+) -> List<F64> {
   proved require group_of.size == dataset.size()
   proved require every group in group_of { 0 <= group < group_count }
   claim result.size == dataset.size() and every one in result { -1.0 <= one <= 1.0 }
-  claim are_silhouettes(result, dataset, group_of, group_count)
+  claim are_silhouettes(result, dataset, group_of, group_count, weights_are_copies)
   claim never panics
 
-  weights = lowest_terms(dataset)
+  (weights, factor) = lowest_terms(dataset)
   spec split = Split { dataset, weights, group_of }
 
   // Each item's mean distance to the rest of its own group, and its lowest to another group.
   var home = List<F64?>.filled(dataset.size(), none), away = List<F64?>.filled(dataset.size(), none)
   for group in 0..group_count {
     invariant (every mean in home { is_mean(mean) }) and every mean in away { is_mean(mean) }
-    invariant every at in 0..dataset.size() { split.has_means(at, group, home[at], away[at]) }
+    invariant every at in 0..dataset.size() {
+      split.has_means(at, group, weights_are_copies, home[at], away[at])
+    }
 
     Sums { weight, distances } = add_up(dataset, weights, group_of, group)
     for item, sum in distances {
       // The items before this one have taken this group into account.
       invariant every at in 0..dataset.size() {
-        split.has_means(at, if at < item { group + 1 } else { group }, home[at], away[at])
+        split.has_means(
+          at,
+          if at < item { group + 1 } else { group },
+          weights_are_copies,
+          home[at],
+          away[at],
+        )
       }
 
-      if group_of[item] == group {
+      if group_of[item] == group and weights_are_copies and weights[item] > 0 {
+        proof scales_back(split, factor, item, group, dataset.size())
+
+        // One copy is 1 of the caller's weights, so the common factor has to go back in.
+        others = weight * factor - 1
+        if others > 0 { home[item] = mean_of(sum * factor, others) }
+      } else if group_of[item] == group {
         others = weight - weights[item]
         if others > 0 { home[item] = mean_of(sum, others) }
       } else if weight > 0 {
@@ -51,7 +70,7 @@ pub fn overall(dataset: Dataset, item_scores: [F64]) -> F64 {
   claim is_weighted_mean(result, item_scores, dataset.weights)
   claim never panics
 
-  weights = lowest_terms(dataset)
+  (weights, _) = lowest_terms(dataset)
 
   // Rounding can't take the mean past 1 or -1, since each of the two sums stays within the total
   // weight, which is added up as a float too.
@@ -73,11 +92,11 @@ pub fn overall(dataset: Dataset, item_scores: [F64]) -> F64 {
   (above - below) / total_weight
 }
 
-// Divides out the weights' common factor. Otherwise weights in the same ratios would round
-// differently, which is enough to break a tie between counts.
-fn lowest_terms(dataset: Dataset) -> List<Int> {
-  claim are_in_proportion(result, dataset.weights)
-  claim are_scaled_down(result, dataset) and not every weight in result { weight == 0 }
+// Divides out the weights' common factor, and returns that too. Otherwise weights in the same
+// ratios would round differently.
+fn lowest_terms(dataset: Dataset) -> (List<Int>, Int) {
+  claim are_divided_by(result.1, result.0, dataset.weights)
+  claim are_scaled_down(result.0, dataset) and not every weight in result.0 { weight == 0 }
   claim never panics
 
   var factor = 0
@@ -94,7 +113,7 @@ fn lowest_terms(dataset: Dataset) -> List<Int> {
     }
   }
 
-  dataset.weights.map(weight => weight / factor)
+  (dataset.weights.map(weight => weight / factor), factor)
 }
 
 // A group's weight, and for every item, the weighted sum of its distances to the group's members.

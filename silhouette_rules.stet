@@ -8,30 +8,48 @@ pub spec fn are_silhouettes(
   dataset: Dataset,
   group_of: [Int],
   group_count: Int,
+  as_copies: Bool,
 ) -> Bool {
   any weights: List<Int> {
     are_in_proportion(weights, dataset.weights)
-      and Split { dataset, weights, group_of }.has_scores(found, group_count)
+      and Split { dataset, weights, group_of }.has_scores(found, group_count, as_copies)
   }
 }
 
 spec fn are_in_proportion(weights: [Int], given: [Int]) -> Bool {
-  weights.size == given.size and any factor: Int {
-    factor > 0 and every item, weight in weights { weight * factor == given[item] }
-  }
+  any factor: Int { are_divided_by(factor, weights, given) }
+}
+
+spec fn are_divided_by(factor: Int, weights: [Int], given: [Int]) -> Bool {
+  factor > 0
+    and weights.size == given.size
+    and every item, weight in weights { weight * factor == given[item] }
 }
 
 spec data Split { dataset: Dataset, weights: List<Int>, group_of: List<Int> }
 
-spec fn Split.has_scores(self, found: [F64], group_count: Int) -> Bool {
-  every item, one in found { identical(one, @silhouette(item, group_count)) }
+spec fn Split.has_scores(self, found: [F64], group_count: Int, as_copies: Bool) -> Bool {
+  every item, one in found { identical(one, @silhouette(item, group_count, as_copies)) }
 }
 
-spec fn Split.silhouette(self, item: Int, group_count: Int) -> F64 {
-  home = @mean_to(item, @group(item)) else return 0.0
+spec fn Split.silhouette(self, item: Int, group_count: Int, as_copies: Bool) -> F64 {
+  home = @home(item, as_copies) else return 0.0
   away = @away(item, group_count) else return 0.0
   if home == away { 0.0 } else { (away - home) / max(home, away) }
 }
+
+// The item's mean distance to the rest of its group. As one of several copies, it has the others
+// there too, which add weight but no distance. They're counted by the caller's own weights.
+spec fn Split.home(self, item: Int, as_copies: Bool) -> F64? {
+  group = @group(item)
+  given = @as_given()
+  if not as_copies or given.weight(item) == 0 { return @mean_to(item, group) }
+  other_copies = given.weight(item) - 1
+  end = @weights.size
+  quotient(given.distance_to(item, group, end), given.weight_of(item, group, end) + other_copies)
+}
+
+spec fn Split.as_given(self) -> Split { Split { ..self, weights: @dataset.weights } }
 
 // The item's lowest mean distance to one of the other groups before `end`, if any has weight.
 spec fn Split.away(self, item: Int, end: Int) -> F64? {
@@ -44,10 +62,11 @@ spec fn Split.away(self, item: Int, end: Int) -> F64? {
 
 // The item's mean distance to a group's members other than itself, if they have any weight.
 spec fn Split.mean_to(self, item: Int, group: Int) -> F64? {
-  weight = @weight_of(item, group, @weights.size)
-  sum = @distance_to(item, group, @weights.size)
+  quotient(@distance_to(item, group, @weights.size), @weight_of(item, group, @weights.size))
+}
 
-  // Only an Int converts to a float. `add_up` proves that both of these always are one.
+spec fn quotient(sum: Int, weight: Int) -> F64? {
+  // Only an Int converts to a float. `scores` proves that both of these always are one.
   if 0 < weight <= Int.max_value() and 0 <= sum <= Int.max_value() {
     F64(sum) / F64(weight)
   } else {

@@ -29,11 +29,34 @@ spec fn Split.has_sums(self, item: Int, group: Int, end: Int, weight: Int, sum: 
 }
 
 // Whether these are the item's two means, as far as the groups before `end` go.
-spec fn Split.has_means(self, item: Int, end: Int, home: F64?, away: F64?) -> Bool {
+spec fn Split.has_means(
+  self,
+  item: Int,
+  end: Int,
+  as_copies: Bool,
+  home: F64?,
+  away: F64?,
+) -> Bool {
   identical(away, @away(item, end))
-    and if @group(item) < end {
-      identical(home, @mean_to(item, @group(item)))
-    } else {
-      home is none
-    }
+    and if @group(item) < end { identical(home, @home(item, as_copies)) } else { home is none }
+}
+
+// Multiplying a group's sums by the common factor gives those by the caller's weights, which fit.
+proof fn scales_back(split: Split, factor: Int, item: Int, group: Int, end: Int) {
+  require are_divided_by(factor, split.weights, split.dataset.weights)
+  require 0 <= item < split.weights.size and 0 <= end <= split.weights.size
+
+  spec given = split.as_given()
+  claim split.weight_of(item, group, end) * factor == given.weight_of(item, group, end)
+  claim split.distance_to(item, group, end) * factor == given.distance_to(item, group, end)
+  claim given.weight_of(item, group, end) + (if item < end { given.weight(item) } else { 0 })
+    <= split.dataset.weights[..end].sum()
+  claim given.distance_to(item, group, end)
+    <= ceiling(split.dataset.weights, end)
+    <= Int.max_value()
+
+  if end > 0 {
+    scales_back(split, factor, item, group, end - 1)
+    stays_in_range(split.dataset.weights, end - 1, split.dataset.distance(item, end - 1))
+  }
 }

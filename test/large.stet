@@ -25,6 +25,19 @@ fn total(points: [Int], weights: [Int], centers: [Int]) -> Int {
   sum
 }
 
+// Thousands of items that stand for a few copies each score as those copies do.
+fn check_copies(points: [Int]) {
+  weights = List.filled_by(size, at => 1 + at % 5 / 2)
+  options = Options { weights, weights_are_copies: true }
+  merged = medoids.cluster(points, 2, 9, gap, options).best
+  var copies = List<Int>()
+  for item, weight in weights { copies.grow_by(weight, item) }
+  written = medoids.cluster(copies.map(item => points[item]), clumps, clumps, gap).best
+  for at, item in copies {
+    insist((merged.item_silhouettes[item] - written.item_silhouettes[at]).abs() < 1e-12, "a score")
+  }
+}
+
 fn main() {
   var rng = random.new(7)
   points = List.filled_by(size, at => at % clumps * 100_000 + rng.below(10_000))
@@ -41,4 +54,6 @@ fn main() {
       insist(total(points, weights, swapped) >= best.total_distance, "a swap was missed")
     }
   }
+
+  check_copies(points)
 }

@@ -36,6 +36,7 @@ The options can be left out, or given as in `medoids.Options { fixed: [0], max_s
 | `fixed` | Lists items that have to be representatives. They count toward the number of groups, and their groups come first, in this order. |
 | `max_swaps` | Limits the swaps for each count. By default they go on until none helps. |
 | `is_symmetric` | Promises that a distance is the same both ways, which halves the calls of `distance`. The promise isn't checked. |
+| `weights_are_copies` | Scores an item of weight w as one of w copies, as described below. It's false by default. |
 
 The result's `tried` has a `Clustering` for each count, in rising order. Its `best` is the one with the fewest groups whose `silhouette` is at most 1e-12 below the highest, so that rounding alone doesn't get you more groups.
 
@@ -48,14 +49,20 @@ The result's `tried` has a `Clustering` for each count, in rising order. Its `be
 | `starting_total`, `swaps` | The total before any swap, and each swap's `removed`, `added` and new `total_distance`. |
 | `converged` | Whether no single permitted swap would lower the total. Several at once still might, so this needn't be the best of all groupings. |
 
-An item's silhouette is `(away - home) / max(away, home)`. `home` is its mean distance to the other items of its group, and `away` is its lowest mean distance to another group, both by weight. It's near 1 for an item that fits well, and below 0 for one that's closer on average to another group. It's 0 if nothing else in its group has weight, or no other group has, so a count of 1 always scores 0.
+An item's silhouette is `(away - home) / max(away, home)`. `home` is its mean distance to the other items of its group, and `away` is its lowest mean distance to another group, both by weight. It's near 1 for an item that fits well, and below 0 for one that's closer on average to another group. It's 0 if no other group has weight, so a count of 1 always scores 0. By default it's also 0 if nothing else in its own group has weight.
 
 Bad input fails with a `medoids.Problem`, which says what's wrong and where (problem.stet lists them). A range is refused if it goes below 1 or the number of fixed items, or above the number of items. So is a distance that would overflow an Int when multiplied by the total weight, so give an unreachable pair a large number, and not `Int.max_value()`.
+
+## When weights count copies
+With `weights_are_copies`, an item of weight w is scored as one of w copies, which are 0 apart and all in its group. So `home` is its weighted sum of distances to its group, divided by the group's whole weight less 1. If that whole weight is 1, the item scores 0. An item of weight 0 scores the same either way. The option changes only the scores and which count is `best`.
+
+- **Turn it on if your weights count merged duplicates, and a much repeated item may be a topic by itself.** By default such an item scores 0 when it's alone, so `best` tends to lump it in with another topic. The numbers 0, 100 and 200, each of weight 50, are recommended 3 groups with the option, and 2 without.
+- **Leave it off if your weights are long-tailed, or only say how much each item matters.** With it, any item that weighs 2 or more can score 1 just for being alone, so a few heavy ones can get you too many groups. The weights' sizes matter too, so multiplying them all may change the scores and `best`. Without it, only their ratios do.
 
 ## Time and memory
 It picks its starting representatives greedily, and then swaps them as FasterPAM does. Each item's nearest and second-nearest representative are tracked, so one pass over the items prices a candidate against every representative.
 
-All distances are kept in memory, at 8 bytes for each ordered pair. bench/main.stet measured these on one core, with scattered points and a cheap distance:
+All distances are kept in memory, at 8 bytes for each ordered pair, so 100,000 items would need 80 GB. No call is refused for its size, and the program ends if memory runs out. bench/main.stet measured these on one core, with scattered points and a cheap distance:
 
 | Items | Counts | Time | Memory |
 |-:|-|-:|-:|
@@ -76,7 +83,7 @@ A result has one clustering for each count, and in each of them:
 - The totals are the true ones for your distances and weights. Each swap replaced a representative with an item that wasn't one, and lowered the total.
 - There are at most `max_swaps` swaps, whether or not it converged.
 - `converged` is true exactly when no single permitted swap would lower the total. Only `max_swaps` can make it false.
-- Each item's silhouette is the formula above, and `silhouette` is their mean by weight. All of them are numbers from -1 to 1, and never NaN.
+- Each item's silhouette is the formula above, with or without `weights_are_copies`, and `silhouette` is their mean by weight. All of them are numbers from -1 to 1, and never NaN.
 
 `best` is one of those tried. Its `silhouette` is at most 1e-12 below the highest, and each with fewer groups is further below than that. `representatives()` lists the groups' representatives, in their order.
 
@@ -91,7 +98,9 @@ The rules are in rules.stet and silhouette_rules.stet. Their proofs stop here:
 - `distance` is called once for each ordered pair, or with `is_symmetric` in just one direction. It isn't called if the counts, options or weights are bad, or again after it has failed.
 - A refusal has the right `Problem`, or your `distance`'s own failure.
 - The search starts from the greedy picks, and the silhouettes are within 1e-12 of the textbook's. Both are compared with slow, plain versions, on generated problems of up to 12 items with ties, small and zero weights, and one-way distances.
-- Multiplying every weight by the same number changes no score or recommendation, unless the totals get too large and the call is refused.
+- With `weights_are_copies`, an item that has weight scores within 1e-12 of what its copies do when they're written out in the same groups.
+- That option changes no count's groups, totals, swaps or `converged`, and no score of an item of weight 0.
+- Without that option, multiplying every weight by the same number changes no score or recommendation, unless the totals get too large and the call is refused.
 - A count's clustering doesn't depend on the other counts, and `max_swaps` only cuts the same swaps short.
 - Items take about as long whether they come in rising, falling or shuffled order.
 

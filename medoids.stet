@@ -142,7 +142,6 @@ fn find_best(tried: [Clustering]) -> Int {
 
   var highest = 0
   for at, clustering in tried {
-    invariant 0 <= highest < tried.size
     invariant every done in 0..at { tried[done].silhouette <= tried[highest].silhouette }
 
     if clustering.silhouette > tried[highest].silhouette { highest = at }

@@ -10,18 +10,24 @@ None.
 4. Each swap lowers the total distance, and the total that I'm told is the true one. There are no more swaps than I allowed.
 5. If the result says that it has converged, no single permitted swap would lower the total.
 6. An item's silhouette says how much better it fits at home than next door, as a number from -1 to 1. Rounding alone never gets me more groups: `best` has the fewest groups of those that score within 1e-12 of the highest.
-7. Input that makes no sense is refused with a reason. It never gives a crash or a wrong answer. All other input is accepted. A false promise of symmetry and running out of memory are the exceptions, as below.
-8. With `weights_are_copies`, an item that has weight scores what each of its copies would in the same groups, apart from rounding.
-9. That option changes only the scores and which count is `best`. Each count's groups, totals, swaps and `converged` are the same with it or without.
+7. Input that makes no sense is refused with a reason. It never gives a crash or a wrong answer. All other input is accepted. A distance that isn't measured, a false promise of symmetry and running out of memory are the exceptions, as below.
+8. With `weights_are_copies`, an item that has weight scores what each of its copies would with the same groups and stand-ins, apart from rounding.
+9. That option changes only the scores and which count is `best`. The shortlist, and each count's groups, totals, swaps and `converged`, are the same with it or without.
+10. Every representative is on the shortlist, and no distance is ever measured to an item that's off it.
+11. A shortlist never makes the groups or totals estimates. Rules 1, 4 and 5 hold over all my items, at their full weights.
+12. A shortlist that holds every item gives exactly the answer that I'd get without asking for one, and as fast.
 
 ## Other rules
 - An item that's equally near to two representatives may go to either, unless it's a representative itself.
 - Apart from those of fixed representatives, the groups are in no particular order. A group's members are in rising order.
 - A count's clustering doesn't depend on which other counts were tried with it.
-- A permitted swap replaces one representative that isn't fixed with one item that isn't a representative. One that would leave the total the same isn't made.
+- A permitted swap replaces one representative that isn't fixed with one shortlisted item that isn't a representative. One that would leave the total the same isn't made.
 - Weights that are all 0 are refused, since every grouping would be as good as any other.
 - The counts, options and weights are checked before `distance` is first called.
 - A distance may differ by direction. The one that counts is from an item to its representative.
 - A range of counts that's partly impossible, such as up to 8 groups of 5 items, is refused.
+- A distance that isn't measured can't cause a refusal. That includes the distance to itself of an item that's off the shortlist.
+- An item may be both fixed and a candidate, and then counts once toward `max_candidates`. A `max_candidates` below the number of fixed items is refused.
+- The order of `fixed` doesn't affect the shortlist.
 - A promise of symmetry isn't checked. If it's false, the groups and totals can be wrong for the directions that weren't measured.
 - No call is refused for the memory that it needs, and the program ends if it runs out. README.md gives the cost.

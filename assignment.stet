@@ -28,7 +28,7 @@ pub fn Assignment.new(dataset: Dataset, centers: [Int]) -> Assignment {
 // Puts `candidate` in the place of the center in `slot`.
 pub fn Assignment.swap(edit self, dataset: Dataset, slot: Int, candidate: Int) {
   proved require @describes(dataset) and 0 <= slot < @centers.size
-  proved require 0 <= candidate < dataset.size() and not @centers.has(candidate)
+  proved require dataset.is_listed(candidate) and not @centers.has(candidate)
   claim @centers == (old @centers).with_item_at(slot, candidate) and @describes(dataset)
 
   @centers[slot] = candidate
@@ -50,7 +50,7 @@ pub fn Assignment.swap(edit self, dataset: Dataset, slot: Int, candidate: Int) {
 
 // Returns, for each slot, what the total would be if `candidate` replaced the center there.
 pub fn Assignment.totals_with(self, dataset: Dataset, candidate: Int) -> List<Int> {
-  proved require @describes(dataset) and 0 <= candidate < dataset.size()
+  proved require @describes(dataset) and dataset.is_listed(candidate)
   claim result.size == @centers.size
   claim every slot in 0..@centers.size {
     result[slot] == dataset.total(@centers.with_item_at(slot, candidate))

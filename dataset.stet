@@ -4,77 +4,105 @@
 import ./problem { Problem }
 
 // `to[center][item]` is the distance from `item` to `center`. The hot loops hold one center still
-// and visit every item, so this way round they read memory in order.
-pub type Dataset { pub readonly to: List<List<Int>>, pub readonly weights: List<Int> }
-  claim @weights.size > 0 and is_table(@to, @weights.size) and @to.size == @weights.size
+// and visit every item, so this way round they read memory in order. Only the items on the
+// shortlist can be centers, and the others' columns are empty.
+pub type Dataset {
+  pub readonly to: List<List<Int>>,
+  pub readonly weights: List<Int>,
+  longest_allowed: Int,
+}
+  claim @weights.size > 0 and @to.size == @weights.size and is_table(@to)
   claim every weight in @weights { weight >= 0 }
   // This is why no total overflows.
-  claim 0 < @weights.sum() <= Int.max_value()
+  claim 0 < @weights.sum() <= Int.max_value() and @longest_allowed == longest(@weights)
   claim every column in @to { all_fit(column, @weights) }
 
-// Calls `distance` for each pair of items, and checks its answers and the weights. If it's
-// symmetric, each pair is measured in just one direction.
+// Checks the weights, and measures the distances to each item of the shortlist, which by default
+// has them all.
 pub fn measure<T, E>(
   items: [T],
   weights: [Int],
   distance: fn(T, T) -> Int fails E,
   is_symmetric: Bool = false,
+  shortlist: List<Int>? = none,
 ) -> Dataset fails Problem | E {
+  proved require if shortlist is some(given) { are_rising_items(given, items.size) }
+  spec wanted = if shortlist is some(given) { given } else { range_list(0, items.size) }
   claim succeeds
     == (are_good_weights(weights, items.size)
-      and are_good_distances(items, distance, is_symmetric, weights.sum()))
+      and are_good_distances(items, distance, is_symmetric, weights.sum(), wanted))
   claim if succeeds {
-    result.weights == weights and result.has_distances(items, distance, is_symmetric)
+    result.weights == weights
+      and result.lists_just(wanted)
+      and result.has_distances(items, distance, is_symmetric)
+      and result.is_measured_downward(items, distance)
   }
 
   if items.is_empty() { fail Problem.no_items }
-  total_weight = checked_total(weights, items.size)
 
   // No total that the package works out is more than the total weight times the longest distance.
-  longest_allowed = Int.max_value() / total_weight
-  var to = List<List<Int>>()
-  for center in 0..items.size {
-    invariant to.size == center and is_table(to, items.size)
-    invariant every done in 0..center {
-      is_measured(to, to[done], done, items.size, items, distance, is_symmetric)
-    }
+  longest_allowed = Int.max_value() / checked_total(weights, items.size)
+  to = List.filled(items.size, List<Int>())
+  var dataset = Dataset { to, weights: copy weights, longest_allowed }
+  centers = shortlist else List.filled_by(items.size, item => item)
+  for center in centers { dataset.enlist(center, items, distance, is_symmetric) }
 
-    invariant every done in 0..center {
-      every item in 0..items.size {
-        is_good_pair(items, distance, is_symmetric, total_weight, item, done)
-      }
-    }
+  dataset
+}
 
-    var column = List.filled(items.size, 0)
-    for item in 0..items.size {
-      invariant column.size == items.size and column[center] == 0
-      invariant every length in column { length >= 0 }
-      invariant every done in 0..item {
-        is_good_pair(items, distance, is_symmetric, total_weight, done, center)
-      }
-
-      if is_symmetric and item < center {
-        column[item] = to[item][center]
-        continue
-      }
-
-      length = distance(items[item], items[center])
-      if length < 0 { fail Problem.negative_distance(item, center) }
-      if item == center and length != 0 { fail Problem.distance_to_itself(item) }
-      if length > longest_allowed {
-        fail Problem.distance_too_long(item, center, longest_allowed)
-      }
-
-      column[item] = length
-    }
-
-    to.push(column)
+// Puts `center` on the shortlist, by calling `distance` from each item to it and checking the
+// answers. If it's symmetric, those already on the shortlist aren't measured again.
+pub fn Dataset.enlist<T, E>(
+  edit self,
+  center: Int,
+  items: [T],
+  distance: fn(T, T) -> Int fails E,
+  is_symmetric: Bool,
+) fails Problem | E {
+  proved require items.size == @size() and 0 <= center < items.size and not @is_listed(center)
+  proved require @has_distances(items, distance, is_symmetric)
+  claim succeeds == every item in 0..items.size {
+    (is_symmetric and (old self).is_listed(item))
+      or is_good_pair(items, distance, @weights.sum(), item, center)
   }
 
-  Dataset { to, weights: copy weights }
+  claim @weights == old @weights and @has_distances(items, distance, is_symmetric)
+  claim every other in 0..items.size { other == center or @to[other] == (old @to)[other] }
+  claim if succeeds {
+    @is_listed(center) and every item in 0..items.size {
+      (is_symmetric and (old self).is_listed(item))
+        or gives(items, distance, item, center, @distance(item, center))
+    }
+  }
+
+  var column = List.filled(items.size, 0)
+  for item in 0..items.size {
+    if is_symmetric and not @to[item].is_empty() {
+      column[item] = @to[item][center]
+      continue
+    }
+
+    length = distance(items[item], items[center])
+    if length < 0 { fail Problem.negative_distance(item, center) }
+    if item == center and length != 0 { fail Problem.distance_to_itself(item) }
+    if length > @longest_allowed {
+      fail Problem.distance_too_long(item, center, @longest_allowed)
+    }
+
+    column[item] = length
+  }
+
+  @to[center] = column
 }
 
 pub fn Dataset.size(self) -> Size { @weights.size }
+
+// Returns the items that can be centers, in rising order.
+pub fn Dataset.shortlist(self) -> List<Int> {
+  claim are_rising_items(result, @size()) and @lists_just(result)
+
+  List.filled_by(@size(), item => item).filter(item => not @to[item].is_empty())
+}
 
 fn checked_total(weights: [Int], item_count: Size) -> Int fails Problem {
   claim succeeds == are_good_weights(weights, item_count)
@@ -92,10 +120,11 @@ fn checked_total(weights: [Int], item_count: Size) -> Int fails Problem {
   total
 }
 
-// Each column has a distance for every item. None is negative, and its own center's is 0.
-spec fn is_table(to: [List<Int>], size: Int) -> Bool {
-  to.size <= size and every center, column in to {
-    column.size == size and column[center] == 0 and every length in column { length >= 0 }
+// A column is empty, or has a distance for every item. None is negative, and its own center's is 0.
+spec fn is_table(to: [List<Int>]) -> Bool {
+  every center, column in to {
+    (column.size == 0 or (column.size == to.size and column[center] == 0))
+      and every length in column { length >= 0 }
   }
 }
 
@@ -129,14 +158,31 @@ pub spec fn Dataset.distance(self, item: Int, center: Int) -> Int {
 
 pub spec fn Dataset.weight(self, item: Int) -> Int { @weights.get(item) else 0 }
 
-// Whether `centers` has at least one item, and none twice.
+// Whether the item is on the shortlist.
+pub spec fn Dataset.is_listed(self, item: Int) -> Bool {
+  0 <= item < @to.size and @to[item].size > 0
+}
+
+pub spec fn Dataset.lists_just(self, items: [Int]) -> Bool {
+  every item in 0..@weights.size { @is_listed(item) == items.has(item) }
+}
+
+// Whether `centers` has at least one item, none twice, and none that's off the shortlist.
 pub spec fn Dataset.can_center_on(self, centers: [Int]) -> Bool {
-  centers.size > 0 and are_different_items(centers, @weights.size)
+  centers.size > 0
+    and are_different_items(centers, @weights.size)
+    and every center in centers { @is_listed(center) }
 }
 
 pub spec fn are_different_items(items: [Int], item_count: Int) -> Bool {
   (every item in items { 0 <= item < item_count }) and every i in 0..items.size {
     every j in 0..i { items[i] != items[j] }
+  }
+}
+
+pub spec fn are_rising_items(items: [Int], item_count: Int) -> Bool {
+  (every item in items { 0 <= item < item_count }) and every i in 0..items.size {
+    every j in 0..i { items[j] < items[i] }
   }
 }
 
@@ -165,9 +211,10 @@ pub spec fn Dataset.total_before(self, end: Int, centers: [Int]) -> Int {
   }
 }
 
-// Whether putting `candidate` in `slot` is a real swap, and lowers the total.
+// Whether putting `candidate` in `slot` is a permitted swap, and lowers the total.
 pub spec fn Dataset.is_improvement(self, centers: [Int], slot: Int, candidate: Int) -> Bool {
   0 <= slot < centers.size
+    and @is_listed(candidate)
     and not centers.has(candidate)
     and @total(centers.with_item_at(slot, candidate)) < @total(centers)
 }
@@ -186,30 +233,32 @@ pub spec fn are_good_weights(weights: [Int], item_count: Int) -> Bool {
     and 0 < weights.sum() <= Int.max_value()
 }
 
+// Whether the distances to the centers make sense. If they're symmetric, one between two centers is
+// only asked for from the later to the earlier.
 pub spec fn are_good_distances<T: Exact, E>(
   items: [T],
   distance: fn(T, T) -> Int fails E,
   is_symmetric: Bool,
   total_weight: Int,
+  centers: [Int],
 ) -> Bool {
-  every to in 0..items.size {
+  every to in centers {
     every from in 0..items.size {
-      is_good_pair(items, distance, is_symmetric, total_weight, from, to)
+      (is_symmetric and from < to and centers.has(from))
+        or is_good_pair(items, distance, total_weight, from, to)
     }
   }
 }
 
-// Whether `distance` gives this pair a length that makes sense, unless it's never asked for one.
-spec fn is_good_pair<T: Exact, E>(
+// Whether `distance` gives this pair a length that makes sense.
+pub spec fn is_good_pair<T: Exact, E>(
   items: [T],
   distance: fn(T, T) -> Int fails E,
-  is_symmetric: Bool,
   total_weight: Int,
   from: Int,
   to: Int,
 ) -> Bool {
   if not (0 <= from < items.size and 0 <= to < items.size) { return false }
-  if is_symmetric and from < to { return true }
   if distance(items[from], items[to]) returns length {
     length >= 0 and (from != to or length == 0) and length * total_weight <= Int.max_value()
   } else {
@@ -217,7 +266,8 @@ spec fn is_good_pair<T: Exact, E>(
   }
 }
 
-// Whether the table holds what `distance` returns for these items.
+// Whether the table holds what `distance` returns for these items. If it's symmetric, two
+// shortlisted items share what it returns in one direction.
 pub spec fn Dataset.has_distances<T: Exact, E>(
   self,
   items: [T],
@@ -225,27 +275,38 @@ pub spec fn Dataset.has_distances<T: Exact, E>(
   is_symmetric: Bool,
 ) -> Bool {
   @weights.size == items.size and every center, column in @to {
-    is_measured(@to, column, center, items.size, items, distance, is_symmetric)
+    every item, length in column {
+      if is_symmetric and @is_listed(item) {
+        length == @distance(center, item)
+          and (gives(items, distance, item, center, length)
+            or gives(items, distance, center, item, length))
+      } else {
+        gives(items, distance, item, center, length)
+      }
+    }
   }
 }
 
-// Whether the column's entries before `end` are what `distance` returns, or mirror those that are.
-spec fn is_measured<T: Exact, E>(
-  to: [List<Int>],
-  column: [Int],
-  center: Int,
-  end: Int,
+// Whether that direction is always from the later item to the earlier.
+pub spec fn Dataset.is_measured_downward<T: Exact, E>(
+  self,
   items: [T],
   distance: fn(T, T) -> Int fails E,
-  is_symmetric: Bool,
 ) -> Bool {
-  0 <= center < items.size and end <= items.size and end <= column.size and every item in 0..end {
-    if is_symmetric and item < center {
-      item < to.size and center < to[item].size and column[item] == to[item][center]
-    } else if distance(items[item], items[center]) returns length {
-      column[item] == length
-    } else {
-      true
+  every center, column in @to {
+    every item, length in column {
+      item < center or gives(items, distance, item, center, length)
     }
   }
+}
+
+spec fn gives<T: Exact, E>(
+  items: [T],
+  distance: fn(T, T) -> Int fails E,
+  from: Int,
+  to: Int,
+  length: Int,
+) -> Bool {
+  if not (0 <= from < items.size and 0 <= to < items.size) { return false }
+  if distance(items[from], items[to]) returns given { given == length } else { false }
 }

@@ -11,6 +11,12 @@ test "a column holds the distances to one center" {
   expect dataset.weights == [1, 0, 3] and dataset.size() == 3
 }
 
+test "only the shortlisted items have columns" {
+  dataset = measure([0, 1, 5], [1, 0, 3], climb, shortlist: [0, 2])
+  expect dataset.to == [[0, 1, 5], [], [10, 8, 0]]
+  expect dataset.shortlist() == [0, 2] and dataset.size() == 3
+}
+
 test "bad weights are refused" {
   expect measure(List<Int>(), [], gap) fails Problem.no_items
   expect measure([1, 2], [1], gap) fails Problem.wrong_weight_count(1, 2)

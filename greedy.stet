@@ -1,18 +1,19 @@
-// Picks the centers that the search starts from, one at a time, each being the item that lowers the
-// total most (PAM's BUILD). The first k picks are the start for k groups, so one run serves a whole
-// range of counts.
+// Picks the centers that the search starts from, one at a time, each being the shortlisted item
+// that lowers the total most (PAM's BUILD). The first k picks are the start for k groups, so one
+// run serves a whole range of counts.
 
 part proofs/greedy
 
 import ./dataset { Dataset, all_fit, ceiling, stays_in_range }
 
-// This stands in for a center's gain. It's below any real one, so no item is picked twice.
+// This stands in for the gain of a center, or of an item that's off the shortlist. It's below any
+// real one, so neither is picked.
 const taken = -1
 
 // Returns `count` different items, beginning with the fixed ones. A tie goes to the earlier item.
 pub fn pick_centers(dataset: Dataset, fixed: [Int], count: Int) -> List<Int> {
   proved require fixed.is_empty() or dataset.can_center_on(fixed)
-  proved require 1 <= count and fixed.size <= count <= dataset.size()
+  proved require 1 <= count and fixed.size <= count <= dataset.shortlist().size
   claim never panics
   claim dataset.can_center_on(result) and result.size == count
   claim every slot in 0..fixed.size { result[slot] == fixed[slot] }
@@ -31,9 +32,9 @@ pub fn pick_centers(dataset: Dataset, fixed: [Int], count: Int) -> List<Int> {
 
   // An item's gain can only shrink as centers are added, so the last one that was worked out is a
   // ceiling on it. That spares most items from being looked at again.
-  var ceilings = List.filled(dataset.size(), Int.max_value())
+  var ceilings = dataset.to.map(column => if column.is_empty() { taken } else { Int.max_value() })
   for at, center in centers {
-    invariant marks_centers(ceilings, centers[..at])
+    invariant marks_taken(ceilings, dataset, centers[..at])
 
     ceilings[center] = taken
   }
@@ -46,13 +47,13 @@ pub fn pick_centers(dataset: Dataset, fixed: [Int], count: Int) -> List<Int> {
 
   while centers.size < count {
     decreases count - centers.size
-    invariant ceilings.size == dataset.size() and marks_centers(ceilings, centers)
+    invariant ceilings.size == dataset.size() and marks_taken(ceilings, dataset, centers)
     invariant is_reach(reach, dataset, centers) and are_ceilings(ceilings, dataset, reach)
 
-    // There are more items than centers, so one of them is free.
+    // There are more shortlisted items than centers, so one of them is free.
     prove any most in ceilings { most != taken } by {
       if every most in ceilings { most == taken } {
-        pigeonhole(range_list(0, dataset.size()), item => item, centers)
+        pigeonhole(dataset.shortlist(), item => item, centers)
       }
     }
 
@@ -87,20 +88,23 @@ fn shorten(edit reach: [Int], distances: [Int]) {
 }
 
 fn most_central(dataset: Dataset) -> Int {
-  claim 0 <= result < dataset.size() and is_best_next(dataset, [], result)
+  proved require dataset.shortlist().size > 0
+  claim dataset.is_listed(result) and is_best_next(dataset, [], result)
 
-  var best = 0, lowest = Int.max_value()
-  for center, column in dataset.to {
-    invariant if center == 0 {
-      best == 0 and lowest == Int.max_value()
+  shortlist = dataset.shortlist()
+  var best = shortlist[0], lowest = Int.max_value()
+  for at, center in shortlist {
+    invariant dataset.is_listed(best)
+    invariant if at == 0 {
+      best == shortlist[0] and lowest == Int.max_value()
     } else {
-      0 <= best < center and lowest == dataset.total([best])
+      best <= shortlist[at - 1] and lowest == dataset.total([best])
     }
 
-    invariant every done in 0..center { (lowest, best) <= (dataset.total([done]), done) }
+    invariant every done in shortlist[..at] { (lowest, best) <= (dataset.total([done]), done) }
 
     var total = 0
-    for item, distance in column {
+    for item, distance in dataset.to[center] {
       invariant 0 <= total <= ceiling(dataset.weights, item)
       invariant total == dataset.total_before(item, [center])
 
@@ -176,11 +180,15 @@ fn gain(dataset: Dataset, reach: [Int], candidate: Int) -> Int {
   saved
 }
 
-// Whether no item would give a lower total as the next center, and no earlier one the same.
+// Whether no shortlisted item would give a lower total as the next center, and no earlier one the
+// same.
 spec fn is_best_next(dataset: Dataset, centers: [Int], pick: Int) -> Bool {
   lowest = dataset.total(centers + [pick])
   every other in 0..dataset.weights.size {
     total = dataset.total(centers + [other])
-    centers.has(other) or lowest < total or (lowest == total and pick <= other)
+    not dataset.is_listed(other)
+      or centers.has(other)
+      or lowest < total
+      or (lowest == total and pick <= other)
   }
 }

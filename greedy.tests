@@ -19,3 +19,14 @@ test "each pick is the earliest item that gives the lowest total" (seed: u32, fi
   expect picks.size == given.rows.size and picks[..fixed.size] == fixed
   for at in fixed.size..picks.size { expect picks[at] == given.best_next(picks[..at]) }
 }
+
+test "with a shortlist, each pick is the best of those on it" (seed: u32, fixed_count: u8) {
+  given = world(seed).narrowed(seed)
+  shortlist = given.shortlist()
+  measured =
+    measure(given.items(), given.weights, (from, to) => given.rows[from][to], shortlist: shortlist)
+  fixed = given.pick(Int(fixed_count) % (shortlist.size + 1), seed)
+  picks = pick_centers(measured, fixed, shortlist.size)
+  expect picks.sorted() == shortlist and picks[..fixed.size] == fixed
+  for at in fixed.size..picks.size { expect picks[at] == given.best_next(picks[..at]) }
+}

@@ -4,7 +4,8 @@
 import random
 
 // `rows[from][to]` is a distance. It needn't be symmetric, or obey the triangle inequality.
-pub data World { rows: List<List<Int>>, weights: List<Int> }
+// The items in `unlisted` are off the shortlist.
+pub data World { rows: List<List<Int>>, weights: List<Int>, unlisted: List<Int> = [] }
 
 // Makes up to 12 items. Distances are often drawn from just a few values, so that many of them tie.
 pub fn world(seed: u32) -> World {
@@ -21,6 +22,19 @@ pub fn world(seed: u32) -> World {
 }
 
 pub fn World.items(self) -> List<Int> { List.filled_by(@rows.size, item => item) }
+
+pub fn World.shortlist(self) -> List<Int> { @items().filter(item => not @unlisted.has(item)) }
+
+pub fn World.with_shortlist(self, shortlist: [Int]) -> World {
+  World { ..self, unlisted: @items().filter(item => not shortlist.has(item)) }
+}
+
+// Leaves some of the items on the shortlist, and at least one.
+pub fn World.narrowed(self, seed: u32) -> World {
+  var rng = random.stream(seed, 2)
+  count = 1 + rng.below(@rows.size)
+  @with_shortlist(rng.sample(@items(), count))
+}
 
 // Makes every distance the same both ways.
 pub fn World.mirrored(self) -> World {
@@ -39,10 +53,10 @@ pub fn World.written_out(self) -> World {
   World { rows: copies.map(from => copies.map(to => @rows[from][to])), weights: copies.map(_ => 1) }
 }
 
-// Picks `count` different items.
+// Picks `count` different items from the shortlist, or all of it if it has fewer.
 pub fn World.pick(self, count: Size, seed: u32) -> List<Int> {
   var rng = random.stream(seed, 1)
-  rng.sample(@items(), count)
+  rng.sample(@shortlist(), count)
 }
 
 // An item's distances to the centers, shortest first.
@@ -54,9 +68,9 @@ pub fn World.total(self, centers: [Int]) -> Int {
   @items().sum(item => @weights[item] * @distances(item, centers)[0])
 }
 
-// The earliest item that gives the lowest total as one more center.
+// The earliest shortlisted item that gives the lowest total as one more center.
 pub fn World.best_next(self, centers: List<Int>) -> Int {
-  left = @items().filter(item => not centers.has(item))
+  left = @shortlist().filter(item => not centers.has(item))
   left.min_by(item => (@total(centers + [item]), item)) else panic("an item is left")
 }
 
@@ -64,10 +78,10 @@ pub fn replaced(centers: [Int], removed: Int, added: Int) -> List<Int> {
   centers.map(center => if center == removed { added } else { center })
 }
 
-// Tries every swap of a center that isn't fixed for an item that isn't a center.
+// Tries every swap of a center that isn't fixed for a shortlisted item that isn't a center.
 pub fn World.can_improve(self, centers: [Int], fixed: [Int]) -> Bool {
   total = @total(centers)
-  outsiders = @items().filter(item => not centers.has(item))
+  outsiders = @shortlist().filter(item => not centers.has(item))
   movable = centers.filter(center => not fixed.has(center))
   movable.any(removed => outsiders.any(added => @total(replaced(centers, removed, added)) < total))
 }

@@ -16,7 +16,13 @@ spec fn is_good_input<T: Exact, E>(
     and options.fixed.size <= fewest
     and (options.max_swaps else 0) >= 0
     and (if options.weights is some(given) { are_good_weights(given, items.size) })
-    and are_good_distances(items, distance, options.is_symmetric, total_weight)
+    and are_good_distances(
+      items,
+      distance,
+      options.is_symmetric,
+      total_weight,
+      range_list(0, items.size),
+    )
 }
 
 spec fn Options.gives_weights(self, weights: [Int]) -> Bool {

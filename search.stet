@@ -1,5 +1,6 @@
 // Improves a choice of centers by swapping one at a time. As in FasterPAM (Schubert and Rousseeuw,
-// 2021), it goes round the items, and takes each one that lowers the total as soon as it's found.
+// 2021), it goes round the shortlist, and takes each one that lowers the total as soon as it's
+// found.
 
 import random
 import ./assignment { Assignment }
@@ -28,7 +29,7 @@ pub fn improve(dataset: Dataset, start: [Int], fixed_count: Size, max_swaps: Int
   claim never panics
 
   var assignment = Assignment(dataset, start), swaps = List<Swap>()
-  var queue = scrambled(dataset.size())
+  var queue = scrambled(dataset)
   starting_total = assignment.total
   loop {
     decreases assignment.total
@@ -38,7 +39,7 @@ pub fn improve(dataset: Dataset, start: [Int], fixed_count: Size, max_swaps: Int
 
     // The fixed centers are in place after every swap, and not just at the end.
     invariant every slot in 0..fixed_count { assignment.centers[slot] == start[slot] }
-    invariant lists_all(queue, dataset.size())
+    invariant lists_all(queue, dataset)
 
     Proposal { slot, at } = find_swap(dataset, assignment, fixed_count, queue) else break
 
@@ -56,7 +57,7 @@ pub fn improve(dataset: Dataset, start: [Int], fixed_count: Size, max_swaps: Int
     proof descent_goes_on(dataset, starting_total, earlier, before, slot, swaps[swaps.size - 1])
 
     // Those that have just been turned down go to the back.
-    proof rotation_lists_all(queue, dataset.size(), at)
+    proof rotation_lists_all(queue, dataset, at)
     queue = queue[at..] + queue[..at]
   }
 
@@ -65,10 +66,10 @@ pub fn improve(dataset: Dataset, start: [Int], fixed_count: Size, max_swaps: Int
 
 // Items often come sorted. Visited in that order, they'd have a center creep along through
 // thousands of tiny swaps. The seed is fixed, so the same input always gives the same answer.
-fn scrambled(size: Size) -> List<Int> {
-  claim lists_all(result, size)
+fn scrambled(dataset: Dataset) -> List<Int> {
+  claim lists_all(result, dataset)
 
-  var order = List.filled_by(size, item => item), rng = random.new(0)
+  var order = dataset.shortlist(), rng = random.new(0)
   rng.shuffle(edit order)
   order
 }
@@ -81,7 +82,7 @@ fn find_swap(
   candidates: [Int],
 ) -> Proposal? {
   proved require assignment.describes(dataset)
-  proved require every candidate in candidates { 0 <= candidate < dataset.size() }
+  proved require every candidate in candidates { dataset.is_listed(candidate) }
   claim match result {
     some(found) => found.slot >= fixed_count
       and 0 <= found.at < candidates.size
@@ -102,7 +103,7 @@ fn find_swap(
 
 // Returns the slot in which `candidate` would lower the total most, if it would in any.
 fn slot_for(dataset: Dataset, assignment: Assignment, fixed_count: Size, candidate: Int) -> Int? {
-  proved require assignment.describes(dataset) and 0 <= candidate < dataset.size()
+  proved require assignment.describes(dataset) and dataset.is_listed(candidate)
   claim match result {
     some(slot) =>
       slot >= fixed_count and dataset.is_improvement(assignment.centers, slot, candidate)
@@ -133,7 +134,8 @@ pub spec fn spares(swaps: [Swap], fixed: [Int]) -> Bool {
 }
 
 // Whether undoing the swaps one by one, from `centers`, raises the total each time, and passes
-// through just the totals that were reported. Each has to put back an item that isn't a center.
+// through just the totals that were reported. Each has to put back a shortlisted item that isn't a
+// center.
 pub spec fn is_descent(
   dataset: Dataset,
   starting_total: Int,
@@ -143,7 +145,7 @@ pub spec fn is_descent(
   last = swaps.last() else return starting_total == dataset.total(centers)
   slot = centers.find(last.added) else return false
   before = centers.with_item_at(slot, last.removed)
-  0 <= last.removed < dataset.weights.size
+  dataset.is_listed(last.removed)
     and not centers.has(last.removed)
     and last.total_distance == dataset.total(centers)
     and dataset.total(centers) < dataset.total(before)
@@ -154,13 +156,15 @@ spec fn is_useless(dataset: Dataset, centers: [Int], fixed_count: Int, candidate
   every slot in fixed_count..centers.size { not dataset.is_improvement(centers, slot, candidate) }
 }
 
-spec fn lists_all(queue: [Int], size: Int) -> Bool {
-  (every item in queue { 0 <= item < size }) and every item in 0..size { queue.has(item) }
+spec fn lists_all(queue: [Int], dataset: Dataset) -> Bool {
+  (every item in queue { dataset.is_listed(item) }) and every item in 0..dataset.weights.size {
+    if dataset.is_listed(item) { queue.has(item) }
+  }
 }
 
-proof fn rotation_lists_all(queue: [Int], size: Int, at: Int) {
-  require lists_all(queue, size) and 0 <= at < queue.size
-  claim lists_all(queue[at..] + queue[..at], size)
+proof fn rotation_lists_all(queue: [Int], dataset: Dataset, at: Int) {
+  require lists_all(queue, dataset) and 0 <= at < queue.size
+  claim lists_all(queue[at..] + queue[..at], dataset)
 }
 
 proof fn descent_goes_on(

@@ -49,3 +49,14 @@ test "a limit cuts the swaps short, and it has converged just if none is left" (
     expect outcome.converged == not given.can_improve(outcome.assignment.centers, [])
   }
 }
+
+test "with a shortlist, only those on it are swapped in" (seed: u32, count: u8) {
+  given = world(seed).narrowed(seed)
+  shortlist = given.shortlist()
+  measured =
+    measure(given.items(), given.weights, (from, to) => given.rows[from][to], shortlist: shortlist)
+  outcome = improve(measured, given.pick(1 + Int(count) % shortlist.size, seed), 0, none)
+  expect outcome.swaps.all(swap => shortlist.has(swap.added))
+  expect outcome.assignment.total == given.total(outcome.assignment.centers)
+  expect outcome.converged and not given.can_improve(outcome.assignment.centers, [])
+}

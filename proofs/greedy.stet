@@ -2,9 +2,9 @@
 
 part of greedy
 
-spec fn marks_centers(ceilings: [Int], centers: [Int]) -> Bool {
+spec fn marks_taken(ceilings: [Int], dataset: Dataset, centers: [Int]) -> Bool {
   every item, most in ceilings {
-    if centers.has(item) { most == taken } else { most > taken }
+    if centers.has(item) or not dataset.is_listed(item) { most == taken } else { most > taken }
   }
 }
 

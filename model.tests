@@ -86,6 +86,13 @@ pub fn World.can_improve(self, centers: [Int], fixed: [Int]) -> Bool {
   movable.any(removed => outsiders.any(added => @total(replaced(centers, removed, added)) < total))
 }
 
+// The item itself if it's shortlisted, or else the earliest of the nearest in its group that are.
+fn World.stand_in(self, item: Int, group_of: [Int]) -> Int {
+  if not @unlisted.has(item) { return item }
+  listed = @shortlist().filter(other => group_of[other] == group_of[item])
+  listed.min_by(other => (@rows[item][other], other)) else panic("its group has one")
+}
+
 // Scores an item by the textbook's formula, after writing out each other item as often as its
 // weight.
 pub fn World.silhouette(self, item: Int, group_of: [Int]) -> F64 {
@@ -94,7 +101,7 @@ pub fn World.silhouette(self, item: Int, group_of: [Int]) -> F64 {
 
   var home = List<F64>(), away = List<F64>()
   for group, members in others.group_by(other => group_of[other]) {
-    mean = F64(members.sum(member => @rows[item][member])) / F64(members.size)
+    mean = F64(members.sum(member => @rows[item][@stand_in(member, group_of)])) / F64(members.size)
     if group == group_of[item] { home.push(mean) } else { away.push(mean) }
   }
 

@@ -1,10 +1,12 @@
 // Scores how much better each item fits its own group than the next best one (Rousseeuw, 1987).
 // Every mean is by weight, and leaves out the item that's being scored. If weights are copies, it
-// leaves out just one of that item's copies.
+// leaves out just one of that item's copies. The distance to an item is taken as that to its
+// stand-in.
 
 part silhouette_rules, proofs/silhouette
 
 import ./dataset { Dataset, ceiling, stays_in_range }
+import ./stand_ins { are_stand_ins, can_stand_in, find_stand_ins }
 
 // Returns each item's score, from -1 to 1. `group_of` gives each item a number below `group_count`.
 pub fn scores(
@@ -13,14 +15,16 @@ pub fn scores(
   group_count: Int,
   weights_are_copies: Bool = false,
 ) -> List<F64> {
-  proved require group_of.size == dataset.size()
+  proved require can_stand_in(dataset, group_of)
   proved require every group in group_of { 0 <= group < group_count }
   claim result.size == dataset.size() and every one in result { -1.0 <= one <= 1.0 }
   claim are_silhouettes(result, dataset, group_of, group_count, weights_are_copies)
   claim never panics
 
   (weights, factor) = lowest_terms(dataset)
-  spec split = Split { dataset, weights, group_of }
+  stand_in_of = find_stand_ins(dataset, group_of, group_count)
+  carried = carried_weights(weights, stand_in_of)
+  spec split = Split { dataset, weights, group_of, stand_in_of }
 
   // Each item's mean distance to the rest of its own group, and its lowest to another group.
   var home = List<F64?>.filled(dataset.size(), none), away = List<F64?>.filled(dataset.size(), none)
@@ -30,7 +34,7 @@ pub fn scores(
       split.has_means(at, group, weights_are_copies, home[at], away[at])
     }
 
-    Sums { weight, distances } = add_up(dataset, weights, group_of, group)
+    Sums { weight, distances } = add_up(dataset, carried, group_of, group)
     for item, sum in distances {
       // The items before this one have taken this group into account.
       invariant every at in 0..dataset.size() {
@@ -43,15 +47,19 @@ pub fn scores(
         )
       }
 
-      if group_of[item] == group and weights_are_copies and weights[item] > 0 {
-        proof scales_back(split, factor, item, group, dataset.size())
+      if group_of[item] == group {
+        // The sum counts the item itself too, at this distance.
+        own = dataset.to[stand_in_of[item]][item]
+        if weights_are_copies and weights[item] > 0 {
+          proof scales_back(split, factor, item, group, dataset.size())
 
-        // One copy is 1 of the caller's weights, so the common factor has to go back in.
-        others = weight * factor - 1
-        if others > 0 { home[item] = mean_of(sum * factor, others) }
-      } else if group_of[item] == group {
-        others = weight - weights[item]
-        if others > 0 { home[item] = mean_of(sum, others) }
+          // One copy is 1 of the caller's weights, so the common factor has to go back in.
+          others = weight * factor - 1
+          if others > 0 { home[item] = mean_of(sum * factor - own, others) }
+        } else {
+          others = weight - weights[item]
+          if others > 0 { home[item] = mean_of(sum - weights[item] * own, others) }
+        }
       } else if weight > 0 {
         mean = mean_of(sum, weight)
         away[item] = min(mean, away[item] else mean)
@@ -116,13 +124,22 @@ fn lowest_terms(dataset: Dataset) -> (List<Int>, Int) {
   (dataset.weights.map(weight => weight / factor), factor)
 }
 
+// Returns, for each item, the weight of those that it stands in for.
+fn carried_weights(weights: [Int], stand_in_of: [Int]) -> List<Int> {
+  var carried = List.filled(weights.size, 0)
+  for item, weight in weights { carried[stand_in_of[item]] += weight }
+
+  carried
+}
+
 // A group's weight, and for every item, the weighted sum of its distances to the group's members.
 type Sums { weight: Int, distances: List<Int> }
 
+// A member that's off the shortlist carries no weight and has no column, so it takes no time.
 fn add_up(dataset: Dataset, weights: [Int], group_of: [Int], group: Int) -> Sums {
   proved require are_scaled_down(weights, dataset) and group_of.size == dataset.size()
   claim result.weight >= 0 and result.distances.size == dataset.size()
-  spec split = Split { dataset, weights, group_of }
+  spec split = Split { dataset, weights, group_of, stand_in_of: range_list(0, weights.size) }
   claim every sum in result.distances { sum >= 0 }
   claim every item, sum in result.distances {
     split.has_sums(item, group, weights.size, result.weight, sum)

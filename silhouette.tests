@@ -43,3 +43,16 @@ test "any split scores as the textbook says" (seed: u32) {
 
   expect is_close(overall(measured, found), given.mean_silhouette(group_of))
 }
+
+test "with a shortlist, any split scores as the textbook says of the stand-ins" (seed: u32) {
+  given = world(seed).narrowed(seed)
+  shortlist = given.shortlist()
+  measured =
+    measure(given.items(), given.weights, (from, to) => given.rows[from][to], shortlist: shortlist)
+  var group_of = given.items().map(_ => Sim.below(3))
+  for item in given.unlisted { group_of[item] = group_of[sim.one_of(shortlist)] }
+  found = scores(measured, group_of, 3)
+  for item in given.items() {
+    expect is_close(found[item], given.silhouette(item, group_of))
+  }
+}

@@ -11,8 +11,12 @@ pub spec fn are_silhouettes(
   as_copies: Bool,
 ) -> Bool {
   any weights: List<Int> {
-    are_in_proportion(weights, dataset.weights)
-      and Split { dataset, weights, group_of }.has_scores(found, group_count, as_copies)
+    are_in_proportion(weights, dataset.weights) and any stand_in_of: List<Int> {
+      are_stand_ins(stand_in_of, dataset, group_of)
+        and Split { dataset, weights, group_of, stand_in_of }.has_scores(
+          found, group_count, as_copies,
+        )
+    }
   }
 }
 
@@ -26,7 +30,12 @@ spec fn are_divided_by(factor: Int, weights: [Int], given: [Int]) -> Bool {
     and every item, weight in weights { weight * factor == given[item] }
 }
 
-spec data Split { dataset: Dataset, weights: List<Int>, group_of: List<Int> }
+spec data Split {
+  dataset: Dataset,
+  weights: List<Int>,
+  group_of: List<Int>,
+  stand_in_of: List<Int>,
+}
 
 spec fn Split.has_scores(self, found: [F64], group_count: Int, as_copies: Bool) -> Bool {
   every item, one in found { identical(one, @silhouette(item, group_count, as_copies)) }
@@ -39,14 +48,15 @@ spec fn Split.silhouette(self, item: Int, group_count: Int, as_copies: Bool) -> 
 }
 
 // The item's mean distance to the rest of its group. As one of several copies, it has the others
-// there too, which add weight but no distance. They're counted by the caller's own weights.
+// there too, as far off as its stand-in. They're counted by the caller's own weights.
 spec fn Split.home(self, item: Int, as_copies: Bool) -> F64? {
   group = @group(item)
   given = @as_given()
   if not as_copies or given.weight(item) == 0 { return @mean_to(item, group) }
   other_copies = given.weight(item) - 1
   end = @weights.size
-  quotient(given.distance_to(item, group, end), given.weight_of(item, group, end) + other_copies)
+  distance = given.distance_to(item, group, end) + other_copies * @distance(item, item)
+  quotient(distance, given.weight_of(item, group, end) + other_copies)
 }
 
 spec fn Split.as_given(self) -> Split { Split { ..self, weights: @dataset.weights } }
@@ -83,8 +93,7 @@ spec fn Split.weight_of(self, item: Int, group: Int, end: Int) -> Int {
 // The weighted sum of the item's distances to those members.
 spec fn Split.distance_to(self, item: Int, group: Int, end: Int) -> Int {
   if end <= 0 { return 0 }
-  @distance_to(item, group, end - 1)
-    + @share(item, group, end - 1) * @dataset.distance(item, end - 1)
+  @distance_to(item, group, end - 1) + @share(item, group, end - 1) * @distance(item, end - 1)
 }
 
 // How much `other` counts in the item's mean distance to a group.
@@ -92,6 +101,12 @@ spec fn Split.share(self, item: Int, group: Int, other: Int) -> Int {
   if other != item and @group(other) == group { @weight(other) } else { 0 }
 }
 
+// The distance to another item is taken as that to its stand-in.
+spec fn Split.distance(self, item: Int, other: Int) -> Int {
+  @dataset.distance(item, @stand_in(other))
+}
+
+spec fn Split.stand_in(self, item: Int) -> Int { @stand_in_of.get(item) else -1 }
 spec fn Split.weight(self, item: Int) -> Int { @weights.get(item) else 0 }
 spec fn Split.group(self, item: Int) -> Int { @group_of.get(item) else -1 }
 

@@ -7,7 +7,9 @@ pub module
 part rules
 
 import ./assignment { Assignment }
-import ./dataset { Dataset, are_different_items, are_good_distances, are_good_weights, measure }
+import ./dataset {
+  Dataset, are_different_items, are_good_distances, are_good_weights, are_rising_items, measure,
+}
 import ./greedy
 import ./problem
 import ./search
@@ -36,6 +38,8 @@ pub data Options {
   // Scores an item of weight w as one of w copies, which suits weights that count duplicates. It
   // changes only the silhouettes, and so which count is best.
   weights_are_copies: Bool = false,
+  // The items that may represent, in any order. A fixed item always may. With none, every item may.
+  candidates: List<Int>? = none,
 }
 
 // The members are in rising order, and include the representative.
@@ -49,13 +53,14 @@ pub data Clustering {
   // The sum of each item's weight times its distance to its representative.
   total_distance: Int,
   // How much better each item fits its own group than the next best, from -1 to 1, and the mean of
-  // those by weight.
+  // those by weight. They're estimates if the shortlist leaves items out.
   item_silhouettes: List<F64>,
   silhouette: F64,
   // The total before any swap, and the swaps that lowered it, in order.
   starting_total: Int,
   swaps: List<Swap>,
-  // Whether no single swap would lower the total. Only `max_swaps` can make this false.
+  // Whether no single swap for a shortlisted item would lower the total. Only `max_swaps` can make
+  // this false.
   converged: Bool,
 }
 
@@ -71,6 +76,9 @@ pub data Survey {
   best: Clustering,
   // One for each count, from the fewest groups to the most.
   tried: List<Clustering>,
+  // The items that the representatives were chosen from, in rising order. No distance was measured
+  // to any other.
+  shortlist: List<Int>,
 }
 
 // Splits the items into each number of groups from `fewest` to `most`, including both.
@@ -87,6 +95,8 @@ pub fn cluster<T, E>(
   claim if succeeds {
     any measured: Dataset {
       measured.has_distances(items, distance, options.is_symmetric)
+        and measured.is_measured_downward(items, distance)
+        and result.shortlist == options.eligible(items.size)
         and options.gives_weights(measured.weights)
         and result.keeps_rules(measured, fewest, most, options)
     }
@@ -94,10 +104,11 @@ pub fn cluster<T, E>(
 
   if items.is_empty() { fail Problem.no_items }
   check_fixed(options.fixed, items.size)
-  check_counts(fewest, most, max(options.fixed.size, 1), items.size)
+  eligible = eligible_items(options, items.size)
+  check_counts(fewest, most, max(options.fixed.size, 1), eligible.size, items.size)
   if options.max_swaps is some(limit) and limit < 0 { fail Problem.negative_max_swaps }
   weights = options.weights else List.filled(items.size, 1)
-  measured = measure(items, weights, distance, options.is_symmetric)
+  measured = measure(items, weights, distance, options.is_symmetric, eligible)
   survey(measured, fewest, most, options)
 }
 
@@ -110,15 +121,41 @@ fn check_fixed(fixed: [Int], item_count: Size) fails Problem {
   }
 }
 
-fn check_counts(fewest: Int, most: Int, least: Int, greatest: Int) fails Problem {
+// Checks the candidates, and returns the items that may represent, in rising order.
+fn eligible_items(options: Options, item_count: Size) -> List<Int> fails Problem {
+  proved require are_different_items(options.fixed, item_count)
+  claim succeeds
+    == if options.candidates is some(given) { are_different_items(given, item_count) } else { true }
+  claim if succeeds {
+    result == options.eligible(item_count) and are_rising_items(result, item_count)
+  }
+
+  everyone = List.filled_by(item_count, item => item)
+  candidates = options.candidates else return everyone
+  var is_eligible = List.filled(item_count, false)
+  for item in candidates {
+    if not 0 <= item < item_count { fail :no_such_candidate(item) }
+    if is_eligible[item] { fail :candidate_twice(item) }
+    is_eligible[item] = true
+  }
+
+  for item in options.fixed { is_eligible[item] = true }
+
+  everyone.filter(item => is_eligible[item])
+}
+
+// `greatest` is the size of the shortlist.
+fn check_counts(fewest: Int, most: Int, least: Int, greatest: Int, item_count: Size) fails Problem {
   if fewest > most { fail :empty_range(fewest, most) }
+  if most > greatest and greatest < item_count { fail :shortlist_too_short(most, greatest) }
   if fewest < least { fail :impossible_count(fewest, least, greatest) }
   if most > greatest { fail :impossible_count(most, least, greatest) }
 }
 
 fn survey(measured: Dataset, fewest: Int, most: Int, options: Options) -> Survey {
   proved require are_different_items(options.fixed, measured.size())
-  proved require max(options.fixed.size, 1) <= fewest <= most <= measured.size()
+  proved require every item in options.fixed { measured.is_listed(item) }
+  proved require max(options.fixed.size, 1) <= fewest <= most <= measured.shortlist().size
   proved require (options.max_swaps else 0) >= 0
   claim result.keeps_rules(measured, fewest, most, options)
   claim never panics
@@ -131,7 +168,7 @@ fn survey(measured: Dataset, fewest: Int, most: Int, options: Options) -> Survey
     tried.push(clustering_from(measured, picks[..count], options))
   }
 
-  Survey { best: tried[find_best(tried)], tried }
+  Survey { best: tried[find_best(tried)], tried, shortlist: measured.shortlist() }
 }
 
 fn find_best(tried: [Clustering]) -> Int {

@@ -306,14 +306,15 @@ test "as copies, a much repeated item is recommended a group of its own" {
 }
 
 test "as copies, an item scores what each of them would if they were written out" (seed: u32) {
-  small = world(seed)
+  small = each(world(seed), world(seed).narrowed(seed))
   factor = each(1, 3)
   given = World { ..small, weights: small.weights.map(weight => weight * factor) }
   written = given.written_out()
-  found = survey_of(given, 1, given.rows.size, Options { weights_are_copies: true })
+  candidates: List<Int>? = if given.unlisted.is_empty() { none } else { given.shortlist() }
+  found = survey_of(given, 1, given.shortlist().size, Options { candidates }.as_copies())
   for clustering in found.tried {
-    group_of = given.copies().map(item => clustering.group_of[item])
-    expected = written.items().map(one => written.silhouette(one, group_of))
+    group_of = given.originals().map(item => clustering.group_of[item])
+    expected = written.copies().map(one => written.silhouette(one, group_of))
     expect are_close(given.copies().map(item => clustering.item_silhouettes[item]), expected)
     expect is_close(clustering.silhouette, expected.sum() / F64(expected.size))
   }
@@ -483,4 +484,117 @@ test "a failure of any one distance is passed on, and nothing is measured after 
   }) fails NoRoute {}
 
   expect pairs.last() == broken
+}
+
+const numbers: List<Int> = [0, 2, 3, 4, 20, 21, 26]
+
+test "only candidates represent, and the scores are by their stand-ins" {
+  found = cluster(numbers, 2, 2, gap, Options { candidates: [6, 0, 3] })
+  expect found.shortlist == [0, 3, 6] and found.best.representatives() == [3, 6]
+  expect found.best.members() == [[0, 1, 2, 3], [4, 5, 6]]
+  expect found.best.total_distance == 18 and found.best.converged
+  exact = [35.0 / 39.0, 11.0 / 12.0, 62.0 / 69.0, 29.0 / 33.0, 2.0 / 3.0, 14.0 / 19.0, 1.0]
+  expect are_close(found.best.item_silhouettes, exact)
+  expect cluster(numbers, 2, 2, gap).best.total_distance == 11
+}
+
+test "a fixed item is shortlisted once, whether or not it's a candidate" {
+  var candidates: List<Int> = [6, 0, 3]
+  if each(false, true) { candidates.push(4) }
+  found = cluster(numbers, 2, 2, gap, Options { candidates, fixed: [4] })
+  expect found.shortlist == [0, 3, 4, 6] and found.best.representatives() == [4, 3]
+  expect found.best.total_distance == 14
+  exact = [29.0 / 33.0, 0.9, 50.0 / 57.0, 23.0 / 27.0, 5.0 / 6.0, 16.0 / 19.0, 0.75]
+  expect are_close(found.best.item_silhouettes, exact)
+}
+
+test "with no candidates, the fixed items can still represent" {
+  found = cluster(numbers, 2, 2, gap, Options { candidates: [], fixed: [1, 5] })
+  expect found.shortlist == [1, 5] and found.best.total_distance == 11 and found.best.swaps == []
+}
+
+test "an item's other copies are as far off as its stand-in" {
+  options = Options { weights: [2, 3, 1, 2], candidates: [0, 2, 3] }
+  plain = cluster([0, 1, 4, 20], 2, 2, gap, options).best
+  expect plain.representatives().sorted() == [0, 3] and plain.total_distance == 7
+  expect are_close(plain.item_silhouettes, [0.95, 52.0 / 57.0, 0.75, 0.0])
+
+  copied = cluster([0, 1, 4, 20], 2, 2, gap, options.as_copies()).best
+  exact = [0.96, 88.0 / 95.0, 0.75, 1.0]
+  expect are_close(copied.item_silhouettes, exact)
+  written = cluster([0, 0, 1, 1, 1, 4, 20, 20], 2, 2, gap, Options { candidates: [0, 1, 5, 6, 7] })
+  expect are_close(written.best.item_silhouettes, [0, 0, 1, 1, 1, 2, 3, 3].map(item => exact[item]))
+  for found in [copied, written.best] { expect is_close(found.silhouette, 14153.0 / 15200.0) }
+}
+
+test "sites can be chosen with no distance to a customer" {
+  rows = [[0, 9, 8], [7, 0, 6], [5, 4, 0], [1, 6, 9], [8, 7, 2]]
+  options = Options { weights: [0, 0, 0, 3, 2], candidates: [0, 1, 2] }
+  items = [0, 1, 2, 3, 4]
+  found = cluster(items, 2, 2, (from, to) => rows[from].get(to) else fail NoRoute {}, options).best
+  expect found.group_of.map(slot => found.groups[slot].representative) == [0, 2, 2, 0, 2]
+  expect found.total_distance == 7
+  expect are_close(found.item_silhouettes, [1.0, 1.0 / 7.0, 1.0, 0.0, 0.0])
+}
+
+fn expect_refused_unmeasured(fewest: Int, most: Int, options: Options, reason: Problem) {
+  var calls = 0, refusal: Problem? = none
+  _ = cluster(numbers, fewest, most, (a, b) => {
+    calls += 1
+    gap(a, b)
+  }, options) catch e {
+    refusal = e
+  }
+
+  expect refusal == reason and calls == 0
+}
+
+test "bad candidates, or too few, are refused before anything is measured" {
+  expect_refused_unmeasured(1, 1, Options { candidates: [0, 7] }, :no_such_candidate(7))
+  expect_refused_unmeasured(1, 1, Options { candidates: [-1, 0] }, :no_such_candidate(-1))
+  expect_refused_unmeasured(1, 1, Options { candidates: [3, 0, 3] }, :candidate_twice(3))
+  expect_refused_unmeasured(1, 1, Options { candidates: [] }, :shortlist_too_short(1, 0))
+  expect_refused_unmeasured(2, 4, Options { candidates: [0, 3, 6] }, :shortlist_too_short(4, 3))
+}
+
+// Checks each count against the slow model, which is given the shortlist that the result names.
+fn expect_sound_for_shortlist(whole: World, found: Survey, fixed: [Int]) {
+  given = whole.with_shortlist(found.shortlist)
+  expect found.shortlist == given.shortlist()
+  for clustering in found.tried {
+    expect_sound(given, clustering)
+    centers = clustering.representatives()
+    expect centers[..fixed.size] == fixed and centers.all(center => found.shortlist.has(center))
+    expect clustering.converged and not given.can_improve(centers, fixed)
+  }
+
+  expect_best(found)
+}
+
+test "any candidates get sound clusterings that no permitted swap improves" (seed: u32) {
+  given = world(seed)
+  candidates = given.narrowed(seed).pick(given.rows.size, seed)
+  fixed = given.pick(each(0, 2), seed)
+  shortlist = given.items().filter(item => candidates.has(item) or fixed.has(item))
+  found = survey_of(given, max(fixed.size, 1), shortlist.size, Options { candidates, fixed })
+  expect found.shortlist == shortlist
+  expect_sound_for_shortlist(given, found, fixed)
+}
+
+// Checks that each item was measured to each shortlisted one just once, and to no other.
+fn expect_measured_to_shortlist(given: World, options: Options) {
+  count = max(options.fixed.size, 1)
+  shortlist = survey_of(given, count, count, options).shortlist
+  pairs = pairs_measured(given, shortlist.size, Options { ..options, weights: given.weights })
+  mirrored = pairs
+    .filter(((from, to)) => options.is_symmetric and from != to and shortlist.has(from))
+    .map(((from, to)) => (to, from))
+  all_pairs = given.items().flat_map(from => shortlist.map(to => (from, to)))
+  expect (pairs + mirrored).sorted() == all_pairs
+}
+
+test "a distance is measured only to a candidate, and only once" (seed: u32) {
+  given = world(seed).mirrored()
+  candidates = given.narrowed(seed).pick(given.rows.size, seed)
+  expect_measured_to_shortlist(given, Options { candidates, is_symmetric: each(false, true) })
 }

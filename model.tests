@@ -47,10 +47,19 @@ pub fn World.copies(self) -> List<Int> {
   @items().flat_map(item => List.filled(@weights[item], item))
 }
 
-// Makes each of those copies an item of its own.
+// The same, but an item of weight 0 is listed once, since it may stand in for others.
+pub fn World.originals(self) -> List<Int> {
+  @items().flat_map(item => List.filled(max(@weights[item], 1), item))
+}
+
+// Makes each of those an item of its own, which is shortlisted if its original is.
 pub fn World.written_out(self) -> World {
-  copies = @copies()
-  World { rows: copies.map(from => copies.map(to => @rows[from][to])), weights: copies.map(_ => 1) }
+  originals = @originals()
+  World {
+    rows: originals.map(from => originals.map(to => @rows[from][to])),
+    weights: originals.map(item => min(@weights[item], 1)),
+    unlisted: List.filled_by(originals.size, at => at).filter(at => @unlisted.has(originals[at])),
+  }
 }
 
 // Picks `count` different items from the shortlist, or all of it if it has fewer.

@@ -3,8 +3,11 @@ pub type Problem =
   | no_items
   | no_such_item(item: Int)
   | fixed_twice(item: Int)
+  | no_such_candidate(item: Int)
+  | candidate_twice(item: Int)
   | empty_range(fewest: Int, most: Int)
   | impossible_count(count: Int, least: Int, greatest: Int)
+  | shortlist_too_short(count: Int, size: Int)
   | negative_max_swaps
   | wrong_weight_count(given: Int, needed: Int)
   | negative_weight(item: Int)
@@ -20,9 +23,13 @@ Problem is Shown {
       :no_items => "there are no items to group"
       :no_such_item(item) => "item {item} can't be fixed, since there's no such item"
       :fixed_twice(item) => "item {item} is fixed twice"
+      :no_such_candidate(item) => "item {item} can't be a candidate, since there's no such item"
+      :candidate_twice(item) => "item {item} is listed twice as a candidate"
       :empty_range(fewest, most) => "there's no number of groups from {fewest} to {most}"
       :impossible_count(count, least, greatest) =>
         "the number of groups can't be {count}, and must be from {least} to {greatest}"
+      :shortlist_too_short(count, size) =>
+        "the number of groups can't be {count}, since the shortlist's size would be {size}"
       :negative_max_swaps => "max_swaps is negative"
       :wrong_weight_count(given, needed) => "the number of weights is {given}, and must be {needed}"
       :negative_weight(item) => "item {item} has a negative weight"

@@ -31,6 +31,22 @@ pub fn cluster_table(rows: [List<Int>], fewest: Int, most: Int, options: Options
     }
   }
 
+  // Nothing represents that's off the shortlist, or that the caller didn't approve.
+  claim if succeeds {
+    every one in result.tried {
+      every group in one.groups { result.shortlist.has(group.representative) }
+    }
+  }
+
+  claim if succeeds and options.candidates is some(approved) {
+    every item in result.shortlist { approved.has(item) or options.fixed.has(item) }
+  }
+
+  // A caller who asks for no shortlist has no item passed over.
+  claim if succeeds and options.candidates is none {
+    every item in 0..rows.size { result.shortlist.has(item) }
+  }
+
   // No fixed item loses its group.
   claim if succeeds {
     every one in result.tried {
@@ -62,7 +78,9 @@ pub fn cluster_table(rows: [List<Int>], fewest: Int, most: Int, options: Options
   prove every measured: Dataset {
     if measured.has_distances(items, (from, to) => rows[from][to], options.is_symmetric) {
       every to in 0..rows.size {
-        every from in 0..rows.size { measured.distance(from, to) == rows[from][to] }
+        if measured.is_listed(to) {
+          every from in 0..rows.size { measured.distance(from, to) == rows[from][to] }
+        }
       }
     }
   }
@@ -82,8 +100,8 @@ pub fn cluster_with_gaps(rows: [List<Int?>], fewest: Int, most: Int, options: Op
   // No answer rests on a distance that failed, or that makes no sense.
   claim if succeeds and not options.is_symmetric {
     every from, row in rows {
-      every to, entry in row {
-        entry is some(length) and length >= 0 and (from != to or length == 0)
+      every to in result.shortlist {
+        row[to] is some(length) and length >= 0 and (from != to or length == 0)
       }
     }
   }

@@ -11,7 +11,8 @@ spec fn is_good_input<T: Exact, E>(
   options: Options,
 ) -> Bool {
   total_weight = if options.weights is some(given) { given.sum() } else { items.size }
-  1 <= fewest <= most <= items.size
+  1 <= fewest <= most <= options.eligible(items.size).size
+    and (if options.candidates is some(given) { are_different_items(given, items.size) })
     and are_different_items(options.fixed, items.size)
     and options.fixed.size <= fewest
     and (options.max_swaps else 0) >= 0
@@ -21,8 +22,17 @@ spec fn is_good_input<T: Exact, E>(
       distance,
       options.is_symmetric,
       total_weight,
-      range_list(0, items.size),
+      options.eligible(items.size),
     )
+}
+
+// The items that may represent, in rising order.
+spec fn Options.eligible(self, item_count: Int) -> List<Int> {
+  range_list(0, item_count).filter(item => @may_represent(item))
+}
+
+spec fn Options.may_represent(self, item: Int) -> Bool {
+  if @candidates is some(given) { given.has(item) or @fixed.has(item) } else { true }
 }
 
 spec fn Options.gives_weights(self, weights: [Int]) -> Bool {
@@ -42,6 +52,8 @@ spec fn Survey.keeps_rules(
   options: Options,
 ) -> Bool {
   @tried.size == most - fewest + 1
+    and are_rising_items(@shortlist, measured.size())
+    and measured.lists_just(@shortlist)
     and (every at, one in @tried { one.keeps_rules(measured, fewest + at, options) })
     and (any one in @tried { identical(one, @best) })
     and @best.ties_for_highest(@tried)

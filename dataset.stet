@@ -34,6 +34,7 @@ pub fn measure<T, E>(
   claim if succeeds {
     result.weights == weights
       and result.lists_just(wanted)
+      and result.listed_count() == wanted.size
       and result.has_distances(items, distance, is_symmetric)
       and result.is_measured_downward(items, distance)
   }
@@ -67,6 +68,7 @@ pub fn Dataset.enlist<T, E>(
   }
 
   claim @weights == old @weights and @has_distances(items, distance, is_symmetric)
+  claim if succeeds { @listed_count() == (old self).listed_count() + 1 }
   claim every other in 0..items.size { other == center or @to[other] == (old @to)[other] }
   claim if succeeds {
     @is_listed(center) and every item in 0..items.size {
@@ -99,9 +101,18 @@ pub fn Dataset.size(self) -> Size { @weights.size }
 
 // Returns the items that can be centers, in rising order.
 pub fn Dataset.shortlist(self) -> List<Int> {
-  claim are_rising_items(result, @size()) and @lists_just(result)
+  claim are_rising_items(result, @size()) and @lists_just(result) and result.size == @listed_count()
 
-  List.filled_by(@size(), item => item).filter(item => not @to[item].is_empty())
+  var listed = List<Int>()
+  for item, column in @to {
+    invariant are_rising_items(listed, item)
+    invariant every done in 0..item { @is_listed(done) == listed.has(done) }
+    invariant listed.size == @to[..item].count(one => one.size > 0)
+
+    if not column.is_empty() { listed.push(item) }
+  }
+
+  listed
 }
 
 fn checked_total(weights: [Int], item_count: Size) -> Int fails Problem {
@@ -162,6 +173,8 @@ pub spec fn Dataset.weight(self, item: Int) -> Int { @weights.get(item) else 0 }
 pub spec fn Dataset.is_listed(self, item: Int) -> Bool {
   0 <= item < @to.size and @to[item].size > 0
 }
+
+pub spec fn Dataset.listed_count(self) -> Int { @to.count(column => column.size > 0) }
 
 pub spec fn Dataset.lists_just(self, items: [Int]) -> Bool {
   every item in 0..@weights.size { @is_listed(item) == items.has(item) }

@@ -13,6 +13,7 @@ import ./dataset {
 import ./greedy
 import ./problem
 import ./search
+import ./shortlist
 import ./silhouette
 
 pub type Problem = problem.Problem
@@ -40,6 +41,9 @@ pub data Options {
   weights_are_copies: Bool = false,
   // The items that may represent, in any order. A fixed item always may. With none, every item may.
   candidates: List<Int>? = none,
+  // The most items to shortlist, including the fixed ones. Time and memory grow as the items times
+  // the shortlist. With none, it has every item that may represent.
+  max_candidates: Int? = none,
 }
 
 // The members are in rising order, and include the representative.
@@ -91,12 +95,19 @@ pub fn cluster<T, E>(
   options: Options = Options {},
 ) -> Survey fails Problem | E {
   claim terminates
-  claim succeeds == is_good_input(items, fewest, most, distance, options)
+  claim if is_good_input(items, fewest, most, distance, options) { succeeds }
+  claim if succeeds { options.are_good(items.size, fewest, most) }
+
+  // Otherwise a bad distance may be to an item that isn't picked, and so go unmeasured.
+  claim if succeeds and options.takes_all(items.size) {
+    is_good_input(items, fewest, most, distance, options)
+  }
+
+  claim if succeeds { options.allow_shortlist(result.shortlist, items.size) }
   claim if succeeds {
     any measured: Dataset {
       measured.has_distances(items, distance, options.is_symmetric)
-        and measured.is_measured_downward(items, distance)
-        and result.shortlist == options.eligible(items.size)
+        and (if options.takes_all(items.size) { measured.is_measured_downward(items, distance) })
         and options.gives_weights(measured.weights)
         and result.keeps_rules(measured, fewest, most, options)
     }
@@ -105,10 +116,17 @@ pub fn cluster<T, E>(
   if items.is_empty() { fail Problem.no_items }
   check_fixed(options.fixed, items.size)
   eligible = eligible_items(options, items.size)
-  check_counts(fewest, most, max(options.fixed.size, 1), eligible.size, items.size)
+  size = min(eligible.size, max(options.max_candidates else eligible.size, 0))
+  check_counts(fewest, most, max(options.fixed.size, 1), size, items.size)
   if options.max_swaps is some(limit) and limit < 0 { fail Problem.negative_max_swaps }
   weights = options.weights else List.filled(items.size, 1)
-  measured = measure(items, weights, distance, options.is_symmetric, eligible)
+  must_pick = size < eligible.size
+  certain = if must_pick { options.fixed.sorted() } else { eligible }
+  var measured = measure(items, weights, distance, options.is_symmetric, certain)
+  if must_pick {
+    shortlist.extend(edit measured, eligible, size, items, distance, options.is_symmetric)
+  }
+
   survey(measured, fewest, most, options)
 }
 

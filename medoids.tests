@@ -598,3 +598,71 @@ test "a distance is measured only to a candidate, and only once" (seed: u32) {
   candidates = given.narrowed(seed).pick(given.rows.size, seed)
   expect_measured_to_shortlist(given, Options { candidates, is_symmetric: each(false, true) })
 }
+
+test "a limit on the shortlist includes the fixed items" {
+  options = Options { candidates: [6, 0, 3], fixed: [4], max_candidates: 2 }
+  found = cluster(numbers, 2, 2, gap, options)
+  expect found.shortlist == [0, 4] or found.shortlist == [3, 4] or found.shortlist == [4, 6]
+  expect found.best.representatives().sorted() == found.shortlist
+}
+
+test "a limit below the counts is refused before anything is measured" {
+  expect_refused_unmeasured(2, 3, Options { max_candidates: 2 }, :shortlist_too_short(3, 2))
+  max_candidates = each(0, -1, Int.min_value())
+  expect_refused_unmeasured(1, 1, Options { max_candidates }, :shortlist_too_short(1, 0))
+}
+
+test "a shortlist that holds every item changes nothing" {
+  options = each(
+    Options { candidates: [6, 5, 4, 3, 2, 1, 0] },
+    Options { max_candidates: 7 },
+    Options { max_candidates: Int.max_value() },
+  )
+  found = cluster(numbers, 1, 7, gap, options)
+  expect found == cluster(numbers, 1, 7, gap) and found.shortlist == [0, 1, 2, 3, 4, 5, 6]
+}
+
+// Draws some fixed items, perhaps some candidates, and a limit that leaves room for the former.
+fn limited(given: World, seed: u32) -> Options {
+  fixed = given.pick(Sim.below(3), seed)
+  var options = Options { fixed, max_candidates: max(fixed.size, 1) + Sim.below(6) }
+  if Sim.below(2) == 1 {
+    options.candidates = given.narrowed(seed).pick(given.rows.size, seed)
+  }
+
+  options
+}
+
+test "a picked shortlist is full, and gets sound clusterings" (seed: u32) {
+  given = world(seed)
+  options = limited(given, seed)
+  allowed = Set.of((options.candidates else given.items()) + options.fixed)
+  size = min(allowed.size, options.max_candidates else panic("it's limited"))
+  found = survey_of(given, max(options.fixed.size, 1), size, options)
+  expect found.shortlist.size == size and found.shortlist.all(item => allowed.has(item))
+  expect_sound_for_shortlist(given, found, options.fixed)
+}
+
+test "picking measures only to the shortlist, and only once" (seed: u32) {
+  given = world(seed).mirrored()
+  options = Options { ..limited(given, seed), is_symmetric: each(false, true) }
+  expect_measured_to_shortlist(given, options)
+}
+
+test "a picked shortlist depends on no count, order, scale or other option" (seed: u32) {
+  given = world(seed).mirrored()
+  options = limited(given, seed)
+  fewest = max(options.fixed.size, 1)
+  before = survey_of(given, fewest, fewest, options).shortlist
+  factor = each(3, 100_000_000_000_001)
+  scaled = World { ..given, weights: given.weights.map(weight => weight * factor) }
+  changed = Options {
+    ..options.as_copies(),
+    fixed: options.fixed.reversed(),
+    candidates: options.candidates.map(listed => listed.reversed()),
+    max_swaps: 0,
+    is_symmetric: true,
+  }
+
+  expect survey_of(scaled, before.size, before.size, changed).shortlist == before
+}

@@ -43,7 +43,7 @@ pub fn cluster_table(rows: [List<Int>], fewest: Int, most: Int, options: Options
   }
 
   // A caller who asks for no shortlist has no item passed over.
-  claim if succeeds and options.candidates is none {
+  claim if succeeds and options.candidates is none and options.max_candidates is none {
     every item in 0..rows.size { result.shortlist.has(item) }
   }
 
@@ -67,6 +67,8 @@ pub fn cluster_table(rows: [List<Int>], fewest: Int, most: Int, options: Options
   claim if succeeds and options.max_swaps is some(limit) {
     every one in result.tried { one.swaps.size <= limit }
   }
+
+  claim if succeeds and options.max_candidates is some(limit) { result.shortlist.size <= limit }
 
   // A caller who sets no limit never gets an unfinished search.
   claim if succeeds and options.max_swaps is none {

@@ -2,7 +2,7 @@
 
 part of medoids
 
-// What `cluster` accepts. It refuses everything else.
+// What `cluster` accepts. It refuses everything else, except a bad distance that it never measures.
 spec fn is_good_input<T: Exact, E>(
   items: [T],
   fewest: Int,
@@ -11,19 +11,39 @@ spec fn is_good_input<T: Exact, E>(
   options: Options,
 ) -> Bool {
   total_weight = if options.weights is some(given) { given.sum() } else { items.size }
-  1 <= fewest <= most <= options.eligible(items.size).size
-    and (if options.candidates is some(given) { are_different_items(given, items.size) })
-    and are_different_items(options.fixed, items.size)
-    and options.fixed.size <= fewest
-    and (options.max_swaps else 0) >= 0
-    and (if options.weights is some(given) { are_good_weights(given, items.size) })
-    and are_good_distances(
-      items,
-      distance,
-      options.is_symmetric,
-      total_weight,
-      options.eligible(items.size),
-    )
+
+  // Picking may measure a symmetric distance in either direction.
+  is_one_way = options.is_symmetric and options.takes_all(items.size)
+  options.are_good(items.size, fewest, most)
+    and are_good_distances(items, distance, is_one_way, total_weight, options.eligible(items.size))
+}
+
+spec fn Options.are_good(self, item_count: Int, fewest: Int, most: Int) -> Bool {
+  1 <= fewest <= most <= @shortlist_size(item_count)
+    and (if @candidates is some(given) { are_different_items(given, item_count) })
+    and are_different_items(@fixed, item_count)
+    and @fixed.size <= fewest
+    and (@max_swaps else 0) >= 0
+    and (if @weights is some(given) { are_good_weights(given, item_count) })
+}
+
+spec fn Options.allow_shortlist(self, taken: [Int], item_count: Int) -> Bool {
+  taken.size == @shortlist_size(item_count)
+    and (every item in taken { @may_represent(item) })
+    and (every item in @fixed { taken.has(item) })
+    and if @takes_all(item_count) {
+      every item in 0..item_count { taken.has(item) == @may_represent(item) }
+    }
+}
+
+spec fn Options.shortlist_size(self, item_count: Int) -> Int {
+  count = @eligible(item_count).size
+  if @max_candidates is some(limit) and limit < count { limit } else { count }
+}
+
+// Whether every item that may represent fits on the shortlist.
+spec fn Options.takes_all(self, item_count: Int) -> Bool {
+  @shortlist_size(item_count) == @eligible(item_count).size
 }
 
 // The items that may represent, in rising order.

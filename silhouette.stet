@@ -102,7 +102,7 @@ pub fn overall(dataset: Dataset, item_scores: [F64]) -> F64 {
 
 // Divides out the weights' common factor, and returns that too. Otherwise weights in the same
 // ratios would round differently.
-fn lowest_terms(dataset: Dataset) -> (List<Int>, Int) {
+pub fn lowest_terms(dataset: Dataset) -> (List<Int>, Int) {
   claim are_divided_by(result.1, result.0, dataset.weights)
   claim are_scaled_down(result.0, dataset) and not every weight in result.0 { weight == 0 }
   claim never panics

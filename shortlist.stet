@@ -1,0 +1,133 @@
+// Picks a shortlist from more candidates than it can hold. It goes only by the distances to those
+// already picked, which the search needs anyway, so picking measures nothing extra.
+//
+// A candidate's pull is its weight times its distance to the nearest pick. The picks take turns.
+// One is the candidate that pulls hardest, which catches heavy items and far-off groups. The next
+// is drawn in proportion to pull, as in k-means++, so that outliers don't crowd out ordinary items.
+
+import random
+import ./dataset { Dataset, are_good_distances, are_rising_items }
+import ./problem { Problem }
+import ./silhouette { lowest_terms }
+
+// An item's nearest pick so far, and its distance to it.
+type Reach { pick: Int, distance: Int }
+
+// Adds eligible items to the shortlist until it has `size`.
+pub fn extend<T, E>(
+  edit dataset: Dataset,
+  eligible: [Int],
+  size: Int,
+  items: [T],
+  distance: fn(T, T) -> Int fails E,
+  is_symmetric: Bool,
+) fails Problem | E {
+  proved require dataset.has_distances(items, distance, is_symmetric)
+  proved require are_rising_items(eligible, items.size)
+  proved require dataset.listed_count() <= size <= eligible.size
+  claim dataset.weights == (old dataset).weights
+  claim dataset.has_distances(items, distance, is_symmetric)
+  claim grows_within(old dataset, dataset, eligible)
+  claim if succeeds { dataset.listed_count() == size }
+  claim if are_good_distances(items, distance, false, dataset.weights.sum(), eligible) { succeeds }
+
+  (weights, _) = lowest_terms(dataset)
+  picked = dataset.shortlist()
+
+  // Until there's a pick, every item is equally far from the same place.
+  var reach = List.filled(items.size, Reach { pick: 0, distance: Int.max_value() })
+  for pick in picked { approach(edit reach, pick, dataset.to[pick]) }
+
+  // The seed is fixed, so the same input always gives the same shortlist.
+  var rng = random.new(0)
+  for turn in 0..size - picked.size {
+    invariant dataset.weights == (old dataset).weights
+    invariant dataset.has_distances(items, distance, is_symmetric)
+    invariant grows_within(old dataset, dataset, eligible)
+    invariant dataset.listed_count() == picked.size + turn
+    invariant reach.size == items.size and points_to_items(reach)
+
+    proof one_is_left(dataset, eligible)
+    left = eligible.filter(item => dataset.to[item].is_empty())
+    pulls = pulls_of(left, weights, reach)
+    drawn: Int? = if turn % 2 == 1 { rng.weighted(pulls) } else { none }
+    pick = left[drawn else hardest(pulls, left, reach)]
+    dataset.enlist(pick, items, distance, is_symmetric)
+    approach(edit reach, pick, dataset.to[pick])
+  }
+}
+
+fn approach(edit reach: [Reach], pick: Int, distances: [Int]) {
+  proved require reach.size == distances.size and 0 <= pick < reach.size and points_to_items(reach)
+  claim points_to_items(reach)
+
+  for item, distance in distances {
+    if distance < reach[item].distance { reach[item] = Reach { pick, distance } }
+  }
+}
+
+// Returns the pull of each candidate that's left. An item that can't be picked, such as a customer
+// among sites, shares its weight among the candidates that have the same nearest pick.
+fn pulls_of(left: [Int], weights: [Int], reach: [Reach]) -> List<F64> {
+  proved require weights.size == reach.size and points_to_items(reach)
+  proved require every item in left { 0 <= item < reach.size }
+  claim result.size == left.size
+  claim never panics
+
+  var is_left = List.filled(reach.size, false), sharers = List.filled(reach.size, 0.0)
+  for item in left {
+    is_left[item] = true
+    sharers[reach[item].pick] += 1.0
+  }
+
+  var lent = List.filled(reach.size, 0.0)
+  for item, nearest in reach {
+    if not is_left[item] and nearest.distance > 0 { lent[nearest.pick] += F64(weights[item]) }
+  }
+
+  left.map(item => {
+    nearest = reach[item]
+    (F64(weights[item]) + lent[nearest.pick] / sharers[nearest.pick]) * F64(nearest.distance)
+  })
+}
+
+// Returns the position of the hardest pull. A tie goes to the farthest, and then the earliest.
+fn hardest(pulls: [F64], left: [Int], reach: [Reach]) -> Int {
+  proved require pulls.size == left.size and left.size > 0
+  proved require every item in left { 0 <= item < reach.size }
+  claim 0 <= result < left.size
+  claim never panics
+
+  var best = 0
+  for at, pull in pulls {
+    is_farther = reach[left[at]].distance > reach[left[best]].distance
+    if pull > pulls[best] or (pull == pulls[best] and is_farther) { best = at }
+  }
+
+  best
+}
+
+spec fn points_to_items(reach: [Reach]) -> Bool {
+  every nearest in reach { 0 <= nearest.pick < reach.size }
+}
+
+// Whether the shortlist has lost no item, and gained only eligible ones.
+pub spec fn grows_within(before: Dataset, after: Dataset, eligible: [Int]) -> Bool {
+  every item in 0..before.weights.size {
+    if before.is_listed(item) {
+      after.is_listed(item)
+    } else {
+      eligible.has(item) or not after.is_listed(item)
+    }
+  }
+}
+
+proof fn one_is_left(dataset: Dataset, eligible: [Int]) {
+  require are_rising_items(eligible, dataset.weights.size)
+    and dataset.listed_count() < eligible.size
+  claim any item in eligible { not dataset.is_listed(item) }
+
+  if every item in eligible { dataset.is_listed(item) } {
+    pigeonhole(eligible, item => item, dataset.shortlist())
+  }
+}

@@ -1,0 +1,35 @@
+import ./dataset { measure }
+
+fn gap(a: Int, b: Int) -> Int { (a - b).abs() }
+
+fn picks(points: [Int], weights: [Int], eligible: [Int], size: Int) -> List<Int> {
+  var line = measure(points, weights, gap, shortlist: [])
+  extend(edit line, eligible, size, points, gap, false)
+  line.shortlist()
+}
+
+test "a heavy item and a far-off one are caught, wherever they are" {
+  (heavy, far) = each((0, 499), (499, 0), (250, 251), (77, 400))
+  everyone = List.filled_by(500, at => at)
+  points = everyone.map(at => if at == far { 5000 } else { at })
+  weights = everyone.map(at => if at == heavy { 100 } else { 1 })
+  found = picks(points, weights, everyone, 3)
+  expect found.has(heavy) and found.has(far)
+}
+
+test "outliers don't crowd out the ordinary items" {
+  points = List.filled_by(5020, at => if at < 20 { at * 1000 } else { 30_000 + at % 500 })
+  found = picks(points, points.map(_ => 1), List.filled_by(5020, at => at), 12)
+  expect found.count(item => item >= 20) >= 4
+}
+
+test "sites with no weight are picked near the customers" {
+  customer = each(3, 377, 990)
+  sites = List.filled_by(1000, at => at)
+  found = picks(sites + [customer], sites.map(_ => 0) + [5], sites, 40)
+  expect found.has(customer)
+}
+
+test "identical items still fill the shortlist" {
+  expect picks([7, 7, 7, 7], [0, 0, 1, 0], [0, 1, 2, 3], 3) == [0, 1, 2]
+}

@@ -1,5 +1,5 @@
 // Times the package on made-up points. Its arguments are a shape (clumps, even or line), the number
-// of points, and the fewest and most groups.
+// of points, the fewest and most groups, and perhaps the size of the shortlist.
 
 import medoids
 import random
@@ -24,16 +24,22 @@ fn points(shape: Shape, size: Size) -> List<Point> {
 data Usage {}
 
 Usage is Shown {
-  fn text(self) -> Text { "usage: bench clumps|even|line POINTS FEWEST MOST" }
+  fn text(self) -> Text {
+    "usage: bench clumps|even|line POINTS FEWEST MOST [SHORTLIST]"
+  }
 }
 
 fn number(text: Str) -> Size { Size.of(text.to_int() else fail Usage {}) else fail Usage {} }
 
 fn main() {
-  [shape, size, fewest, most] = Env.args() else fail Usage {}
+  args = Env.args()
+  [shape, size, fewest, most, ..] = args else fail Usage {}
+  if args.size > 5 { fail Usage {} }
+  var options = medoids.Options {}
+  if args.get(4) is some(limit) { options.max_candidates = number("{limit}") }
   items = points(Shape.from_name("{shape}") else fail Usage {}, number("{size}"))
   start = Clock.monotonic()
-  found = medoids.cluster(items, number("{fewest}"), number("{most}"), blocks_apart)
+  found = medoids.cluster(items, number("{fewest}"), number("{most}"), blocks_apart, options)
   swaps = found.tried.sum(one => one.swaps.size)
   Console.print("best: {found.best.groups.size} groups, total {found.best.total_distance}")
   Console.print("converged: {found.tried.all(one => one.converged)}")

@@ -165,7 +165,7 @@ fn best_addition(dataset: Dataset, reach: [Int], edit ceilings: [Int]) -> Int {
 // How much the total would fall if `candidate` were a center too.
 fn gain(dataset: Dataset, reach: [Int], candidate: Int) -> Int {
   proved require reach.size == dataset.size() and all_fit(reach, dataset.weights)
-  proved require 0 <= candidate < dataset.size()
+  proved require dataset.is_listed(candidate)
   claim result >= 0 and result == saving(dataset, reach, candidate, reach.size)
   claim never panics
 

@@ -15,7 +15,7 @@ spec fn is_reach(reach: [Int], dataset: Dataset, centers: [Int]) -> Bool {
 
 spec fn are_ceilings(ceilings: [Int], dataset: Dataset, reach: [Int]) -> Bool {
   every item, most in ceilings {
-    most == taken or saving(dataset, reach, item, reach.size) <= most
+    most == taken or (dataset.is_listed(item) and saving(dataset, reach, item, reach.size) <= most)
   }
 }
 

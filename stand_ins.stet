@@ -1,7 +1,7 @@
 // No distance to an item that's off the shortlist is known, so the scores use the distance to a
 // shortlisted item that stands in for it.
 
-import ./dataset { Dataset }
+import ./dataset { Dataset, are_rising_items }
 
 // Returns each item's stand-in. `group_of` gives each item a number below `group_count`.
 pub fn find_stand_ins(dataset: Dataset, group_of: [Int], group_count: Int) -> List<Int> {
@@ -12,16 +12,47 @@ pub fn find_stand_ins(dataset: Dataset, group_of: [Int], group_count: Int) -> Li
 
   var listed = List.filled(group_count, List<Int>())
   for item, group in group_of {
+    invariant listed.size == group_count
+    invariant every at, members in listed { are_listed_in(members, dataset, group_of, at, item) }
+
     if not dataset.to[item].is_empty() { listed[group].push(item) }
   }
 
+  prove every group in group_of { listed[group].size > 0 }
   List.filled_by(dataset.size(), item => stand_in(dataset, item, listed[group_of[item]]))
 }
 
 // `listed` has the shortlisted members of the item's group, in rising order.
 fn stand_in(dataset: Dataset, item: Int, listed: [Int]) -> Int {
+  proved require 0 <= item < dataset.size() and are_rising_items(listed, dataset.size())
+  proved require listed.size > 0 and every member in listed { dataset.is_listed(member) }
+  claim if dataset.is_listed(item) {
+    result == item
+  } else {
+    listed.has(result) and every other in listed {
+      (dataset.distance(item, result), result) <= (dataset.distance(item, other), other)
+    }
+  }
+
+  claim never panics
+
   if not dataset.to[item].is_empty() { return item }
   listed.min_by(member => dataset.to[member][item]) else panic("a representative is shortlisted")
+}
+
+// Whether these are the group's shortlisted members before `end`, in rising order.
+spec fn are_listed_in(
+  members: [Int],
+  dataset: Dataset,
+  group_of: [Int],
+  group: Int,
+  end: Int,
+) -> Bool {
+  are_rising_items(members, end)
+    and (every member in members { dataset.is_listed(member) and group_of.get(member) == group })
+    and every item in 0..end {
+      if dataset.is_listed(item) and group_of.get(item) == group { members.has(item) }
+    }
 }
 
 // Whether each item has a shortlisted one in its group.

@@ -5,7 +5,7 @@
 
 part silhouette_rules, proofs/silhouette
 
-import ./dataset { Dataset, ceiling, stays_in_range }
+import ./dataset { Dataset, ceiling, longest, stays_in_range }
 import ./stand_ins { are_stand_ins, can_stand_in, find_stand_ins }
 
 // Returns each item's score, from -1 to 1. `group_of` gives each item a number below `group_count`.
@@ -23,8 +23,13 @@ pub fn scores(
 
   (weights, factor) = lowest_terms(dataset)
   stand_in_of = find_stand_ins(dataset, group_of, group_count)
-  carried = carried_weights(weights, stand_in_of)
   spec split = Split { dataset, weights, group_of, stand_in_of }
+  prove split.stands_in_at_home()
+  prove weights.sum() <= dataset.weights.sum() by {
+    sum_scales_down(weights, dataset, weights.size)
+  }
+
+  carried = carried_weights(weights, stand_in_of)
 
   // Each item's mean distance to the rest of its own group, and its lowest to another group.
   var home = List<F64?>.filled(dataset.size(), none), away = List<F64?>.filled(dataset.size(), none)
@@ -47,16 +52,20 @@ pub fn scores(
         )
       }
 
+      proof carrying_keeps_sums(split, item, group, dataset.size())
+      prove split.has_sums(item, group, dataset.size(), weight, sum)
       if group_of[item] == group {
         // The sum counts the item itself too, at this distance.
         own = dataset.to[stand_in_of[item]][item]
+        prove own == split.distance(item, item)
         if weights_are_copies and weights[item] > 0 {
-          proof scales_back(split, factor, item, group, dataset.size())
+          proof copies_add_up(split, factor, item, group, weight, sum)
 
           // One copy is 1 of the caller's weights, so the common factor has to go back in.
           others = weight * factor - 1
           if others > 0 { home[item] = mean_of(sum * factor - own, others) }
         } else {
+          proof sums_are_natural(split, item, group, dataset.size())
           others = weight - weights[item]
           if others > 0 { home[item] = mean_of(sum - weights[item] * own, others) }
         }
@@ -67,7 +76,10 @@ pub fn scores(
     }
   }
 
-  List.filled_by(dataset.size(), item => score(home[item], away[item]))
+  found = List.filled_by(dataset.size(), item => score(home[item], away[item]))
+  prove split.has_scores(found, group_count, weights_are_copies)
+  prove are_in_proportion(weights, dataset.weights)
+  found
 }
 
 // Returns the mean of the items' scores, by weight.
@@ -126,8 +138,21 @@ pub fn lowest_terms(dataset: Dataset) -> (List<Int>, Int) {
 
 // Returns, for each item, the weight of those that it stands in for.
 fn carried_weights(weights: [Int], stand_in_of: [Int]) -> List<Int> {
+  proved require stand_in_of.size == weights.size and weights.sum() <= Int.max_value()
+  proved require every stand_in in stand_in_of { 0 <= stand_in < weights.size }
+  proved require every weight in weights { weight >= 0 }
+  claim result == carried_before(weights, stand_in_of, weights.size)
+  claim result.sum() == weights.sum() and every weight in result { weight >= 0 }
+  claim never panics
+
   var carried = List.filled(weights.size, 0)
-  for item, weight in weights { carried[stand_in_of[item]] += weight }
+  for item, weight in weights {
+    invariant carried == carried_before(weights, stand_in_of, item)
+    invariant carried.sum() == weights[..item].sum()
+    invariant every one in carried { 0 <= one <= weights[..item].sum() }
+
+    carried[stand_in_of[item]] += weight
+  }
 
   carried
 }
@@ -137,32 +162,48 @@ type Sums { weight: Int, distances: List<Int> }
 
 // A member that's off the shortlist carries no weight and has no column, so it takes no time.
 fn add_up(dataset: Dataset, weights: [Int], group_of: [Int], group: Int) -> Sums {
-  proved require are_scaled_down(weights, dataset) and group_of.size == dataset.size()
+  proved require weights.size == dataset.size() and group_of.size == dataset.size()
+  proved require weights.sum() <= dataset.weights.sum() and every weight in weights { weight >= 0 }
   claim result.weight >= 0 and result.distances.size == dataset.size()
-  spec split = Split { dataset, weights, group_of, stand_in_of: range_list(0, weights.size) }
   claim every sum in result.distances { sum >= 0 }
+  claim result.weight == weight_in(weights, group_of, group, weights.size)
   claim every item, sum in result.distances {
-    split.has_sums(item, group, weights.size, result.weight, sum)
+    sum == distance_in(dataset, weights, group_of, item, group, weights.size)
   }
 
   claim never panics
 
   var group_weight = 0, distances = List.filled(dataset.size(), 0)
   for member, weight in weights {
-    invariant 0 <= group_weight <= dataset.weights[..member].sum()
+    invariant 0 <= group_weight <= weights[..member].sum()
+    invariant group_weight == weight_in(weights, group_of, group, member)
+    invariant every sum in distances { 0 <= sum <= most_for(group_weight, dataset) }
+    invariant every at, sum in distances {
+      sum == distance_in(dataset, weights, group_of, at, group, member)
+    }
 
-    // An item is no distance from itself, so only the weight has to be corrected for it.
-    invariant every at, sum in distances { split.has_sums(at, group, member, group_weight, sum) }
-
-    proof stays_in_range(dataset.weights, member, 0)
+    prove weights[..member].sum() + weight <= weights.sum()
     if group_of[member] != group { continue }
+    spec before = group_weight
+    proof fits_with_member(dataset, before, weight, 0)
     group_weight += weight
     for item, distance in dataset.to[member] {
       invariant every at, sum in distances {
-        0 <= sum <= ceiling(dataset.weights, if at < item { member + 1 } else { member })
+        0 <= sum <= most_for(if at < item { group_weight } else { before }, dataset)
       }
 
-      proof stays_in_range(dataset.weights, member, distance)
+      invariant every at, sum in distances {
+        sum == distance_in(
+          dataset,
+          weights,
+          group_of,
+          at,
+          group,
+          if at < item { member + 1 } else { member },
+        )
+      }
+
+      proof fits_with_member(dataset, before, weight, distance)
       distances[item] += weight * distance
     }
   }

@@ -46,7 +46,22 @@ pub fn measure<T, E>(
   to = List.filled(items.size, List<Int>())
   var dataset = Dataset { to, weights: copy weights, longest_allowed }
   centers = shortlist else List.filled_by(items.size, item => item)
-  for center in centers { dataset.enlist(center, items, distance, is_symmetric) }
+  prove centers == wanted and are_rising_items(centers, items.size)
+  for at, center in centers {
+    invariant dataset.weights == weights and dataset.listed_count() == at
+    invariant dataset.lists_just(centers[..at])
+    invariant dataset.has_distances(items, distance, is_symmetric)
+    invariant dataset.is_measured_downward(items, distance)
+    invariant every done in 0..at {
+      is_good_column(items, distance, is_symmetric, weights.sum(), wanted, centers[done])
+    }
+
+    prove every item in 0..items.size {
+      dataset.is_listed(item) == (item < center and wanted.has(item))
+    }
+
+    dataset.enlist(center, items, distance, is_symmetric)
+  }
 
   dataset
 }
@@ -61,17 +76,23 @@ pub fn Dataset.enlist<T, E>(
   is_symmetric: Bool,
 ) fails Problem | E {
   proved require items.size == @size() and 0 <= center < items.size and not @is_listed(center)
-  proved require @has_distances(items, distance, is_symmetric)
   claim succeeds == every item in 0..items.size {
     (is_symmetric and (old self).is_listed(item))
       or is_good_pair(items, distance, @weights.sum(), item, center)
   }
 
-  claim @weights == old @weights and @has_distances(items, distance, is_symmetric)
-  claim if succeeds { @listed_count() == (old self).listed_count() + 1 }
+  claim @weights == old @weights
+  claim if (old self).has_distances(items, distance, is_symmetric) {
+    @has_distances(items, distance, is_symmetric)
+  }
+
+  claim if succeeds {
+    @is_listed(center) and @listed_count() == (old self).listed_count() + 1
+  }
+
   claim every other in 0..items.size { other == center or @to[other] == (old @to)[other] }
   claim if succeeds {
-    @is_listed(center) and every item in 0..items.size {
+    every item in 0..items.size {
       (is_symmetric and (old self).is_listed(item))
         or gives(items, distance, item, center, @distance(item, center))
     }
@@ -256,10 +277,21 @@ pub spec fn are_good_distances<T: Exact, E>(
   centers: [Int],
 ) -> Bool {
   every to in centers {
-    every from in 0..items.size {
-      (is_symmetric and from < to and centers.has(from))
-        or is_good_pair(items, distance, total_weight, from, to)
-    }
+    is_good_column(items, distance, is_symmetric, total_weight, centers, to)
+  }
+}
+
+spec fn is_good_column<T: Exact, E>(
+  items: [T],
+  distance: fn(T, T) -> Int fails E,
+  is_symmetric: Bool,
+  total_weight: Int,
+  centers: [Int],
+  to: Int,
+) -> Bool {
+  every from in 0..items.size {
+    (is_symmetric and from < to and centers.has(from))
+      or is_good_pair(items, distance, total_weight, from, to)
   }
 }
 
@@ -295,6 +327,23 @@ pub spec fn Dataset.has_distances<T: Exact, E>(
             or gives(items, distance, center, item, length))
       } else {
         gives(items, distance, item, center, length)
+      }
+    }
+  }
+}
+
+// A table can't hold a distance that makes no sense.
+pub proof fn holds_good_distances<T: Exact, E>(
+  dataset: Dataset,
+  items: [T],
+  distance: fn(T, T) -> Int fails E,
+) {
+  claim if dataset.has_distances(items, distance, false) {
+    every to in 0..items.size {
+      if dataset.is_listed(to) {
+        every from in 0..items.size {
+          is_good_pair(items, distance, dataset.weights.sum(), from, to)
+        }
       }
     }
   }

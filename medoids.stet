@@ -8,7 +8,8 @@ part rules
 
 import ./assignment { Assignment }
 import ./dataset {
-  Dataset, are_different_items, are_good_distances, are_good_weights, are_rising_items, measure,
+  Dataset, are_different_items, are_good_distances, are_good_weights, are_rising_items,
+  holds_good_distances, measure,
 }
 import ./greedy
 import ./problem
@@ -103,6 +104,10 @@ pub fn cluster<T, E>(
     is_good_input(items, fewest, most, distance, options)
   }
 
+  claim if succeeds and not options.is_symmetric {
+    are_good_distances(items, distance, false, options.total_weight(items.size), result.shortlist)
+  }
+
   claim if succeeds { options.allow_shortlist(result.shortlist, items.size) }
   claim if succeeds {
     any measured: Dataset {
@@ -122,11 +127,27 @@ pub fn cluster<T, E>(
   weights = options.weights else List.filled(items.size, 1)
   must_pick = size < eligible.size
   certain = if must_pick { options.fixed.sorted() } else { eligible }
+  prove are_rising_items(certain, items.size) and certain.size <= size
+  prove every item in options.fixed { certain.has(item) }
+  prove every item in certain { eligible.has(item) }
+  prove size == options.shortlist_size(items.size) and must_pick != options.takes_all(items.size)
+  prove weights.sum() == options.total_weight(items.size)
   var measured = measure(items, weights, distance, options.is_symmetric, certain)
   if must_pick {
     shortlist.extend(edit measured, eligible, size, items, distance, options.is_symmetric)
   }
 
+  prove measured.size() == items.size and measured.listed_count() == size
+  prove every item in options.fixed { measured.is_listed(item) }
+  prove if not must_pick {
+    every item in eligible { measured.is_listed(item) }
+  }
+
+  prove every item in 0..items.size {
+    if measured.is_listed(item) { eligible.has(item) }
+  }
+
+  proof holds_good_distances(measured, items, distance)
   survey(measured, fewest, most, options)
 }
 
@@ -148,17 +169,37 @@ fn eligible_items(options: Options, item_count: Size) -> List<Int> fails Problem
     result == options.eligible(item_count) and are_rising_items(result, item_count)
   }
 
+  claim if succeeds {
+    every item in 0..item_count { result.has(item) == options.may_represent(item) }
+  }
+
   everyone = List.filled_by(item_count, item => item)
   candidates = options.candidates else return everyone
   var is_eligible = List.filled(item_count, false)
-  for item in candidates {
+  for at, item in candidates {
+    invariant is_eligible.size == item_count and are_different_items(candidates[..at], item_count)
+    invariant every one, is_marked in is_eligible { is_marked == candidates[..at].has(one) }
+
     if not 0 <= item < item_count { fail :no_such_candidate(item) }
     if is_eligible[item] { fail :candidate_twice(item) }
     is_eligible[item] = true
   }
 
-  for item in options.fixed { is_eligible[item] = true }
+  for at, item in options.fixed {
+    invariant is_eligible.size == item_count
+    invariant every one, is_marked in is_eligible {
+      is_marked == (candidates.has(one) or options.fixed[..at].has(one))
+    }
 
+    is_eligible[item] = true
+  }
+
+  prove everyone == range_list(0, item_count)
+  proof filter_same(
+    everyone,
+    item => is_eligible.get(item) == true,
+    item => options.may_represent(item),
+  )
   everyone.filter(item => is_eligible[item])
 }
 
@@ -176,6 +217,7 @@ fn survey(measured: Dataset, fewest: Int, most: Int, options: Options) -> Survey
   proved require max(options.fixed.size, 1) <= fewest <= most <= measured.shortlist().size
   proved require (options.max_swaps else 0) >= 0
   claim result.keeps_rules(measured, fewest, most, options)
+  claim result.shortlist.size == measured.listed_count()
   claim never panics
 
   picks = greedy.pick_centers(measured, options.fixed, most)

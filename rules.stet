@@ -10,7 +10,7 @@ spec fn is_good_input<T: Exact, E>(
   distance: fn(T, T) -> Int fails E,
   options: Options,
 ) -> Bool {
-  total_weight = if options.weights is some(given) { given.sum() } else { items.size }
+  total_weight = options.total_weight(items.size)
 
   // Picking may measure a symmetric distance in either direction.
   is_one_way = options.is_symmetric and options.takes_all(items.size)
@@ -53,6 +53,10 @@ spec fn Options.eligible(self, item_count: Int) -> List<Int> {
 
 spec fn Options.may_represent(self, item: Int) -> Bool {
   if @candidates is some(given) { given.has(item) or @fixed.has(item) } else { true }
+}
+
+spec fn Options.total_weight(self, item_count: Int) -> Int {
+  if @weights is some(given) { given.sum() } else { item_count }
 }
 
 spec fn Options.gives_weights(self, weights: [Int]) -> Bool {

@@ -22,11 +22,13 @@ pub fn extend<T, E>(
   distance: fn(T, T) -> Int fails E,
   is_symmetric: Bool,
 ) fails Problem | E {
-  proved require dataset.has_distances(items, distance, is_symmetric)
-  proved require are_rising_items(eligible, items.size)
+  proved require dataset.size() == items.size and are_rising_items(eligible, items.size)
   proved require dataset.listed_count() <= size <= eligible.size
   claim dataset.weights == (old dataset).weights
-  claim dataset.has_distances(items, distance, is_symmetric)
+  claim if (old dataset).has_distances(items, distance, is_symmetric) {
+    dataset.has_distances(items, distance, is_symmetric)
+  }
+
   claim grows_within(old dataset, dataset, eligible)
   claim if succeeds { dataset.listed_count() == size }
   claim if are_good_distances(items, distance, false, dataset.weights.sum(), eligible) { succeeds }
@@ -42,7 +44,10 @@ pub fn extend<T, E>(
   var rng = random.new(0)
   for turn in 0..size - picked.size {
     invariant dataset.weights == (old dataset).weights
-    invariant dataset.has_distances(items, distance, is_symmetric)
+    invariant if (old dataset).has_distances(items, distance, is_symmetric) {
+      dataset.has_distances(items, distance, is_symmetric)
+    }
+
     invariant grows_within(old dataset, dataset, eligible)
     invariant dataset.listed_count() == picked.size + turn
     invariant reach.size == items.size and points_to_items(reach)

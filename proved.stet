@@ -92,6 +92,18 @@ pub fn cluster_table(rows: [List<Int>], fewest: Int, most: Int, options: Options
 
 data NoRoute {}
 
+// Whether the sites are different items, and every item has an everyday distance to each of them.
+spec fn are_reachable(sites: [Int], rows: [List<Int?>]) -> Bool {
+  sites.all_distinct(site => site) and every site in sites {
+    0 <= site < rows.size and every from, row in rows {
+      site < row.size
+        and row[site] is some(length)
+        and 0 <= length <= 1_000_000_000_000
+        and (from != site or length == 0)
+    }
+  }
+}
+
 // Here a distance fails where the table has none, and a promise of symmetry may be false.
 pub fn cluster_with_gaps(rows: [List<Int?>], fewest: Int, most: Int, options: Options) -> Survey {
   require every row in rows { row.size == rows.size }
@@ -135,6 +147,18 @@ pub fn cluster_with_gaps(rows: [List<Int?>], fewest: Int, most: Int, options: Op
   }
 
   claim if is_everyday and options == Options {} { succeeds }
+
+  // Nor is one with a limit on the shortlist, if that leaves room for its groups.
+  claim if is_everyday and options.max_candidates is some(limit) and most <= limit {
+    if options == (Options { max_candidates: limit }) { succeeds }
+  }
+
+  // A caller who lists sites needs no distance to anything else.
+  claim if options.candidates is some(sites) and options == (Options { candidates: sites }) {
+    if 1 <= fewest <= most <= sites.size and rows.size <= 1_000_000 and are_reachable(sites, rows) {
+      succeeds
+    }
+  }
 
   items = List.filled_by(rows.size, item => item)
   cluster(items, fewest, most, (from, to) => rows[from][to] else fail NoRoute {}, options)

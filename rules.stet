@@ -48,7 +48,21 @@ spec fn Options.takes_all(self, item_count: Int) -> Bool {
 
 // The items that may represent, in rising order.
 spec fn Options.eligible(self, item_count: Int) -> List<Int> {
-  range_list(0, item_count).filter(item => @may_represent(item))
+  claim if @candidates is some(given) and are_different_items(given, item_count) {
+    given.size <= result.size
+  }
+
+  allowed = range_list(0, item_count).filter(item => @may_represent(item))
+  if @candidates is some(given) and are_different_items(given, item_count) {
+    prove every item in given {
+      range_list(0, item_count)[item] == item and @may_represent(item)
+    }
+
+    prove every item in given { allowed.has(item) }
+    pigeonhole(given, item => item, allowed)
+  }
+
+  allowed
 }
 
 spec fn Options.may_represent(self, item: Int) -> Bool {

@@ -42,6 +42,7 @@ fn main() {
   found = medoids.cluster(items, number("{fewest}"), number("{most}"), blocks_apart, options)
   swaps = found.tried.sum(one => one.swaps.size)
   Console.print("best: {found.best.groups.size} groups, total {found.best.total_distance}")
+  Console.print("silhouette: {found.best.silhouette.to_fixed(3)}")
   Console.print("converged: {found.tried.all(one => one.converged)}")
   Console.print("{swaps} swaps in {Clock.monotonic() - start}")
 }

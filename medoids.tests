@@ -666,3 +666,28 @@ test "a picked shortlist depends on no count, order, scale or other option" (see
 
   expect survey_of(scaled, before.size, before.size, changed).shortlist == before
 }
+
+test "a bad distance to an item that wasn't picked changes nothing" (seed: u32) {
+  given = world(seed)
+  options = Options { ..limited(given, seed), is_symmetric: each(false, true) }
+  count = max(options.fixed.size, 1)
+  found = survey_of(given, count, count, options)
+  bad = each(-1, Int.max_value())
+  var spoiled = copy given
+  for to in given.with_shortlist(found.shortlist).unlisted {
+    for from in given.items() { spoiled.rows[from][to] = bad }
+  }
+
+  expect survey_of(spoiled, count, count, options) == found
+}
+
+test "with any other options, a shortlist that holds every item changes nothing" (seed: u32) {
+  given = world(seed)
+  size = given.rows.size
+  fixed = given.pick(Sim.below(3), seed)
+  plain = Options { fixed, is_symmetric: each(false, true), weights_are_copies: each(false, true) }
+  candidates = given.pick(size, seed).filter(item => not fixed.has(item))
+  listed = Options { ..plain, candidates, max_candidates: size + Sim.below(2) }
+  fewest = max(fixed.size, 1)
+  expect survey_of(given, fewest, size, listed) == survey_of(given, fewest, size, plain)
+}

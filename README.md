@@ -26,7 +26,7 @@ demo/main.stet is a longer example, which sorts sentences into topics, with weig
 ## The call
 `cluster(items, fewest, most, distance, options)` tries each count from `fewest` to `most`, including both. Options and results name an item by its position in `items`. The same input always gives the same answer.
 
-`distance(item, representative)` can't be negative, and has to be 0 from an item to itself. It needn't be symmetric, or obey the triangle inequality. It's called once for each ordered pair, however many counts are tried, and if it fails, `cluster` passes its failure on.
+`distance(item, representative)` can't be negative, and has to be 0 from an item to itself. It needn't be symmetric, or obey the triangle inequality. It's called once from each item to each item on the shortlist, which by default has them all, however many counts are tried. If it fails, `cluster` passes its failure on.
 
 The options can be left out, or given as in `medoids.Options { fixed: [0], max_swaps: 100 }`.
 
@@ -35,10 +35,12 @@ The options can be left out, or given as in `medoids.Options { fixed: [0], max_s
 | `weights` | Says how much each item counts, as a whole number. The default is 1 each. An item of weight 0 is still grouped, and may represent others. |
 | `fixed` | Lists items that have to be representatives. They count toward the number of groups, and their groups come first, in this order. |
 | `max_swaps` | Limits the swaps for each count. By default they go on until none helps. |
-| `is_symmetric` | Promises that a distance is the same both ways, which halves the calls of `distance`. The promise isn't checked. |
+| `is_symmetric` | Promises that a distance is the same both ways, so two shortlisted items are measured in just one direction. With every item shortlisted, that halves the calls of `distance`. The promise isn't checked. |
 | `weights_are_copies` | Scores an item of weight w as one of w copies, as described below. It's false by default. |
+| `candidates` | Lists the items that may represent, in any order. A fixed item always may. By default every item may. |
+| `max_candidates` | Limits the shortlist, including the fixed items. If more than that may represent, the package picks exactly that many. By default it takes them all. |
 
-The result's `tried` has a `Clustering` for each count, in rising order. Its `best` is the one with the fewest groups whose `silhouette` is at most 1e-12 below the highest, so that rounding alone doesn't get you more groups.
+The result's `tried` has a `Clustering` for each count, in rising order. Its `best` is the one with the fewest groups whose `silhouette` is at most 1e-12 below the highest, so that rounding alone doesn't get you more groups. Its `shortlist` lists the items that the representatives were chosen from, in rising order.
 
 | In a `Clustering` | What it is |
 |-|-|
@@ -47,14 +49,54 @@ The result's `tried` has a `Clustering` for each count, in rising order. Its `be
 | `total_distance` | The sum of each item's weight times its distance to its representative. |
 | `item_silhouettes`, `silhouette` | Each item's score, and their mean by weight. |
 | `starting_total`, `swaps` | The total before any swap, and each swap's `removed`, `added` and new `total_distance`. |
-| `converged` | Whether no single permitted swap would lower the total. Several at once still might, so this needn't be the best of all groupings. |
+| `converged` | Whether no single permitted swap would lower the total. A swap can only bring in a shortlisted item. Several at once still might, so this needn't be the best of all groupings. |
 
 An item's silhouette is `(away - home) / max(away, home)`. `home` is its mean distance to the other items of its group, and `away` is its lowest mean distance to another group, both by weight. It's near 1 for an item that fits well, and below 0 for one that's closer on average to another group. It's 0 if no other group has weight, so a count of 1 always scores 0. By default it's also 0 if nothing else in its own group has weight.
 
-Bad input fails with a `medoids.Problem`, which says what's wrong and where (problem.stet lists them). A range is refused if it goes below 1 or the number of fixed items, or above the number of items. So is a distance that would overflow an Int when multiplied by the total weight, so give an unreachable pair a large number, and not `Int.max_value()`.
+Bad input fails with a `medoids.Problem`, which says what's wrong and where (problem.stet lists them). A range is refused if it goes below 1 or the number of fixed items, or above the size of the shortlist. So is a candidate that isn't an item or is listed twice, and a measured distance that would overflow an Int when multiplied by the total weight, so give an unreachable pair a large number, and not `Int.max_value()`.
+
+## Large collections
+Distances are only measured to the shortlist, so time and memory grow as the items times its size. Set `max_candidates` to make a large collection fit, or `candidates` if only some items may represent, such as approved replies or depot sites. They also work together.
+
+```stet
+import local/medoids
+
+fn main() {
+  // Five clumps of 40,000 numbers, and a far-off one of 20.
+  var numbers = List.filled_by(200_000, at => at % 5 * 10_000_000 + at / 5)
+  for at in 0..20 { numbers.push(10_000_000_000 + at) }
+
+  options = medoids.Options { max_candidates: 200 }
+  survey = medoids.cluster(numbers, 2, 8, (a, b) => (a - b).abs(), options)
+  Console.print("sizes: {survey.best.groups.map(group => group.members.size)}")
+  Console.print("total: {survey.best.total_distance.with_commas()}")
+}
+```
+```text
+sizes: [40000, 40000, 40000, 40000, 40000, 20]
+total: 2,000,364,398
+```
+
+That took 4 s and 380 MB, where measuring every pair would need 320 GB. The total is 0.02% above the lowest possible.
+
+**How it's picked.** The fixed items come first, and the rest are added one at a time. A candidate's pull is its weight times its distance to the nearest item picked so far. The picks take turns: one is the candidate that pulls hardest, which catches heavy items and far-off groups, and the next is drawn in proportion to pull, so that outliers don't crowd out ordinary items. An item that can't be picked lends its weight to the candidates that have the same nearest pick. The draws have a fixed seed, and picking uses only the distances that the search needs anyway. One shortlist serves every count.
+
+**What's lost.** Every item is still with a nearest representative, and the totals are the true ones over all your items. But:
+- **Totals may be higher,** since the best representative may be off the shortlist, even when the search has converged.
+- **Scores are estimates,** so `best` may be another count. In `home` and `away`, the distance to an item is taken as that to its stand-in. A shortlisted item stands in for itself. For any other, it's the nearest shortlisted item in its own group, and the earliest on a tie.
+
+**How to choose its size.** Start with 20 times the most groups that you'll try, and double it until the total and `best` stop changing by enough to matter. Each shortlisted item costs one call of `distance` and 8 bytes for every item. Allow more if you have many outliers or heavy items, since they take up places. These are for 20,000 scattered points in 10 groups:
+
+| Shortlist | Rise in the total | Silhouette | Time | Memory |
+|-:|-:|-:|-:|-:|
+| 10 | 32% | 0.373 | 0.01 s | 14 MB |
+| 50 | 4.5% | 0.340 | 0.06 s | 14 MB |
+| 200 | 1.5% | 0.341 | 0.15 s | 36 MB |
+| 1,000 | 0.3% | 0.339 | 0.8 s | 160 MB |
+| All | | 0.350 | 10 s | 3.2 GB |
 
 ## When weights count copies
-With `weights_are_copies`, an item of weight w is scored as one of w copies, which are 0 apart and all in its group. So `home` is its weighted sum of distances to its group, divided by the group's whole weight less 1. If that whole weight is 1, the item scores 0. An item of weight 0 scores the same either way. The option changes only the scores and which count is `best`.
+With `weights_are_copies`, an item of weight w is scored as one of w copies, which are all in its group. They're 0 apart if it's shortlisted, and otherwise as far apart as it is from its stand-in. So `home` is a copy's weighted sum of distances to the rest of its group, divided by the group's whole weight less 1. If that whole weight is 1, the item scores 0. An item of weight 0 scores the same either way. The option changes only the scores and which count is `best`.
 
 - **Turn it on if your weights count merged duplicates, and a much repeated item may be a topic by itself.** By default such an item scores 0 when it's alone, so `best` tends to lump it in with another topic. The numbers 0, 100 and 200, each of weight 50, are recommended 3 groups with the option, and 2 without.
 - **Leave it off if your weights are long-tailed, or only say how much each item matters.** With it, any item that weighs 2 or more can score 1 just for being alone, so a few heavy ones can get you too many groups. The weights' sizes matter too, so multiplying them all may change the scores and `best`. Without it, only their ratios do.
@@ -62,32 +104,38 @@ With `weights_are_copies`, an item of weight w is scored as one of w copies, whi
 ## Time and memory
 It picks its starting representatives greedily, and then swaps them as FasterPAM does. Each item's nearest and second-nearest representative are tracked, so one pass over the items prices a candidate against every representative.
 
-All distances are kept in memory, at 8 bytes for each ordered pair, so 100,000 items would need 80 GB. No call is refused for its size, and the program ends if memory runs out. bench/main.stet measured these on one core, with scattered points and a cheap distance:
+Each item's distance to each shortlisted item is kept in memory, at 8 bytes, so 100,000 items would need 80 GB if all were shortlisted. No call is refused for its size, and the program ends if memory runs out. bench/main.stet measured these on one core, with scattered points and a cheap distance:
 
-| Items | Counts | Time | Memory |
-|-:|-|-:|-:|
-| 1,000 | 2 to 10 | 0.1 s | 13 MB |
-| 5,000 | 2 to 10 | 2 s | 200 MB |
-| 5,000 | 100 | 0.8 s | 200 MB |
-| 20,000 | 2 to 10 | 37 s | 3.1 GB |
+| Items | Shortlist | Counts | Time | Memory |
+|-:|-:|-|-:|-:|
+| 1,000 | All | 2 to 10 | 0.1 s | 13 MB |
+| 5,000 | All | 2 to 10 | 2 s | 200 MB |
+| 5,000 | All | 100 | 0.8 s | 200 MB |
+| 20,000 | All | 2 to 10 | 43 s | 3.2 GB |
+| 20,000 | 200 | 2 to 10 | 0.6 s | 40 MB |
+| 100,000 | 200 | 2 to 10 | 3 s | 200 MB |
+| 100,000 | 1,000 | 2 to 10 | 13 s | 840 MB |
+| 1,000,000 | 200 | 2 to 10 | 36 s | 2 GB |
 
 Other data can take several times as long, such as points on a line with rising weights. Each count has a search of its own, so a wide range is slow: 1,500 items take 39 s for every count from 1 to 1,500.
 
 ## What's proved
-`cluster` returns a result exactly when the input is good, as described above, and `distance` doesn't fail. No input makes the package's own code overflow or panic, and the call always ends if your `distance` does.
+`cluster` returns a result if the counts, options and weights are good, as described above, and so is every distance to an item that may represent. It returns none if any of the first three is bad, or a distance to the shortlist is bad or fails. With `is_symmetric`, one good direction between two shortlisted items may be enough. No input makes the package's own code overflow or panic, and the call always ends if your `distance` does.
+
+The shortlist has every fixed item, and only items that may represent. It has all of those if they fit, and otherwise exactly `max_candidates`.
 
 A result has one clustering for each count, and in each of them:
 - Every item is in exactly one group, and no other representative is nearer to it than its own.
-- The representatives are different items, and each is in its own group.
+- The representatives are different items of the shortlist, and each is in its own group.
 - Every fixed item is a representative, their groups come first, and no swap removed one.
-- The totals are the true ones for your distances and weights. Each swap replaced a representative with an item that wasn't one, and lowered the total.
+- The totals are the true ones for your distances and weights, over all the items. Each swap replaced a representative with a shortlisted item that wasn't one, and lowered the total.
 - There are at most `max_swaps` swaps, whether or not it converged.
 - `converged` is true exactly when no single permitted swap would lower the total. Only `max_swaps` can make it false.
-- Each item's silhouette is the formula above, with or without `weights_are_copies`, and `silhouette` is their mean by weight. All of them are numbers from -1 to 1, and never NaN.
+- Each item's silhouette is the formula above, by the stand-ins above, with or without `weights_are_copies`, and `silhouette` is their mean by weight. All of them are numbers from -1 to 1, and never NaN.
 
 `best` is one of those tried. Its `silhouette` is at most 1e-12 below the highest, and each with fewer groups is further below than that. `representatives()` lists the groups' representatives, in their order.
 
-Each greedy pick is the earliest item that gives the lowest total. That the search starts from those picks is only tested.
+Each greedy pick is the earliest shortlisted item that gives the lowest total. That the search starts from those picks is only tested.
 
 The rules are in rules.stet and silhouette_rules.stet. Their proofs stop here:
 - They're proved for any table of distances (proved.stet), so they take it that your `distance` gives the same answer each time for the same pair. If an `is_symmetric` promise is false, they hold of the distances that were measured, and their mirror images.
@@ -95,10 +143,12 @@ The rules are in rules.stet and silhouette_rules.stet. Their proofs stop here:
 - The silhouettes' formulas are worked out in F64. How far rounding takes them from the exact values isn't proved. A score within about 1e-16 of 0 can have the wrong sign.
 
 ## What's only tested
-- `distance` is called once for each ordered pair, or with `is_symmetric` in just one direction. It isn't called if the counts, options or weights are bad, or again after it has failed.
+- `distance` is called once from each item to each shortlisted one, and never to any other, so a bad distance to a candidate that wasn't picked causes no refusal. With `is_symmetric`, two shortlisted items are measured in just one direction. It isn't called if the counts, options or weights are bad, or again after it has failed.
+- Picking catches a heavy item and a small, far-off group, in lists of up to 200,020 items. The shortlist doesn't depend on the counts, the order of `candidates` or `fixed`, `max_swaps`, `weights_are_copies` or the scale of the weights.
+- A shortlist that holds every item gives the same result as asking for none.
 - A refusal has the right `Problem`, or your `distance`'s own failure.
 - The search starts from the greedy picks, and the silhouettes are within 1e-12 of the textbook's. Both are compared with slow, plain versions, on generated problems of up to 12 items with ties, small and zero weights, and one-way distances.
-- With `weights_are_copies`, an item that has weight scores within 1e-12 of what its copies do when they're written out in the same groups.
+- With `weights_are_copies`, an item that has weight scores within 1e-12 of what its copies do when they're written out with the same groups and stand-ins.
 - That option changes no count's groups, totals, swaps or `converged`, and no score of an item of weight 0.
 - Without that option, multiplying every weight by the same number changes no score or recommendation, unless the totals get too large and the call is refused.
 - A count's clustering doesn't depend on the other counts, and `max_swaps` only cuts the same swaps short.

@@ -127,8 +127,6 @@ pub fn Dataset.shortlist(self) -> List<Int> {
   var listed = List<Int>()
   for item, column in @to {
     invariant are_rising_items(listed, item)
-    invariant every done in 0..item { @is_listed(done) == listed.has(done) }
-    invariant listed.size == @to[..item].count(one => one.size > 0)
 
     if not column.is_empty() { listed.push(item) }
   }

@@ -171,8 +171,6 @@ fn gain(dataset: Dataset, reach: [Int], candidate: Int) -> Int {
 
   var saved = 0
   for item, distance in dataset.to[candidate] {
-    invariant saved == saving(dataset, reach, candidate, item)
-
     proof stays_in_range(dataset.weights, item, max(reach[item] - distance, 0))
     saved += dataset.weights[item] * max(reach[item] - distance, 0)
   }

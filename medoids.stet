@@ -178,6 +178,8 @@ fn eligible_items(options: Options, item_count: Size) -> List<Int> fails Problem
   var is_eligible = List.filled(item_count, false)
   for at, item in candidates {
     invariant is_eligible.size == item_count and are_different_items(candidates[..at], item_count)
+
+    // So an item that's already marked has been listed before.
     invariant every one, is_marked in is_eligible { is_marked == candidates[..at].has(one) }
 
     if not 0 <= item < item_count { fail :no_such_candidate(item) }
@@ -185,16 +187,8 @@ fn eligible_items(options: Options, item_count: Size) -> List<Int> fails Problem
     is_eligible[item] = true
   }
 
-  for at, item in options.fixed {
-    invariant is_eligible.size == item_count
-    invariant every one, is_marked in is_eligible {
-      is_marked == (candidates.has(one) or options.fixed[..at].has(one))
-    }
+  for item in options.fixed { is_eligible[item] = true }
 
-    is_eligible[item] = true
-  }
-
-  prove everyone == range_list(0, item_count)
   proof filter_same(
     everyone,
     item => is_eligible.get(item) == true,

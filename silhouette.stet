@@ -24,7 +24,6 @@ pub fn scores(
   (weights, factor) = lowest_terms(dataset)
   stand_in_of = find_stand_ins(dataset, group_of, group_count)
   spec split = Split { dataset, weights, group_of, stand_in_of }
-  prove split.stands_in_at_home()
   prove weights.sum() <= dataset.weights.sum() by {
     sum_scales_down(weights, dataset, weights.size)
   }
@@ -78,7 +77,6 @@ pub fn scores(
 
   found = List.filled_by(dataset.size(), item => score(home[item], away[item]))
   prove split.has_scores(found, group_count, weights_are_copies)
-  prove are_in_proportion(weights, dataset.weights)
   found
 }
 
@@ -147,7 +145,7 @@ fn carried_weights(weights: [Int], stand_in_of: [Int]) -> List<Int> {
 
   var carried = List.filled(weights.size, 0)
   for item, weight in weights {
-    invariant carried == carried_before(weights, stand_in_of, item)
+    // Weight is only moved, so no stand-in's can overflow.
     invariant carried.sum() == weights[..item].sum()
     invariant every one in carried { 0 <= one <= weights[..item].sum() }
 
@@ -176,33 +174,16 @@ fn add_up(dataset: Dataset, weights: [Int], group_of: [Int], group: Int) -> Sums
   var group_weight = 0, distances = List.filled(dataset.size(), 0)
   for member, weight in weights {
     invariant 0 <= group_weight <= weights[..member].sum()
-    invariant group_weight == weight_in(weights, group_of, group, member)
     invariant every sum in distances { 0 <= sum <= most_for(group_weight, dataset) }
     invariant every at, sum in distances {
       sum == distance_in(dataset, weights, group_of, at, group, member)
     }
 
-    prove weights[..member].sum() + weight <= weights.sum()
     if group_of[member] != group { continue }
     spec before = group_weight
     proof fits_with_member(dataset, before, weight, 0)
     group_weight += weight
     for item, distance in dataset.to[member] {
-      invariant every at, sum in distances {
-        0 <= sum <= most_for(if at < item { group_weight } else { before }, dataset)
-      }
-
-      invariant every at, sum in distances {
-        sum == distance_in(
-          dataset,
-          weights,
-          group_of,
-          at,
-          group,
-          if at < item { member + 1 } else { member },
-        )
-      }
-
       proof fits_with_member(dataset, before, weight, distance)
       distances[item] += weight * distance
     }

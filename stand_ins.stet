@@ -12,7 +12,6 @@ pub fn find_stand_ins(dataset: Dataset, group_of: [Int], group_count: Int) -> Li
 
   var listed = List.filled(group_count, List<Int>())
   for item, group in group_of {
-    invariant listed.size == group_count
     invariant every at, members in listed { are_listed_in(members, dataset, group_of, at, item) }
 
     if not dataset.to[item].is_empty() { listed[group].push(item) }

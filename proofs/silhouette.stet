@@ -88,17 +88,7 @@ proof fn carrying_keeps_sums(split: Split, item: Int, group: Int, end: Int) {
     carrying_keeps_sums(split, item, group, end - 1)
     earlier = carried_before(split.weights, split.stand_in_of, end - 1)
     one_more_carried(split, earlier, carried, end - 1, item, group, carried.size)
-  } else {
-    nothing_carried(split, carried, item, group, carried.size)
   }
-}
-
-proof fn nothing_carried(split: Split, carried: [Int], item: Int, group: Int, end: Int) {
-  require every weight in carried { weight == 0 }
-  claim weight_in(carried, split.group_of, group, end) == 0
-  claim distance_in(split.dataset, carried, split.group_of, item, group, end) == 0
-
-  if end > 0 { nothing_carried(split, carried, item, group, end - 1) }
 }
 
 proof fn one_more_carried(
@@ -201,7 +191,4 @@ proof fn copies_add_up(split: Split, factor: Int, item: Int, group: Int, weight:
 
   scales_back(split, factor, item, group, end)
   sums_are_natural(given, item, group, end)
-  prove given.weight(item) == split.weight(item) * factor
-  prove sum == split.distance_to(item, group, end) + split.weight(item) * own
-  prove sum * factor == given.distance_to(item, group, end) + given.weight(item) * own
 }

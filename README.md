@@ -120,7 +120,7 @@ Each item's distance to each shortlisted item is kept in memory, at 8 bytes, so 
 Other data can take several times as long, such as points on a line with rising weights. Each count has a search of its own, so a wide range is slow: 1,500 items take 39 s for every count from 1 to 1,500.
 
 ## What's proved
-`cluster` returns a result if the counts, options and weights are good, as described above, and so is every distance to an item that may represent. It returns none if any of the first three is bad, or a distance to the shortlist is bad or fails. With `is_symmetric`, one good direction between two shortlisted items may be enough. No input makes the package's own code overflow or panic, and the call always ends if your `distance` does.
+`cluster` returns a result if the counts, options and weights are good, as described above, and so is every distance to an item that may represent. It never returns one with bad counts, options or weights, or with a distance to its shortlist that's bad or fails. With `is_symmetric`, that covers just one direction between two shortlisted items. No input makes the package's own code overflow or panic, and the call always ends if your `distance` does.
 
 The shortlist has every fixed item, and only items that may represent. It has all of those if they fit, and otherwise exactly `max_candidates`.
 

@@ -1,7 +1,9 @@
 # Notes
 
 ## Open questions
-None.
+The ticket for `start` says that any item will do, and doesn't mention the shortlist. Rule 10 says that only a shortlisted item may represent, or be measured to.
+1. **Should an item of `start` represent even if `candidates` leaves it out, as a fixed item does?** For now the call is refused if a search would begin from one. Letting it in could leave a withdrawn reply or a closed depot as a representative, and passing over it could end above the total of the representatives that you gave. To begin from it, add it to `candidates`.
+2. **May `start` take the shortlist past `max_candidates`?** For now it does, by the items of `start` that weren't picked anyway. If they took the places of picks, giving a result back would change the picks, and a new one could be swapped in, against rule 14. If they were passed over, `start` would do little for a large collection.
 
 ## Rules that must always hold
 1. Every item is in exactly one group, and no other representative is nearer to it than its own.
@@ -16,10 +18,14 @@ None.
 10. Every representative is on the shortlist, and no distance is ever measured to an item that's off it.
 11. A shortlist never makes the groups or totals estimates. Rules 1, 4 and 5 hold over all my items, at their full weights.
 12. A shortlist that holds every item gives exactly the answer that I'd get without asking for one, and as fast.
+13. I never end with a higher total than that of the representatives I began from.
+14. If I give a converged clustering's representatives back as `start`, with the same items, count and other options, I get the same representatives in the same order, the same total, and no swaps.
 
 ## Other rules
 - An item that's equally near to two representatives may go to either, unless it's a representative itself.
-- Apart from those of fixed representatives, the groups are in no particular order. A group's members are in rising order.
+- Each count's search begins from the fixed items, then the other items of `start`, and then greedy picks, until there are enough. The groups come in that order, and an item that's swapped in takes the place of the one that it replaces. A group's members are in rising order.
+- A `start` with something that isn't an item, or with an item twice, is refused, even if no count reaches that far. An item that isn't a candidate is only refused if a count reaches it.
+- `start` doesn't affect which items are picked for the shortlist, or how many groups it allows. Its items join afterward, if they may represent and some allowed count could reach them. So the shortlist is at most twice `max_candidates`.
 - A count's clustering doesn't depend on which other counts were tried with it.
 - A permitted swap replaces one representative that isn't fixed with one shortlisted item that isn't a representative. One that would leave the total the same isn't made.
 - Weights that are all 0 are refused, since every grouping would be as good as any other.

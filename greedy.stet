@@ -10,16 +10,16 @@ import ./dataset { Dataset, all_fit, ceiling, stays_in_range }
 // real one, so neither is picked.
 const taken = -1
 
-// Returns `count` different items, beginning with the fixed ones. A tie goes to the earlier item.
-pub fn pick_centers(dataset: Dataset, fixed: [Int], count: Int) -> List<Int> {
-  proved require fixed.is_empty() or dataset.can_center_on(fixed)
-  proved require 1 <= count and fixed.size <= count <= dataset.shortlist().size
+// Returns `count` different items, beginning with the given ones. A tie goes to the earlier item.
+pub fn pick_centers(dataset: Dataset, given: [Int], count: Int) -> List<Int> {
+  proved require given.is_empty() or dataset.can_center_on(given)
+  proved require 1 <= count and given.size <= count <= dataset.shortlist().size
   claim never panics
   claim dataset.can_center_on(result) and result.size == count
-  claim every slot in 0..fixed.size { result[slot] == fixed[slot] }
-  claim every at in fixed.size..count { is_best_next(dataset, result[..at], result[at]) }
+  claim every slot in 0..given.size { result[slot] == given[slot] }
+  claim every at in given.size..count { is_best_next(dataset, result[..at], result[at]) }
 
-  var centers = copy fixed, reach = List.filled(dataset.size(), Int.max_value())
+  var centers = copy given, reach = List.filled(dataset.size(), Int.max_value())
   if centers.is_empty() { centers.push(most_central(dataset)) }
   for at, center in centers {
     invariant at == 0 or all_fit(reach, dataset.weights)

@@ -43,8 +43,13 @@ pub data Options {
   // The items that may represent, in any order. A fixed item always may. With none, every item may.
   candidates: List<Int>? = none,
   // The most items to shortlist, including the fixed ones. Time and memory grow as the items times
-  // the shortlist. With none, it has every item that may represent.
+  // the shortlist. With none, it has every item that may represent. Items of `start` that aren't
+  // picked are added on top.
   max_candidates: Int? = none,
+  // Items to begin the search from, such as an earlier result's representatives. Each count takes
+  // the fixed items, then as many of these as it needs, and then greedy picks. Its groups come in
+  // that order. Those that it takes have to be fixed or candidates.
+  start: List<Int> = [],
 }
 
 // The members are in rising order, and include the representative.
@@ -120,10 +125,16 @@ pub fn cluster<T, E>(
 
   if items.is_empty() { fail Problem.no_items }
   check_fixed(options.fixed, items.size)
+  check_start(options.start, items.size)
   eligible = eligible_items(options, items.size)
   size = min(eligible.size, max(options.max_candidates else eligible.size, 0))
   check_counts(fewest, most, max(options.fixed.size, 1), size, items.size)
   if options.max_swaps is some(limit) and limit < 0 { fail Problem.negative_max_swaps }
+  opening = opening_items(options)
+  for item in opening.first_items(most) {
+    if not eligible.has(item) { fail Problem.start_not_candidate(item) }
+  }
+
   weights = options.weights else List.filled(items.size, 1)
   must_pick = size < eligible.size
   certain = if must_pick { options.fixed.sorted() } else { eligible }
@@ -135,6 +146,11 @@ pub fn cluster<T, E>(
   var measured = measure(items, weights, distance, options.is_symmetric, certain)
   if must_pick {
     shortlist.extend(edit measured, eligible, size, items, distance, options.is_symmetric)
+
+    // These join after the picks, and take none of their places. So giving a result back as `start`
+    // shortlists nothing new, which might be swapped in. No count can use more than `size` of them.
+    joining = opening.first_items(size).filter(item => eligible.has(item))
+    shortlist.admit(edit measured, joining, items, distance, options.is_symmetric)
   }
 
   prove measured.size() == items.size and measured.listed_count() == size
@@ -148,7 +164,7 @@ pub fn cluster<T, E>(
   }
 
   proof holds_good_distances(measured, items, distance)
-  survey(measured, fewest, most, options)
+  survey(measured, opening.first_items(most), fewest, most, options)
 }
 
 fn check_fixed(fixed: [Int], item_count: Size) fails Problem {
@@ -158,6 +174,20 @@ fn check_fixed(fixed: [Int], item_count: Size) fails Problem {
     if not 0 <= item < item_count { fail :no_such_item(item) }
     if fixed[..at].has(item) { fail :fixed_twice(item) }
   }
+}
+
+fn check_start(start: [Int], item_count: Size) fails Problem {
+  var is_seen = List.filled(item_count, false)
+  for item in start {
+    if not 0 <= item < item_count { fail :no_such_start(item) }
+    if is_seen[item] { fail :start_twice(item) }
+    is_seen[item] = true
+  }
+}
+
+// Returns the items that a search takes before any greedy pick, in order.
+fn opening_items(options: Options) -> List<Int> {
+  options.fixed + options.start.filter(item => not options.fixed.has(item))
 }
 
 // Checks the candidates, and returns the items that may represent, in rising order.
@@ -205,7 +235,7 @@ fn check_counts(fewest: Int, most: Int, least: Int, greatest: Int, item_count: S
   if most > greatest { fail :impossible_count(most, least, greatest) }
 }
 
-fn survey(measured: Dataset, fewest: Int, most: Int, options: Options) -> Survey {
+fn survey(measured: Dataset, opening: [Int], fewest: Int, most: Int, options: Options) -> Survey {
   proved require are_different_items(options.fixed, measured.size())
   proved require every item in options.fixed { measured.is_listed(item) }
   proved require max(options.fixed.size, 1) <= fewest <= most <= measured.shortlist().size
@@ -214,7 +244,7 @@ fn survey(measured: Dataset, fewest: Int, most: Int, options: Options) -> Survey
   claim result.shortlist.size == measured.listed_count()
   claim never panics
 
-  picks = greedy.pick_centers(measured, options.fixed, most)
+  picks = greedy.pick_centers(measured, opening, most)
   var tried = List<Clustering>()
   for count in fewest..most + 1 {
     invariant tried.size == count - fewest

@@ -691,3 +691,83 @@ test "with any other options, a shortlist that holds every item changes nothing"
   fewest = max(fixed.size, 1)
   expect survey_of(given, fewest, size, listed) == survey_of(given, fewest, size, plain)
 }
+
+fn Survey.centers(self) -> List<List<Int>> { @tried.map(one => one.representatives()) }
+fn Survey.totals(self) -> List<Int> { @tried.map(one => one.total_distance) }
+
+test "each count begins from as much of the start as it needs, and then from greedy picks" {
+  options = Options { start: [6, 0], max_swaps: 0 }
+  found = cluster(numbers, 1, 3, gap, options)
+  expect found.centers() == [[6], [6, 0], [6, 0, 4]] and found.totals() == [106, 20, 10]
+  expect found.tried.all(one => not one.converged)
+  weighted = cluster(numbers, 1, 3, gap, Options { ..options, weights: [1, 1, 1, 1, 1, 3, 1] })
+  expect weighted.centers()[2] == [6, 0, 5] and weighted.totals()[2] == 10
+}
+
+test "an item that replaces one of the start takes its place in the order" {
+  found = cluster(numbers, 2, 2, gap, Options { start: [6, 0] }).best
+  expect found.starting_total == 20 and found.total_distance == 11 and found.converged
+  expect found.representatives() == [5, 1] or found.representatives() == [5, 2]
+}
+
+test "a start that no swap improves is kept, even if another ties with it" {
+  start: List<Int> = [5, each(1, 2)]
+  found = cluster(numbers, 2, 2, gap, Options { start }).best
+  expect found.representatives() == start and found.total_distance == 11
+  expect found.swaps == [] and found.converged
+}
+
+test "an empty start leaves it all to the greedy picks" {
+  found = cluster(numbers, 2, 2, gap, Options { start: [] }).best
+  expect found.representatives() == [2, 5] and found.swaps.size == 1 and found.starting_total == 13
+}
+
+test "a grown collection changes only the representative that lowers the total" {
+  grown = numbers + [27, 28]
+  found = cluster(grown, 2, 2, gap, Options { start: [5, 2] }).best
+  expect found.starting_total == 24 and found.total_distance == 19 and found.converged
+  expect found.representatives() == [6, 2]
+  expect cluster(grown, 2, 2, gap).best.representatives() == [6, 1]
+}
+
+test "fixed items come before the start, and count once if they're in it" {
+  options = Options { fixed: [4], start: [0, 4, 6] }
+  stopped = cluster(numbers, 2, 3, gap, Options { ..options, max_swaps: 0 })
+  expect stopped.centers() == [[4, 0], [4, 0, 6]] and stopped.totals() == [16, 10]
+  found = cluster(numbers, 2, 2, gap, options).best
+  expect found.representatives() == [4, 1] or found.representatives() == [4, 2]
+  expect found.total_distance == 12 and found.converged
+}
+
+test "a start can be better than what the greedy picks lead to" {
+  points = [5, 7, 11, 12, 14, 20]
+  afresh = cluster(points, 2, 2, gap).best
+  expect afresh.representatives() == [2, 5] and afresh.total_distance == 14 and afresh.converged
+  found = cluster(points, 2, 2, gap, Options { start: [0, 3] }).best
+  expect found.representatives() == [0, 3] and found.total_distance == 13 and found.swaps == []
+}
+
+test "a bad start is refused before anything is measured, wherever the fault is" {
+  expect_refused_unmeasured(1, 1, Options { start: [7] }, :no_such_start(7))
+  expect_refused_unmeasured(1, 1, Options { start: [-1] }, :no_such_start(-1))
+  expect_refused_unmeasured(1, 1, Options { start: [0, 1, 7] }, :no_such_start(7))
+  expect_refused_unmeasured(1, 1, Options { start: [2, 0, 2] }, :start_twice(2))
+  expect_refused_unmeasured(1, 1, Options { start: [2, 2], fixed: [2] }, :start_twice(2))
+}
+
+test "no search begins from an item that may not represent" {
+  options = Options { candidates: [6, 0, 3], start: [6, 5], max_candidates: each(2, 3) }
+  expect_refused_unmeasured(1, 2, options, :start_not_candidate(5))
+
+  // It does no harm if no count reaches it, or if it's fixed.
+  unreached = cluster(numbers, 1, 1, gap, options)
+  expect unreached.best.starting_total == 106 and not unreached.shortlist.has(5)
+  expect cluster(numbers, 2, 2, gap, Options { ..options, fixed: [5] }).best.starting_total == 76
+}
+
+test "the start joins a picked shortlist, as far as any count could use it" {
+  options = Options { max_candidates: 2, max_swaps: 0 }
+  expect cluster(numbers, 2, 2, gap, options).shortlist == [0, 5]
+  found = cluster(numbers, 1, 2, gap, Options { ..options, start: [6, 1, 2, 3, 4] })
+  expect found.shortlist == [0, 1, 5, 6] and found.centers() == [[6], [6, 1]]
+}

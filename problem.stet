@@ -5,6 +5,9 @@ pub type Problem =
   | fixed_twice(item: Int)
   | no_such_candidate(item: Int)
   | candidate_twice(item: Int)
+  | no_such_start(item: Int)
+  | start_twice(item: Int)
+  | start_not_candidate(item: Int)
   | empty_range(fewest: Int, most: Int)
   | impossible_count(count: Int, least: Int, greatest: Int)
   | shortlist_too_short(count: Int, size: Int)
@@ -25,6 +28,10 @@ Problem is Shown {
       :fixed_twice(item) => "item {item} is fixed twice"
       :no_such_candidate(item) => "item {item} can't be a candidate, since there's no such item"
       :candidate_twice(item) => "item {item} is listed twice as a candidate"
+      :no_such_start(item) => "item {item} can't be in start, since there's no such item"
+      :start_twice(item) => "item {item} is listed twice in start"
+      :start_not_candidate(item) =>
+        "the search can't begin from item {item}, since it isn't a candidate"
       :empty_range(fewest, most) => "there's no number of groups from {fewest} to {most}"
       :impossible_count(count, least, greatest) =>
         "the number of groups can't be {count}, and must be from {least} to {greatest}"

@@ -6,6 +6,9 @@ test message {
   :fixed_twice(1)             => "item 1 is fixed twice"
   :no_such_candidate(7)       => "item 7 can't be a candidate, since there's no such item"
   :candidate_twice(3)         => "item 3 is listed twice as a candidate"
+  :no_such_start(-1)          => "item -1 can't be in start, since there's no such item"
+  :start_twice(2)             => "item 2 is listed twice in start"
+  :start_not_candidate(5)     => "the search can't begin from item 5, since it isn't a candidate"
   :empty_range(3, 2)          => "there's no number of groups from 3 to 2"
   :impossible_count(8, 2, 5)  => "the number of groups can't be 8, and must be from 2 to 5"
   :shortlist_too_short(4, 3)  => "the number of groups can't be 4, since the shortlist's size would be 3"

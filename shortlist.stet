@@ -62,6 +62,19 @@ pub fn extend<T, E>(
   }
 }
 
+// Adds those of `wanted` that aren't on the shortlist yet.
+pub fn admit<T, E>(
+  edit dataset: Dataset,
+  wanted: [Int],
+  items: [T],
+  distance: fn(T, T) -> Int fails E,
+  is_symmetric: Bool,
+) fails Problem | E {
+  for item in wanted {
+    if dataset.to[item].is_empty() { dataset.enlist(item, items, distance, is_symmetric) }
+  }
+}
+
 fn approach(edit reach: [Reach], pick: Int, distances: [Int]) {
   proved require reach.size == distances.size and 0 <= pick < reach.size and points_to_items(reach)
   claim points_to_items(reach)

@@ -585,7 +585,8 @@ test "any candidates get sound clusterings that no permitted swap improves" (see
 fn expect_measured_to_shortlist(given: World, options: Options) {
   count = max(options.fixed.size, 1)
   shortlist = survey_of(given, count, count, options).shortlist
-  pairs = pairs_measured(given, shortlist.size, Options { ..options, weights: given.weights })
+  most = min(shortlist.size, options.max_candidates else shortlist.size)
+  pairs = pairs_measured(given, most, Options { ..options, weights: given.weights })
   mirrored = pairs
     .filter(((from, to)) => options.is_symmetric and from != to and shortlist.has(from))
     .map(((from, to)) => (to, from))
@@ -770,4 +771,94 @@ test "the start joins a picked shortlist, as far as any count could use it" {
   expect cluster(numbers, 2, 2, gap, options).shortlist == [0, 5]
   found = cluster(numbers, 1, 2, gap, Options { ..options, start: [6, 1, 2, 3, 4] })
   expect found.shortlist == [0, 1, 5, 6] and found.centers() == [[6], [6, 1]]
+}
+
+// Draws any options that leave room for a group, with a start of any length that may all represent.
+fn started(given: World, seed: u32) -> Options {
+  var options = limited(given, seed)
+  if Sim.below(3) == 0 { options.max_candidates = none }
+  allowed = given.with_shortlist((options.candidates else given.items()) + options.fixed)
+  options.start = allowed.pick(Sim.below(given.rows.size + 1), seed +% 1)
+  options
+}
+
+// Tries every count that the options allow.
+fn widest_survey(given: World, options: Options) -> Survey {
+  fewest = max(options.fixed.size, 1)
+  most = survey_of(given, fewest, fewest, Options { ..options, start: [] }).shortlist.size
+  survey_of(given, fewest, most, options)
+}
+
+test "the swaps lead from the fixed items, the start and greedy picks, and never up" (seed: u32) {
+  whole = world(seed)
+  options = Options { ..started(whole, seed), max_swaps: each(none, some(0), some(1)) }
+  found = widest_survey(whole, options)
+  given = whole.with_shortlist(found.shortlist)
+  for clustering in found.tried {
+    var centers = given.beginning(options.fixed, options.start, clustering.groups.size)
+    expect clustering.starting_total == given.total(centers)
+    expect given.total(clustering.representatives()) <= given.total(centers)
+    for swap in clustering.swaps { centers = replaced(centers, swap.removed, swap.added) }
+    expect clustering.representatives() == centers
+    expect clustering.converged == not given.can_improve(centers, options.fixed)
+  }
+}
+
+test "with a start, each count gets a sound clustering, whatever the range" (seed: u32) {
+  given = world(seed)
+  options = started(given, seed)
+  found = widest_survey(given, options)
+  expect_sound_for_shortlist(given, found, options.fixed)
+  for clustering in found.tried {
+    count = clustering.groups.size
+    alone = survey_of(given, count, count, options)
+    expect alone.tried == [clustering] and alone.shortlist == found.shortlist
+  }
+}
+
+test "a converged clustering that's given back stays as it is" (seed: u32) {
+  is_symmetric = each(false, true)
+  given = if is_symmetric { world(seed).mirrored() } else { world(seed) }
+  options = Options {
+    ..started(given, seed),
+    is_symmetric,
+    max_swaps: each(none, some(0), some(1)),
+  }
+
+  for first in widest_survey(given, options).tried.filter(one => one.converged) {
+    start = first.representatives()
+    again = survey_of(given, start.size, start.size, Options { ..options, start }).best
+    expect again.representatives() == start and again.total_distance == first.total_distance
+    expect again.swaps == [] and again.converged
+  }
+}
+
+test "a start takes no pick's place, and adds only its own items" (seed: u32) {
+  given = world(seed)
+  options = started(given, seed)
+  picked = widest_survey(given, Options { ..options, start: [] }).shortlist
+  usable = options.start
+    .filter(item => not options.fixed.has(item))
+    .first_items(picked.size - options.fixed.size)
+  expected = given.items().filter(item => picked.has(item) or usable.has(item))
+  expect widest_survey(given, options).shortlist == expected
+}
+
+test "with a start, a distance is measured only to the shortlist, and only once" (seed: u32) {
+  given = world(seed).mirrored()
+  expect_measured_to_shortlist(given, Options {
+    ..started(given, seed),
+    is_symmetric: each(false, true),
+  })
+}
+
+test "a bad distance to an item of the start is refused, though it wasn't picked" {
+  options = Options { max_candidates: 2, start: [3] }
+  expect cluster(
+    numbers,
+    1,
+    1,
+    (a, b) => if a == 26 and b == 4 { -1 } else { gap(a, b) },
+    options,
+  ) fails Problem.negative_distance(6, 3)
 }

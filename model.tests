@@ -83,6 +83,17 @@ pub fn World.best_next(self, centers: List<Int>) -> Int {
   left.min_by(item => (@total(centers + [item]), item)) else panic("an item is left")
 }
 
+// The representatives that the search for `count` groups begins from.
+pub fn World.beginning(self, fixed: [Int], start: [Int], count: Int) -> List<Int> {
+  var centers = copy fixed
+  for item in start {
+    if centers.size < count and not fixed.has(item) { centers.push(item) }
+  }
+
+  while centers.size < count { centers.push(@best_next(centers)) }
+  centers
+}
+
 pub fn replaced(centers: [Int], removed: Int, added: Int) -> List<Int> {
   centers.map(center => if center == removed { added } else { center })
 }

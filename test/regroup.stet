@@ -1,0 +1,68 @@
+// Regroups scattered points through the built package as they grow, with and without a shortlist.
+
+import medoids { Clustering, Options }
+import random
+
+const count = 10
+
+data Point { x: Int, y: Int }
+data Wrong { what: Text }
+
+fn insist(holds: Bool, what: Str) {
+  if not holds { fail Wrong { what } }
+}
+
+fn blocks_apart(a: Point, b: Point) -> Int { (a.x - b.x).abs() + (a.y - b.y).abs() }
+
+fn scattered(size: Size, seed: u32) -> List<Point> {
+  var rng = random.new(seed)
+  List.filled_by(size, _ => Point { x: rng.below(10_000), y: rng.below(10_000) })
+}
+
+fn total(points: [Point], centers: [Int]) -> Int {
+  points.sum(point => {
+    centers.map(center => blocks_apart(point, points[center])).min() else panic("there's a center")
+  })
+}
+
+fn group(points: [Point], options: Options) -> Clustering {
+  medoids.cluster(points, count, count, blocks_apart, options).best
+}
+
+// Returns how many representatives were replaced when the first `size` points grew to all of them.
+fn regroup(points: [Point], size: Size, options: Options) -> Int {
+  start = group(points[..size], options).representatives()
+  grown = group(points, Options { ..options, start })
+  centers = grown.representatives()
+  insist(grown.starting_total == total(points, start), "the starting total")
+  insist(grown.converged and total(points, centers) <= grown.starting_total, "the total")
+
+  again = group(points, Options { ..options, start: centers })
+  insist(
+    again.representatives() == centers and again.swaps.is_empty(),
+    "a result that's given back",
+  )
+  insist(again.total_distance == grown.total_distance, "its total")
+  start.count(item => not centers.has(item))
+}
+
+fn main() {
+  var replaced = 0, replaced_afresh = 0
+  for seed in 0..20 {
+    points = scattered(306, u32(seed))
+    replaced += regroup(points, 300, Options {})
+    before = group(points[..300], Options {}).representatives()
+    afresh = group(points, Options {}).representatives()
+    replaced_afresh += before.count(item => not afresh.has(item))
+  }
+
+  insist(replaced * 2 <= replaced_afresh, "a start should spare most of the relabeling")
+
+  large = scattered(102_000, 1)
+  _ = regroup(large, 100_000, Options { max_candidates: 200 })
+
+  // However long the start is, only what a count could use is measured.
+  start = List.filled_by(large.size, item => item)
+  found = medoids.cluster(large, count, count, blocks_apart, Options { start, max_candidates: 50 })
+  insist(found.shortlist.size <= 100, "the shortlist")
+}

@@ -180,7 +180,7 @@ fn gain(dataset: Dataset, reach: [Int], candidate: Int) -> Int {
 
 // Whether no shortlisted item would give a lower total as the next center, and no earlier one the
 // same.
-spec fn is_best_next(dataset: Dataset, centers: [Int], pick: Int) -> Bool {
+pub spec fn is_best_next(dataset: Dataset, centers: [Int], pick: Int) -> Bool {
   lowest = dataset.total(centers + [pick])
   every other in 0..dataset.weights.size {
     total = dataset.total(centers + [other])

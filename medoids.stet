@@ -130,11 +130,8 @@ pub fn cluster<T, E>(
   size = min(eligible.size, max(options.max_candidates else eligible.size, 0))
   check_counts(fewest, most, max(options.fixed.size, 1), size, items.size)
   if options.max_swaps is some(limit) and limit < 0 { fail Problem.negative_max_swaps }
-  opening = opening_items(options)
-  for item in opening.first_items(most) {
-    if not eligible.has(item) { fail Problem.start_not_candidate(item) }
-  }
-
+  opening = opening_items(options, items.size)
+  check_opening(opening, most, eligible)
   weights = options.weights else List.filled(items.size, 1)
   must_pick = size < eligible.size
   certain = if must_pick { options.fixed.sorted() } else { eligible }
@@ -148,12 +145,16 @@ pub fn cluster<T, E>(
     shortlist.extend(edit measured, eligible, size, items, distance, options.is_symmetric)
 
     // These join after the picks, and take none of their places. So giving a result back as `start`
-    // shortlists nothing new, which might be swapped in. No count can use more than `size` of them.
-    joining = opening.first_items(size).filter(item => eligible.has(item))
+    // shortlists nothing new, which might be swapped in.
+    joining = usable_start(opening, options.fixed.size, size, eligible)
     shortlist.admit(edit measured, joining, items, distance, options.is_symmetric)
   }
 
-  prove measured.size() == items.size and measured.listed_count() == size
+  prove measured.size() == items.size
+  prove size
+    <= measured.listed_count()
+    <= size + (if must_pick { min(options.start.size, size) } else { 0 })
+  prove every at, item in opening { at >= most or measured.is_listed(item) }
   prove every item in options.fixed { measured.is_listed(item) }
   prove if not must_pick {
     every item in eligible { measured.is_listed(item) }
@@ -164,7 +165,7 @@ pub fn cluster<T, E>(
   }
 
   proof holds_good_distances(measured, items, distance)
-  survey(measured, opening.first_items(most), fewest, most, options)
+  survey(measured, opening, fewest, most, options)
 }
 
 fn check_fixed(fixed: [Int], item_count: Size) fails Problem {
@@ -177,8 +178,13 @@ fn check_fixed(fixed: [Int], item_count: Size) fails Problem {
 }
 
 fn check_start(start: [Int], item_count: Size) fails Problem {
+  claim succeeds == are_different_items(start, item_count)
+
   var is_seen = List.filled(item_count, false)
-  for item in start {
+  for at, item in start {
+    invariant is_seen.size == item_count and are_different_items(start[..at], item_count)
+    invariant every one, is_marked in is_seen { is_marked == start[..at].has(one) }
+
     if not 0 <= item < item_count { fail :no_such_start(item) }
     if is_seen[item] { fail :start_twice(item) }
     is_seen[item] = true
@@ -186,8 +192,36 @@ fn check_start(start: [Int], item_count: Size) fails Problem {
 }
 
 // Returns the items that a search takes before any greedy pick, in order.
-fn opening_items(options: Options) -> List<Int> {
+fn opening_items(options: Options, item_count: Size) -> List<Int> {
+  proved require are_different_items(options.fixed, item_count)
+  proved require are_different_items(options.start, item_count)
+  claim result == options.opening() and are_different_items(result, item_count)
+  claim options.fixed.size <= result.size <= options.fixed.size + options.start.size
+  claim every slot, item in options.fixed { result[slot] == item }
+
   options.fixed + options.start.filter(item => not options.fixed.has(item))
+}
+
+// A search can't begin from an item that may not represent. One that no count reaches does no harm.
+fn check_opening(opening: [Int], most: Size, eligible: [Int]) fails Problem {
+  claim succeeds == every at, item in opening { at >= most or eligible.has(item) }
+
+  for item in opening.first_items(most) {
+    if not eligible.has(item) { fail :start_not_candidate(item) }
+  }
+}
+
+// Returns the items of `start` that a search for up to `size` groups could begin from. Stopping
+// there keeps a long `start` from filling the memory that a shortlist is meant to save.
+fn usable_start(opening: [Int], fixed_count: Size, size: Size, eligible: [Int]) -> List<Int> {
+  proved require fixed_count <= min(size, opening.size)
+  claim result.size <= min(size, opening.size - fixed_count)
+  claim every item in result { eligible.has(item) }
+  claim every at, item in opening {
+    if fixed_count <= at < size and eligible.has(item) { result.has(item) }
+  }
+
+  opening.first_items(size)[fixed_count..].filter(item => eligible.has(item))
 }
 
 // Checks the candidates, and returns the items that may represent, in rising order.
@@ -236,15 +270,16 @@ fn check_counts(fewest: Int, most: Int, least: Int, greatest: Int, item_count: S
 }
 
 fn survey(measured: Dataset, opening: [Int], fewest: Int, most: Int, options: Options) -> Survey {
-  proved require are_different_items(options.fixed, measured.size())
-  proved require every item in options.fixed { measured.is_listed(item) }
+  proved require opening == options.opening() and are_different_items(opening, measured.size())
+  proved require every at, item in opening { at >= most or measured.is_listed(item) }
   proved require max(options.fixed.size, 1) <= fewest <= most <= measured.shortlist().size
   proved require (options.max_swaps else 0) >= 0
   claim result.keeps_rules(measured, fewest, most, options)
   claim result.shortlist.size == measured.listed_count()
   claim never panics
 
-  picks = greedy.pick_centers(measured, opening, most)
+  picks = greedy.pick_centers(measured, opening.first_items(most), most)
+  prove options.begin_with(picks, measured)
   var tried = List<Clustering>()
   for count in fewest..most + 1 {
     invariant tried.size == count - fewest
@@ -290,6 +325,7 @@ proof fn keeps_order(low: F64, high: F64, taken: F64) {
 fn clustering_from(measured: Dataset, start: [Int], options: Options) -> Clustering {
   proved require measured.can_center_on(start) and options.fixed.size <= start.size
   proved require every slot, item in options.fixed { start[slot] == item }
+  proved require options.begin_with(start, measured)
   proved require (options.max_swaps else 0) >= 0
   claim result.keeps_rules(measured, start.size, options)
 

@@ -68,11 +68,33 @@ pub fn cluster_table(rows: [List<Int>], fewest: Int, most: Int, options: Options
     every one in result.tried { one.swaps.size <= limit }
   }
 
-  claim if succeeds and options.max_candidates is some(limit) { result.shortlist.size <= limit }
+  claim if succeeds and options.max_candidates is some(limit) {
+    result.shortlist.size <= limit + min(options.start.size, limit)
+  }
+
+  // No search ends worse than it began.
+  claim if succeeds {
+    every one in result.tried { one.total_distance <= one.starting_total }
+  }
+
+  // No representative that the caller gave is lost or moved without a swap.
+  claim if succeeds and options.fixed.is_empty() {
+    every one in result.tried {
+      if one.swaps.is_empty() {
+        every slot, group in one.groups {
+          slot >= options.start.size or group.representative == options.start[slot]
+        }
+      }
+    }
+  }
 
   // A caller who sets no limit never gets an unfinished search.
   claim if succeeds and options.max_swaps is none {
     every one in result.tried { one.converged }
+  }
+
+  prove if options.fixed.is_empty() {
+    options.fixed + options.start.filter(item => not options.fixed.has(item)) == options.start
   }
 
   items = List.filled_by(rows.size, item => item)
@@ -91,6 +113,10 @@ pub fn cluster_table(rows: [List<Int>], fewest: Int, most: Int, options: Options
 }
 
 data NoRoute {}
+
+spec fn are_items(listed: [Int], size: Int) -> Bool {
+  listed.all_distinct(item => item) and every item in listed { 0 <= item < size }
+}
 
 // Whether the sites are different items, and every item has an everyday distance to each of them.
 spec fn are_reachable(sites: [Int], rows: [List<Int?>]) -> Bool {
@@ -153,6 +179,15 @@ pub fn cluster_with_gaps(rows: [List<Int?>], fewest: Int, most: Int, options: Op
     if options == (Options { max_candidates: limit }) { succeeds }
   }
 
+  // Nor is one with a start of any different items, with or without such a limit.
+  claim if is_everyday
+      and most <= (options.max_candidates else most)
+      and are_items(options.start, rows.size) {
+    if options == (Options { start: options.start, max_candidates: options.max_candidates }) {
+      succeeds
+    }
+  }
+
   // A caller who lists sites needs no distance to anything else.
   claim if options.candidates is some(sites) and options == (Options { candidates: sites }) {
     if 1 <= fewest <= most <= sites.size and rows.size <= 1_000_000 and are_reachable(sites, rows) {
@@ -161,5 +196,8 @@ pub fn cluster_with_gaps(rows: [List<Int?>], fewest: Int, most: Int, options: Op
   }
 
   items = List.filled_by(rows.size, item => item)
-  cluster(items, fewest, most, (from, to) => rows[from][to] else fail NoRoute {}, options)
+  cluster(items, fewest, most, (from, to) => {
+    if not (0 <= from < rows.size and 0 <= to < rows[from].size) { fail NoRoute {} }
+    rows[from][to] else fail NoRoute {}
+  }, options)
 }

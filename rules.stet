@@ -23,12 +23,18 @@ spec fn Options.are_good(self, item_count: Int, fewest: Int, most: Int) -> Bool 
     and (if @candidates is some(given) { are_different_items(given, item_count) })
     and are_different_items(@fixed, item_count)
     and @fixed.size <= fewest
+    and are_different_items(@start, item_count)
+    and (every at, item in @opening() { at >= most or @may_represent(item) })
     and (@max_swaps else 0) >= 0
     and (if @weights is some(given) { are_good_weights(given, item_count) })
 }
 
+// The fixed items, and then the others of `start`.
+spec fn Options.opening(self) -> [Int] { @fixed + @start.filter(item => not @fixed.has(item)) }
+
 spec fn Options.allow_shortlist(self, taken: [Int], item_count: Int) -> Bool {
-  taken.size == @shortlist_size(item_count)
+  size = @shortlist_size(item_count)
+  size <= taken.size <= size + (if @takes_all(item_count) { 0 } else { min(@start.size, size) })
     and (every item in taken { @may_represent(item) })
     and (every item in @fixed { taken.has(item) })
     and if @takes_all(item_count) {
@@ -36,6 +42,7 @@ spec fn Options.allow_shortlist(self, taken: [Int], item_count: Int) -> Bool {
     }
 }
 
+// Its size before any item of `start` is added.
 spec fn Options.shortlist_size(self, item_count: Int) -> Int {
   count = @eligible(item_count).size
   if @max_candidates is some(limit) and limit < count { limit } else { count }
@@ -115,6 +122,10 @@ spec fn Clustering.keeps_rules(self, measured: Dataset, count: Int, options: Opt
     })
     and @total_distance == measured.total(centers)
     and search.is_descent(measured, @starting_total, @swaps, centers)
+    and options.begin_with(search.undone(@swaps, centers), measured)
+    and @total_distance <= @starting_total == measured.total(search.undone(@swaps, centers))
+    and (@swaps.is_empty()
+      or not measured.is_settled(search.undone(@swaps, centers), options.fixed.size))
     and search.spares(@swaps, options.fixed)
     and @swaps.size <= (options.max_swaps else @swaps.size)
     and @converged == measured.is_settled(centers, options.fixed.size)
@@ -126,6 +137,19 @@ spec fn Clustering.keeps_rules(self, measured: Dataset, count: Int, options: Opt
     )
     and silhouette.is_weighted_mean(@silhouette, @item_silhouettes, measured.weights)
     and -1.0 <= @silhouette <= 1.0
+}
+
+// Whether these are the centers that a search should begin from: as much of the opening as fits,
+// and then greedy picks.
+spec fn Options.begin_with(self, centers: [Int], measured: Dataset) -> Bool {
+  opening = @opening()
+  every slot, center in centers {
+    if slot < opening.size {
+      center == opening[slot]
+    } else {
+      greedy.is_best_next(measured, centers[..slot], center)
+    }
+  }
 }
 
 // Each item is in one group, which `group_of` names, and each representative is in its own.

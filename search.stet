@@ -22,6 +22,9 @@ pub fn improve(dataset: Dataset, start: [Int], fixed_count: Size, max_swaps: Int
   claim every slot in 0..fixed_count { result.assignment.centers[slot] == start[slot] }
   claim spares(result.swaps, start[..fixed_count])
   claim is_descent(dataset, result.starting_total, result.swaps, result.assignment.centers)
+  claim undone(result.swaps, result.assignment.centers) == start
+  claim result.assignment.total <= result.starting_total == dataset.total(start)
+  claim if dataset.is_settled(start, fixed_count) { result.swaps.is_empty() }
   claim result.converged == dataset.is_settled(result.assignment.centers, fixed_count)
   claim result.converged or max_swaps == result.swaps.size
   claim if max_swaps is some(limit) { result.swaps.size <= limit }
@@ -40,6 +43,8 @@ pub fn improve(dataset: Dataset, start: [Int], fixed_count: Size, max_swaps: Int
     // The fixed centers are in place after every swap, and not just at the end.
     invariant every slot in 0..fixed_count { assignment.centers[slot] == start[slot] }
     invariant lists_all(queue, dataset)
+    invariant undone(swaps, assignment.centers) == start and assignment.total <= starting_total
+    invariant swaps.is_empty() or not dataset.is_settled(start, fixed_count)
 
     Proposal { slot, at } = find_swap(dataset, assignment, fixed_count, queue) else break
 
@@ -152,6 +157,15 @@ pub spec fn is_descent(
     and is_descent(dataset, starting_total, swaps[..swaps.size - 1], before)
 }
 
+// The centers as they were before the swaps. Each item that was removed gets back its place.
+pub spec fn undone(swaps: [Swap], centers: [Int]) -> [Int] {
+  claim result.size == centers.size
+
+  last = swaps.last() else return centers
+  slot = centers.find(last.added) else return centers
+  undone(swaps[..swaps.size - 1], centers.with_item_at(slot, last.removed))
+}
+
 spec fn is_useless(dataset: Dataset, centers: [Int], fixed_count: Int, candidate: Int) -> Bool {
   every slot in fixed_count..centers.size { not dataset.is_improvement(centers, slot, candidate) }
 }
@@ -179,6 +193,7 @@ proof fn descent_goes_on(
   require dataset.is_improvement(centers, slot, swap.added) and swap.removed == centers[slot]
   require swap.total_distance == dataset.total(centers.with_item_at(slot, swap.added))
   claim is_descent(dataset, starting_total, swaps + [swap], centers.with_item_at(slot, swap.added))
+  claim undone(swaps + [swap], centers.with_item_at(slot, swap.added)) == undone(swaps, centers)
 
   after = centers.with_item_at(slot, swap.added)
   prove after[slot] == swap.added

@@ -70,7 +70,30 @@ pub fn admit<T, E>(
   distance: fn(T, T) -> Int fails E,
   is_symmetric: Bool,
 ) fails Problem | E {
-  for item in wanted {
+  proved require dataset.size() == items.size and every item in wanted { 0 <= item < items.size }
+  claim dataset.weights == (old dataset).weights
+  claim if (old dataset).has_distances(items, distance, is_symmetric) {
+    dataset.has_distances(items, distance, is_symmetric)
+  }
+
+  claim grows_within(old dataset, dataset, wanted)
+  claim if succeeds {
+    every item in wanted { dataset.is_listed(item) }
+  }
+
+  claim 0 <= dataset.listed_count() - (old dataset).listed_count() <= wanted.size
+  claim if are_good_distances(items, distance, false, dataset.weights.sum(), wanted) { succeeds }
+
+  for at, item in wanted {
+    invariant dataset.weights == (old dataset).weights
+    invariant if (old dataset).has_distances(items, distance, is_symmetric) {
+      dataset.has_distances(items, distance, is_symmetric)
+    }
+
+    invariant grows_within(old dataset, dataset, wanted)
+    invariant every done in wanted[..at] { dataset.is_listed(done) }
+    invariant 0 <= dataset.listed_count() - (old dataset).listed_count() <= at
+
     if dataset.to[item].is_empty() { dataset.enlist(item, items, distance, is_symmetric) }
   }
 }

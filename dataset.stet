@@ -370,3 +370,41 @@ spec fn gives<T: Exact, E>(
   if not (0 <= from < items.size and 0 <= to < items.size) { return false }
   if distance(items[from], items[to]) returns given { given == length } else { false }
 }
+
+// Whether this has the same items and weights as `whole`, and some or all of its shortlist.
+pub spec fn Dataset.is_part_of(self, whole: Dataset) -> Bool {
+  @weights == whole.weights
+    and every center, column in @to { column.size == 0 or whole.to.get(center) == column }
+}
+
+// A total depends on no distances but those to its centers.
+pub proof fn same_total(part: Dataset, whole: Dataset, centers: [Int], end: Int) {
+  require part.is_part_of(whole) and every center in centers { part.is_listed(center) }
+  claim part.total_before(end, centers) == whole.total_before(end, centers)
+
+  if end > 0 {
+    same_total(part, whole, centers, end - 1)
+    prove every center in centers {
+      part.distance(end - 1, center) == whole.distance(end - 1, center)
+    }
+
+    prove part.reach(end - 1, centers) == whole.reach(end - 1, centers)
+  }
+}
+
+// Leaving items off the shortlist can't make a swap worthwhile.
+pub proof fn stays_settled(part: Dataset, whole: Dataset, centers: [Int], fixed_count: Int) {
+  require part.is_part_of(whole) and part.can_center_on(centers)
+  require whole.is_settled(centers, fixed_count)
+  claim part.is_settled(centers, fixed_count) and part.total(centers) == whole.total(centers)
+
+  same_total(part, whole, centers, part.weights.size)
+  prove every candidate in 0..part.weights.size {
+    every slot in fixed_count..centers.size { not part.is_improvement(centers, slot, candidate) }
+  } by {
+    if 0 <= slot and part.is_listed(candidate) {
+      same_total(part, whole, centers.with_item_at(slot, candidate), part.weights.size)
+      prove not whole.is_improvement(centers, slot, candidate)
+    }
+  }
+}

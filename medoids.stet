@@ -9,7 +9,7 @@ part rules
 import ./assignment { Assignment }
 import ./dataset {
   Dataset, are_different_items, are_good_distances, are_good_weights, are_rising_items,
-  holds_good_distances, measure,
+  holds_good_distances, measure, stays_settled,
 }
 import ./greedy
 import ./problem

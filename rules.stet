@@ -143,7 +143,7 @@ spec fn Clustering.keeps_rules(self, measured: Dataset, count: Int, options: Opt
 // and then greedy picks.
 spec fn Options.begin_with(self, centers: [Int], measured: Dataset) -> Bool {
   opening = @opening()
-  every slot, center in centers {
+  measured.can_center_on(centers) and every slot, center in centers {
     if slot < opening.size {
       center == opening[slot]
     } else {
@@ -164,4 +164,37 @@ spec fn Clustering.is_partition(self, item_count: Int) -> Bool {
 // Whether the members are the items before `end` that belong to `slot`, in order and once each.
 spec fn Group.holds_just(self, group_of: [Int], slot: Int, end: Int) -> Bool {
   @members == range_list(0, end).filter(item => group_of.get(item) == slot)
+}
+
+// A converged clustering that's given back as `start` stays as it is, so long as the second call's
+// shortlist has nothing new.
+internal proof fn stays_when_given_back(
+  first: Clustering,
+  again: Clustering,
+  before: Dataset,
+  after: Dataset,
+  count: Int,
+  options: Options,
+) {
+  require after.is_part_of(before) and first.keeps_rules(before, count, options) and first.converged
+  require again.keeps_rules(after, count, Options { ..options, start: first.representatives() })
+  claim again.representatives() == first.representatives()
+  claim again.total_distance == first.total_distance and again.swaps.is_empty()
+
+  centers = first.groups.map(group => group.representative)
+  fixed = options.fixed
+  prove first.representatives() == centers
+  prove fixed.size <= centers.size by {
+    if fixed.size > 0 { prove centers.get(fixed.size - 1) == fixed[fixed.size - 1] }
+  }
+
+  prove centers[..fixed.size] == fixed
+  filter_none(centers[..fixed.size], item => not fixed.has(item))
+  filter_all(centers[fixed.size..], item => not fixed.has(item))
+  filter_join(centers[..fixed.size], centers[fixed.size..], item => not fixed.has(item))
+  prove centers[..fixed.size] + centers[fixed.size..] == centers
+  prove Options { ..options, start: first.representatives() }.opening() == centers
+  ended = again.groups.map(group => group.representative)
+  prove search.undone(again.swaps, ended) == centers
+  stays_settled(after, before, centers, fixed.size)
 }

@@ -38,7 +38,8 @@ The options can be left out, or given as in `medoids.Options { fixed: [0], max_s
 | `is_symmetric` | Promises that a distance is the same both ways, so two shortlisted items are measured in just one direction. With every item shortlisted, that halves the calls of `distance`. The promise isn't checked. |
 | `weights_are_copies` | Scores an item of weight w as one of w copies, as described below. It's false by default. |
 | `candidates` | Lists the items that may represent, in any order. A fixed item always may. By default every item may. |
-| `max_candidates` | Limits the shortlist, including the fixed items. If more than that may represent, the package picks exactly that many. By default it takes them all. |
+| `max_candidates` | Limits the shortlist, including the fixed items. If more than that may represent, the package picks exactly that many. By default it takes them all. Items of `start` that aren't picked are added on top. |
+| `start` | Lists items to begin the search from, such as an earlier result's representatives. It's empty by default. |
 
 The result's `tried` has a `Clustering` for each count, in rising order. Its `best` is the one with the fewest groups whose `silhouette` is at most 1e-12 below the highest, so that rounding alone doesn't get you more groups. Its `shortlist` lists the items that the representatives were chosen from, in rising order.
 
@@ -53,7 +54,46 @@ The result's `tried` has a `Clustering` for each count, in rising order. Its `be
 
 An item's silhouette is `(away - home) / max(away, home)`. `home` is its mean distance to the other items of its group, and `away` is its lowest mean distance to another group, both by weight. It's near 1 for an item that fits well, and below 0 for one that's closer on average to another group. It's 0 if no other group has weight, so a count of 1 always scores 0. By default it's also 0 if nothing else in its own group has weight.
 
-Bad input fails with a `medoids.Problem`, which says what's wrong and where (problem.stet lists them). A range is refused if it goes below 1 or the number of fixed items, or above the size of the shortlist. So is a candidate that isn't an item or is listed twice, and a measured distance that would overflow an Int when multiplied by the total weight, so give an unreachable pair a large number, and not `Int.max_value()`.
+Bad input fails with a `medoids.Problem`, which says what's wrong and where (problem.stet lists them). A range is refused if it goes below 1 or the number of fixed items, or above the size that the shortlist has without `start`. So is an entry of `candidates` or `start` that isn't an item or is listed twice, and a measured distance that would overflow an Int when multiplied by the total weight, so give an unreachable pair a large number, and not `Int.max_value()`.
+
+## Regrouping a collection that has grown
+A fresh search may choose quite different representatives after a few items are added. Give the earlier ones as `start`, and one is replaced only if that lowers the total.
+
+```stet
+import local/medoids
+
+fn gap(a: Int, b: Int) -> Int { (a - b).abs() }
+
+fn main() {
+  var minutes: List<Int> = [12, 58, 15, 240, 61, 14, 55, 251, 236]
+  before = medoids.cluster(minutes, 3, 3, gap).best
+  Console.print("before: {before.representatives().map(item => minutes[item])}")
+
+  // New items go at the end, so that the old ones keep their positions.
+  minutes.extend([13, 60, 255, 258, 262])
+  options = medoids.Options { start: before.representatives() }
+  after = medoids.cluster(minutes, 3, 3, gap, options).best
+  Console.print("after: {after.representatives().map(item => minutes[item])}")
+  Console.print("total: from {after.starting_total} to {after.total_distance}")
+}
+```
+```text
+before: [58, 240, 14]
+after: [58, 255, 14]
+total: from 82 to 60
+```
+
+Without `start`, it would also have replaced 58 with 60, which is no better. Over 200 trials of adding 6 points to 300 scattered ones, 1.5 of the 10 representatives changed on average with `start`, and 5.1 without. The totals were 0.02% apart.
+
+Each count's search begins from these, until there are enough:
+1. The fixed items.
+2. The items of `start` that aren't fixed, in the order given.
+3. Greedy picks, given those already taken.
+
+So `start` may be shorter or longer than a count. The groups come in that order, and an item that's swapped in takes the place of the one that it replaces. `starting_total` is the total for those that it began from, and it never ends higher. If you give a converged clustering's representatives back, with the same items, count and other options, you get them again in the same order, with the same total and no swaps.
+
+- **With `candidates`,** the call is refused if a search would begin from an item that's neither a candidate nor fixed. Take that item out of `start`, or add it to `candidates`.
+- **With `max_candidates`,** the shortlist is picked as it would be without `start`. Then it gains the items of `start` that a search for up to `max_candidates` groups could begin from. So it can pass the limit by that many, and is at most twice the limit. Scores depend on the shortlist, so they can shift a little when a result is given back.
 
 ## Large collections
 Distances are only measured to the shortlist, so time and memory grow as the items times its size. Set `max_candidates` to make a large collection fit, or `candidates` if only some items may represent, such as approved replies or depot sites. They also work together.
@@ -102,7 +142,7 @@ With `weights_are_copies`, an item of weight w is scored as one of w copies, whi
 - **Leave it off if your weights are long-tailed, or only say how much each item matters.** With it, any item that weighs 2 or more can score 1 just for being alone, so a few heavy ones can get you too many groups. The weights' sizes matter too, so multiplying them all may change the scores and `best`. Without it, only their ratios do.
 
 ## Time and memory
-It picks its starting representatives greedily, and then swaps them as FasterPAM does. Each item's nearest and second-nearest representative are tracked, so one pass over the items prices a candidate against every representative.
+It picks greedily any starting representatives that you don't give, and then swaps them as FasterPAM does. Each item's nearest and second-nearest representative are tracked, so one pass over the items prices a candidate against every representative.
 
 Each item's distance to each shortlisted item is kept in memory, at 8 bytes, so 100,000 items would need 80 GB if all were shortlisted. No call is refused for its size, and the program ends if memory runs out. bench/main.stet measured these on one core, with scattered points and a cheap distance:
 
@@ -122,12 +162,14 @@ Other data can take several times as long, such as points on a line with rising 
 ## What's proved
 `cluster` returns a result if the counts, options and weights are good, as described above, and so is every distance to an item that may represent. It never returns one with bad counts, options or weights, or with a distance to its shortlist that's bad or fails. With `is_symmetric`, that covers just one direction between two shortlisted items. No input makes the package's own code overflow or panic, and the call always ends if your `distance` does.
 
-The shortlist has every fixed item, and only items that may represent. It has all of those if they fit, and otherwise exactly `max_candidates`.
+The shortlist has every fixed item, and only items that may represent. It has all of those if they fit, and otherwise exactly `max_candidates` if `start` is empty. A `start` can make it longer, by no more than its own length or `max_candidates`.
 
 A result has one clustering for each count, and in each of them:
 - Every item is in exactly one group, and no other representative is nearer to it than its own.
 - The representatives are different items of the shortlist, and each is in its own group.
 - Every fixed item is a representative, their groups come first, and no swap removed one.
+- Undoing the swaps, each in its own place, gives the fixed items, then the others of `start`, and then greedy picks. Each of those picks is the earliest shortlisted item that gives the lowest total.
+- `starting_total` is the total for those, and `total_distance` is no higher. If no permitted swap would improve them, none is made.
 - The totals are the true ones for your distances and weights, over all the items. Each swap replaced a representative with a shortlisted item that wasn't one, and lowered the total.
 - There are at most `max_swaps` swaps, whether or not it converged.
 - `converged` is true exactly when no single permitted swap would lower the total. Only `max_swaps` can make it false.
@@ -135,7 +177,7 @@ A result has one clustering for each count, and in each of them:
 
 `best` is one of those tried. Its `silhouette` is at most 1e-12 below the highest, and each with fewer groups is further below than that. `representatives()` lists the groups' representatives, in their order.
 
-Each greedy pick is the earliest shortlisted item that gives the lowest total. That the search starts from those picks is only tested.
+A converged clustering that's given back as `start` keeps its representatives, their order and its total, with no swaps, if the second shortlist has no item that the first lacked. That a picked shortlist never gains one is only tested.
 
 The rules are in rules.stet and silhouette_rules.stet. Their proofs stop here:
 - They're proved for any table of distances (proved.stet), so they take it that your `distance` gives the same answer each time for the same pair. If an `is_symmetric` promise is false, they hold of the distances that were measured, and their mirror images.
@@ -146,8 +188,9 @@ The rules are in rules.stet and silhouette_rules.stet. Their proofs stop here:
 - `distance` is called once from each item to each shortlisted one, and never to any other, so a bad distance to a candidate that wasn't picked causes no refusal. With `is_symmetric`, two shortlisted items are measured in just one direction. It isn't called if the counts, options or weights are bad, or again after it has failed.
 - Picking catches a heavy item and a small, far-off group, in lists of up to 200,020 items. The shortlist doesn't depend on the counts, the order of `candidates` or `fixed`, `max_swaps`, `weights_are_copies` or the scale of the weights.
 - A shortlist that holds every item gives the same result as asking for none.
+- `start` changes none of the shortlist's picks, and adds only its own items.
 - A refusal has the right `Problem`, or your `distance`'s own failure.
-- The search starts from the greedy picks, and the silhouettes are within 1e-12 of the textbook's. Both are compared with slow, plain versions, on generated problems of up to 12 items with ties, small and zero weights, and one-way distances.
+- The silhouettes are within 1e-12 of the textbook's. They're compared with a slow, plain version, on generated problems of up to 12 items with ties, small and zero weights, and one-way distances.
 - With `weights_are_copies`, an item that has weight scores within 1e-12 of what its copies do when they're written out with the same groups and stand-ins.
 - That option changes no count's groups, totals, swaps or `converged`, and no score of an item of weight 0.
 - Without that option, multiplying every weight by the same number changes no score or recommendation, unless the totals get too large and the call is refused.

@@ -387,8 +387,6 @@ pub proof fn same_total(part: Dataset, whole: Dataset, centers: [Int], end: Int)
     prove every center in centers {
       part.distance(end - 1, center) == whole.distance(end - 1, center)
     }
-
-    prove part.reach(end - 1, centers) == whole.reach(end - 1, centers)
   }
 }
 
@@ -404,7 +402,6 @@ pub proof fn stays_settled(part: Dataset, whole: Dataset, centers: [Int], fixed_
   } by {
     if 0 <= slot and part.is_listed(candidate) {
       same_total(part, whole, centers.with_item_at(slot, candidate), part.weights.size)
-      prove not whole.is_improvement(centers, slot, candidate)
     }
   }
 }

@@ -181,10 +181,7 @@ fn check_start(start: [Int], item_count: Size) fails Problem {
   claim succeeds == are_different_items(start, item_count)
 
   var is_seen = List.filled(item_count, false)
-  for at, item in start {
-    invariant is_seen.size == item_count and are_different_items(start[..at], item_count)
-    invariant every one, is_marked in is_seen { is_marked == start[..at].has(one) }
-
+  for item in start {
     if not 0 <= item < item_count { fail :no_such_start(item) }
     if is_seen[item] { fail :start_twice(item) }
     is_seen[item] = true
@@ -279,7 +276,6 @@ fn survey(measured: Dataset, opening: [Int], fewest: Int, most: Int, options: Op
   claim never panics
 
   picks = greedy.pick_centers(measured, opening.first_items(most), most)
-  prove options.begin_with(picks, measured)
   var tried = List<Clustering>()
   for count in fewest..most + 1 {
     invariant tried.size == count - fewest

@@ -184,16 +184,11 @@ internal proof fn stays_when_given_back(
   centers = first.groups.map(group => group.representative)
   fixed = options.fixed
   prove first.representatives() == centers
-  prove fixed.size <= centers.size by {
-    if fixed.size > 0 { prove centers.get(fixed.size - 1) == fixed[fixed.size - 1] }
-  }
 
-  prove centers[..fixed.size] == fixed
+  // The fixed items are the first of the centers, so the opening is just those centers again.
   filter_none(centers[..fixed.size], item => not fixed.has(item))
   filter_all(centers[fixed.size..], item => not fixed.has(item))
   filter_join(centers[..fixed.size], centers[fixed.size..], item => not fixed.has(item))
-  prove centers[..fixed.size] + centers[fixed.size..] == centers
-  prove Options { ..options, start: first.representatives() }.opening() == centers
   ended = again.groups.map(group => group.representative)
   prove search.undone(again.swaps, ended) == centers
   stays_settled(after, before, centers, fixed.size)

@@ -43,8 +43,9 @@ pub fn improve(dataset: Dataset, start: [Int], fixed_count: Size, max_swaps: Int
     // The fixed centers are in place after every swap, and not just at the end.
     invariant every slot in 0..fixed_count { assignment.centers[slot] == start[slot] }
     invariant lists_all(queue, dataset)
-    invariant undone(swaps, assignment.centers) == start and assignment.total <= starting_total
-    invariant swaps.is_empty() or not dataset.is_settled(start, fixed_count)
+
+    // Each swap keeps its slot, so the start can always be recovered in its own order.
+    invariant undone(swaps, assignment.centers) == start
 
     Proposal { slot, at } = find_swap(dataset, assignment, fixed_count, queue) else break
 

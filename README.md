@@ -160,33 +160,36 @@ Each item's distance to each shortlisted item is kept in memory, at 8 bytes, so 
 Other data can take several times as long, such as points on a line with rising weights. Each count has a search of its own, so a wide range is slow: 1,500 items take 39 s for every count from 1 to 1,500.
 
 ## What's proved
-`cluster` returns a result if the counts, options and weights are good, as described above, and so is every distance to an item that may represent. It never returns one with bad counts, options or weights, or with a distance to its shortlist that's bad or fails. With `is_symmetric`, that covers just one direction between two shortlisted items. No input makes the package's own code overflow or panic, and the call always ends if your `distance` does.
+`cluster` accepts good input: counts, options and weights as described above, and a good distance to every item that may represent. It refuses bad counts, options or weights, and never returns a result if a distance to its shortlist is bad or fails. With `is_symmetric`, two shortlisted items are checked in just one direction. No input makes the package's own code overflow or panic, and the call always ends if your `distance` does.
 
-The shortlist has every fixed item, and only items that may represent. It has all of those if they fit, and otherwise exactly `max_candidates` if `start` is empty. A `start` can make it longer, by no more than its own length or `max_candidates`.
+The shortlist has every fixed item, and only items that may represent. It has all of those if they fit. Otherwise it has `max_candidates` items, and a `start` can add up to its own length or `max_candidates`, whichever is less.
 
 A result has one clustering for each count, and in each of them:
 - Every item is in exactly one group, and no other representative is nearer to it than its own.
 - The representatives are different items of the shortlist, and each is in its own group.
 - Every fixed item is a representative, their groups come first, and no swap removed one.
-- Undoing the swaps, each in its own place, gives the fixed items, then the others of `start`, and then greedy picks. Each of those picks is the earliest shortlisted item that gives the lowest total.
-- `starting_total` is the total for those, and `total_distance` is no higher. If no permitted swap would improve them, none is made.
-- The totals are the true ones for your distances and weights, over all the items. Each swap replaced a representative with a shortlisted item that wasn't one, and lowered the total.
+- The search began from the fixed items, then the others of `start`, and then greedy picks. Each pick is the shortlisted item that gave the lowest total, and the earliest on a tie. The groups keep that order.
+- `starting_total` is the total that it began from, and `total_distance` is no higher.
+- The totals are the true ones for your distances and weights, over all the items.
+- Each swap lowered the total, by putting another shortlisted item in the place of a representative that isn't fixed.
 - There are at most `max_swaps` swaps, whether or not it converged.
-- `converged` is true exactly when no single permitted swap would lower the total. Only `max_swaps` can make it false.
+- `converged` is true exactly when no single swap of that kind would lower the total. Only `max_swaps` can make it false.
 - Each item's silhouette is the formula above, by the stand-ins above, with or without `weights_are_copies`, and `silhouette` is their mean by weight. All of them are numbers from -1 to 1, and never NaN.
 
 `best` is one of those tried. Its `silhouette` is at most 1e-12 below the highest, and each with fewer groups is further below than that. `representatives()` lists the groups' representatives, in their order.
 
-A converged clustering that's given back as `start` keeps its representatives, their order and its total, with no swaps, if the second shortlist has no item that the first lacked. That a picked shortlist never gains one is only tested.
+If you give a converged clustering back as `start`, with the same items, count and other options, you get the same representatives in the same order, the same total and no swaps. With `max_candidates`, that depends on the second shortlist having no item that the first lacked, which is only tested. The rule is for that one count: if you try a range, the other counts may come out differently, and `best` may become one of them.
 
 The rules are in rules.stet and silhouette_rules.stet. Their proofs stop here:
-- They're proved for any table of distances (proved.stet), so they take it that your `distance` gives the same answer each time for the same pair. If an `is_symmetric` promise is false, they hold of the distances that were measured, and their mirror images.
+- They don't say how well the shortlist is picked, how near a total is to the lowest possible, or how long a call takes.
+- They're proved for any table of distances (proved.stet), so they take it that your `distance` gives the same answer each time for the same pair.
+- They trust `is_symmetric`. If that promise is false, they hold only as if each distance that was measured were the same both ways. So the groups and totals can be wrong, and a result that's given back can change.
 - They don't cover a panic in your `distance`, or running out of memory.
 - The silhouettes' formulas are worked out in F64. How far rounding takes them from the exact values isn't proved. A score within about 1e-16 of 0 can have the wrong sign.
 
 ## What's only tested
 - `distance` is called once from each item to each shortlisted one, and never to any other, so a bad distance to a candidate that wasn't picked causes no refusal. With `is_symmetric`, two shortlisted items are measured in just one direction. It isn't called if the counts, options or weights are bad, or again after it has failed.
-- Picking catches a heavy item and a small, far-off group, in lists of up to 200,020 items. The shortlist doesn't depend on the counts, the order of `candidates` or `fixed`, `max_swaps`, `weights_are_copies` or the scale of the weights.
+- Picking catches a heavy item and a small, far-off group, in lists of up to 200,020 items. If a heavy item isn't a candidate, picking can miss the candidate that's nearest to it. The shortlist doesn't depend on the counts, the order of `candidates` or `fixed`, `max_swaps`, `weights_are_copies` or the scale of the weights.
 - A shortlist that holds every item gives the same result as asking for none.
 - `start` changes none of the shortlist's picks, and adds only its own items.
 - A refusal has the right `Problem`, or your `distance`'s own failure.

@@ -537,7 +537,8 @@ test "sites can be chosen with no distance to a customer" {
   expect are_close(found.item_silhouettes, [1.0, 1.0 / 7.0, 1.0, 0.0, 0.0])
 }
 
-fn expect_refused_unmeasured(fewest: Int, most: Int, options: Options, reason: Problem) {
+// Returns why the numbers were refused, having checked that nothing was measured.
+fn refusal_unmeasured(fewest: Int, most: Int, options: Options) -> Problem {
   var calls = 0, refusal: Problem? = none
   _ = cluster(numbers, fewest, most, (a, b) => {
     calls += 1
@@ -546,7 +547,12 @@ fn expect_refused_unmeasured(fewest: Int, most: Int, options: Options, reason: P
     refusal = e
   }
 
-  expect refusal == reason and calls == 0
+  expect calls == 0
+  refusal else panic("it should have been refused")
+}
+
+fn expect_refused_unmeasured(fewest: Int, most: Int, options: Options, reason: Problem) {
+  expect refusal_unmeasured(fewest, most, options) == reason
 }
 
 test "bad candidates, or too few, are refused before anything is measured" {
@@ -611,6 +617,14 @@ test "a limit below the counts is refused before anything is measured" {
   expect_refused_unmeasured(2, 3, Options { max_candidates: 2 }, :shortlist_too_short(3, 2))
   max_candidates = each(0, -1, Int.min_value())
   expect_refused_unmeasured(1, 1, Options { max_candidates }, :shortlist_too_short(1, 0))
+}
+
+test "a limit that's too low for the fixed items is given as the reason, with both numbers" {
+  count = each(2, 3)
+  options = Options { fixed: [0, 1, 2], max_candidates: 2 }
+  reason = refusal_unmeasured(count, count, options)
+  expect "{reason}" == "max_candidates is 2, and can't be below the number of fixed items, 3"
+  expect cluster(numbers, 3, 3, gap, Options { ..options, max_candidates: 3 }).totals() == [59]
 }
 
 test "a shortlist that holds every item changes nothing" {
@@ -759,6 +773,12 @@ test "a bad start is refused before anything is measured, wherever the fault is"
 test "no search begins from an item that may not represent" {
   options = Options { candidates: [6, 0, 3], start: [6, 5], max_candidates: each(2, 3) }
   expect_refused_unmeasured(1, 2, options, :start_not_candidate(5))
+  expect_refused_unmeasured(
+    2,
+    2,
+    Options { candidates: [0, 3, 6], start: [5, 2] },
+    :start_not_candidate(5),
+  )
 
   // It does no harm if no count reaches it, or if it's fixed.
   unreached = cluster(numbers, 1, 1, gap, options)

@@ -104,6 +104,13 @@ pub fn cluster<T, E>(
   claim if is_good_input(items, fewest, most, distance, options) { succeeds }
   claim if succeeds { options.are_good(items.size, fewest, most) }
 
+  // A refusal never asks the impossible: the counts that it offers are just those that would do.
+  claim if fails Problem.impossible_count(_, least, greatest) {
+    least <= greatest
+      and least == max(options.fixed.size, 1)
+      and greatest == options.shortlist_size(items.size)
+  }
+
   // Otherwise a bad distance may be to an item that isn't picked, and so go unmeasured.
   claim if succeeds and options.takes_all(items.size) {
     is_good_input(items, fewest, most, distance, options)

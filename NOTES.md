@@ -33,7 +33,7 @@ The ticket for `start` says that any item will do, and doesn't mention the short
 - A distance may differ by direction. The one that counts is from an item to its representative.
 - A range of counts that's partly impossible, such as up to 8 groups of 5 items, is refused.
 - A distance that isn't measured can't cause a refusal. That includes the distance to itself of an item that's off the shortlist.
-- An item may be both fixed and a candidate, and then counts once toward `max_candidates`. A `max_candidates` below the number of fixed items is refused.
+- An item may be both fixed and a candidate, and then counts once toward `max_candidates`. If there are fixed items, a `max_candidates` below their number is refused for that reason, with both numbers, whatever the counts.
 - The order of `fixed` doesn't affect the shortlist.
 - A promise of symmetry isn't checked. If it's false, the groups and totals can be wrong for the directions that weren't measured.
 - No call is refused for the memory that it needs, and the program ends if it runs out. README.md gives the cost.

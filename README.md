@@ -54,7 +54,7 @@ The result's `tried` has a `Clustering` for each count, in rising order. Its `be
 
 An item's silhouette is `(away - home) / max(away, home)`. `home` is its mean distance to the other items of its group, and `away` is its lowest mean distance to another group, both by weight. It's near 1 for an item that fits well, and below 0 for one that's closer on average to another group. It's 0 if no other group has weight, so a count of 1 always scores 0. By default it's also 0 if nothing else in its own group has weight.
 
-Bad input fails with a `medoids.Problem`, which says what's wrong and where (problem.stet lists them). A range is refused if it goes below 1 or the number of fixed items, or above the size that the shortlist has without `start`. So is an entry of `candidates` or `start` that isn't an item or is listed twice, and a measured distance that would overflow an Int when multiplied by the total weight, so give an unreachable pair a large number, and not `Int.max_value()`.
+Bad input fails with a `medoids.Problem`, which says what's wrong and where (problem.stet lists them). A range is refused if it goes below 1 or the number of fixed items, or above the size that the shortlist has without `start`. So is a `max_candidates` that's too low for the fixed items, an entry of `candidates` or `start` that isn't an item or is listed twice, and a measured distance that would overflow an Int when multiplied by the total weight, so give an unreachable pair a large number, and not `Int.max_value()`.
 
 ## Regrouping a collection that has grown
 A fresh search may choose quite different representatives after a few items are added. Give the earlier ones as `start`, and one is replaced only if that lowers the total.
@@ -160,7 +160,7 @@ Each item's distance to each shortlisted item is kept in memory, at 8 bytes, so 
 Other data can take several times as long, such as points on a line with rising weights. Each count has a search of its own, so a wide range is slow: 1,500 items take 39 s for every count from 1 to 1,500.
 
 ## What's proved
-`cluster` accepts good input: counts, options and weights as described above, and a good distance to every item that may represent. It refuses bad counts, options or weights, and never returns a result if a distance to its shortlist is bad or fails. With `is_symmetric`, two shortlisted items are checked in just one direction. No input makes the package's own code overflow or panic, and the call always ends if your `distance` does.
+`cluster` accepts good input: counts, options and weights as described above, and a good distance to every item that may represent. It refuses bad counts, options or weights, and if a reason says what range the count must be in, that's the true range and isn't empty. It never returns a result if a distance to its shortlist is bad or fails. With `is_symmetric`, two shortlisted items are checked in just one direction. No input makes the package's own code overflow or panic, and the call always ends if your `distance` does.
 
 The shortlist has every fixed item, and only items that may represent. It has all of those if they fit. Otherwise it has `max_candidates` items, and a `start` can add up to its own length or `max_candidates`, whichever is less.
 

@@ -31,6 +31,7 @@ pub fn measure<T, E>(
   claim succeeds
     == (are_good_weights(weights, items.size)
       and are_good_distances(items, distance, is_symmetric, weights.sum(), wanted))
+  claim never fails Problem.impossible_count(_, _, _)
   claim if succeeds {
     result.weights == weights
       and result.lists_just(wanted)
@@ -81,6 +82,7 @@ pub fn Dataset.enlist<T, E>(
       or is_good_pair(items, distance, @weights.sum(), item, center)
   }
 
+  claim never fails Problem.impossible_count(_, _, _)
   claim @weights == old @weights
   claim if (old self).has_distances(items, distance, is_symmetric) {
     @has_distances(items, distance, is_symmetric)

@@ -134,7 +134,9 @@ pub fn cluster<T, E>(
   check_fixed(options.fixed, items.size)
   check_start(options.start, items.size)
   eligible = eligible_items(options, items.size)
+  check_limit(options.max_candidates, options.fixed.size)
   size = min(eligible.size, max(options.max_candidates else eligible.size, 0))
+  proof pigeonhole_in_range(options.fixed, item => item, 0, items.size)
   check_counts(fewest, most, max(options.fixed.size, 1), size, items.size)
   if options.max_swaps is some(limit) and limit < 0 { fail Problem.negative_max_swaps }
   opening = opening_items(options, items.size)
@@ -265,10 +267,20 @@ fn eligible_items(options: Options, item_count: Size) -> List<Int> fails Problem
   everyone.filter(item => is_eligible[item])
 }
 
+// With no fixed items, a limit below 1 is refused for the counts that it rules out.
+fn check_limit(max_candidates: Int?, fixed_count: Size) fails Problem {
+  if max_candidates is some(limit) and fixed_count > 0 and limit < fixed_count {
+    fail :limit_below_fixed(limit, fixed_count)
+  }
+}
+
 // `greatest` is the size of the shortlist.
 fn check_counts(fewest: Int, most: Int, least: Int, greatest: Int, item_count: Size) fails Problem {
   if fewest > most { fail :empty_range(fewest, most) }
-  if most > greatest and greatest < item_count { fail :shortlist_too_short(most, greatest) }
+  if max(most, least) > greatest and greatest < item_count {
+    fail :shortlist_too_short(most, greatest)
+  }
+
   if fewest < least { fail :impossible_count(fewest, least, greatest) }
   if most > greatest { fail :impossible_count(most, least, greatest) }
 }

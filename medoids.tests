@@ -619,6 +619,17 @@ test "a limit below the counts is refused before anything is measured" {
   expect_refused_unmeasured(1, 1, Options { max_candidates }, :shortlist_too_short(1, 0))
 }
 
+test "an empty shortlist is given as the reason, since no count would do" {
+  options = each(Options { max_candidates: 0 }, Options { candidates: [] })
+  expect_refused_unmeasured(0, 0, options, :shortlist_too_short(0, 0))
+}
+
+test "any limit below the fixed items is the reason, whatever the counts" (fewest: i8, most: i8) {
+  (fixed_count, limit) = each((1, 0), (1, -1), (3, 2), (7, 6), (7, Int.min_value()))
+  options = Options { fixed: List.filled_by(fixed_count, item => item), max_candidates: limit }
+  expect_refused_unmeasured(fewest, most, options, :limit_below_fixed(limit, fixed_count))
+}
+
 test "a limit that's too low for the fixed items is given as the reason, with both numbers" {
   count = each(2, 3)
   options = Options { fixed: [0, 1, 2], max_candidates: 2 }

@@ -8,6 +8,7 @@ pub type Problem =
   | no_such_start(item: Int)
   | start_twice(item: Int)
   | start_not_candidate(item: Int)
+  | limit_below_fixed(limit: Int, fixed_count: Int)
   | empty_range(fewest: Int, most: Int)
   | impossible_count(count: Int, least: Int, greatest: Int)
   | shortlist_too_short(count: Int, size: Int)
@@ -32,6 +33,8 @@ Problem is Shown {
       :start_twice(item) => "item {item} is listed twice in start"
       :start_not_candidate(item) =>
         "the search can't begin from item {item}, since it isn't a candidate"
+      :limit_below_fixed(limit, fixed_count) =>
+        "max_candidates is {limit}, and can't be below the number of fixed items, {fixed_count}"
       :empty_range(fewest, most) => "there's no number of groups from {fewest} to {most}"
       :impossible_count(count, least, greatest) =>
         "the number of groups can't be {count}, and must be from {least} to {greatest}"

@@ -9,6 +9,7 @@ test message {
   :no_such_start(-1)          => "item -1 can't be in start, since there's no such item"
   :start_twice(2)             => "item 2 is listed twice in start"
   :start_not_candidate(5)     => "the search can't begin from item 5, since it isn't a candidate"
+  :limit_below_fixed(2, 3)    => "max_candidates is 2, and can't be below the number of fixed items, 3"
   :empty_range(3, 2)          => "there's no number of groups from 3 to 2"
   :impossible_count(8, 2, 5)  => "the number of groups can't be 8, and must be from 2 to 5"
   :shortlist_too_short(4, 3)  => "the number of groups can't be 4, since the shortlist's size would be 3"

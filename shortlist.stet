@@ -32,6 +32,7 @@ pub fn extend<T, E>(
   claim grows_within(old dataset, dataset, eligible)
   claim if succeeds { dataset.listed_count() == size }
   claim if are_good_distances(items, distance, false, dataset.weights.sum(), eligible) { succeeds }
+  claim never fails Problem.impossible_count(_, _, _)
 
   (weights, _) = lowest_terms(dataset)
   picked = dataset.shortlist()
@@ -83,6 +84,7 @@ pub fn admit<T, E>(
 
   claim 0 <= dataset.listed_count() - (old dataset).listed_count() <= wanted.size
   claim if are_good_distances(items, distance, false, dataset.weights.sum(), wanted) { succeeds }
+  claim never fails Problem.impossible_count(_, _, _)
 
   for at, item in wanted {
     invariant dataset.weights == (old dataset).weights

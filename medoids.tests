@@ -804,6 +804,19 @@ test "the start joins a picked shortlist, as far as any count could use it" {
   expect found.shortlist == [0, 1, 5, 6] and found.centers() == [[6], [6, 1]]
 }
 
+test "the start takes the places of picks, and a limit cuts it short" {
+  (max_candidates, start, shortlist): (Int, List<Int>, List<Int>) =
+    each((2, [6, 1], [1, 6]), (3, [6, 1, 2, 4], [1, 2, 6]))
+  found = cluster(numbers, 2, 2, gap, Options { max_candidates, start })
+  expect found.shortlist == shortlist and found.centers() == [[6, 1]] and found.totals() == [16]
+  expect found.best.swaps == [] and found.best.converged
+}
+
+test "the fixed items get their places on the shortlist before the start" {
+  found = cluster(numbers, 2, 2, gap, Options { max_candidates: 2, fixed: [4], start: [1, 6] })
+  expect found.shortlist == [1, 4] and found.centers() == [[4, 1]] and found.totals() == [12]
+}
+
 // Draws any options that leave room for a group, with a start of any length that may all represent.
 fn started(given: World, seed: u32) -> Options {
   var options = limited(given, seed)

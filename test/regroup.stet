@@ -19,6 +19,14 @@ fn scattered(size: Size, seed: u32) -> List<Point> {
   List.filled_by(size, _ => Point { x: rng.below(10_000), y: rng.below(10_000) })
 }
 
+// These points of the scatter are the same on every run, and need no generator.
+fn scatter(first: Int, size: Size) -> List<Point> {
+  List.filled_by(size, at => {
+    i = first + at
+    Point { x: 7919 * i * i % 100_003, y: 104_729 * (i * i * i % 100_019) % 100_019 }
+  })
+}
+
 fn total(points: [Point], centers: [Int]) -> Int {
   points.sum(point => {
     centers.map(center => blocks_apart(point, points[center])).min() else panic("there's a center")
@@ -46,7 +54,38 @@ fn regroup(points: [Point], size: Size, options: Options) -> Int {
   start.count(item => not centers.has(item))
 }
 
+// Returns the shortlist for a limit of 200, having checked that no more was measured than it needs.
+fn shortlist_of(points: [Point], start: List<Int>) -> List<Int> {
+  var calls = 0
+  found = medoids.cluster(
+    points,
+    2,
+    3,
+    (a, b) => {
+      calls += 1
+      blocks_apart(a, b)
+    },
+    Options { start, max_candidates: 200 },
+  )
+
+  insist(found.shortlist.size == 200, "the shortlist's size")
+  insist(calls <= points.size * 200, "the number of distances")
+  found.shortlist
+}
+
+fn check_limit() {
+  points = scatter(0, 200_000)
+  long = List.filled_by(1000, item => item)
+  insist(shortlist_of(points, long) == long[..200], "a long start's shortlist")
+  picked = shortlist_of(points, [])
+  mixed = shortlist_of(points, [0, 1, 2])
+  insist(mixed[..3] == [0, 1, 2], "a short start's own items")
+  insist(mixed[3..].all(item => picked.has(item)), "a short start's picks")
+}
+
 fn main() {
+  check_limit()
+
   var replaced = 0, replaced_afresh = 0
   for seed in 0..20 {
     points = scattered(306, u32(seed))

@@ -877,6 +877,38 @@ test "a converged clustering that's given back stays as it is" (seed: u32) {
   }
 }
 
+// Returns the fixed items, and then the picks in the order made, by raising the limit one at a
+// time.
+fn picks_in_order(given: World, options: Options) -> List<Int> {
+  count = max(options.fixed.size, 1)
+  var picks = copy options.fixed
+  for max_candidates in count..=given.rows.size {
+    found = survey_of(given, count, count, Options { ..options, start: [], max_candidates })
+    expect picks.all(item => found.shortlist.has(item))
+    for item in found.shortlist { picks.push_unique(item) }
+  }
+
+  picks
+}
+
+test "the shortlist takes the fixed items, the start and the picks, until it's full" (seed: u32) {
+  given = world(seed).mirrored()
+  var options = Options { ..limited(given, seed), is_symmetric: each(false, true) }
+  picks = picks_in_order(given, options)
+
+  // After an item that the search can begin from, come any others, even if they may not represent.
+  options.start = [sim.one_of(picks)]
+  for item in given.pick(Sim.below(given.rows.size + 1), seed +% 1) {
+    options.start.push_unique(item)
+  }
+
+  var wanted = copy options.fixed
+  for item in options.start.filter(item => picks.has(item)) + picks { wanted.push_unique(item) }
+  limit = options.max_candidates else panic("it's limited")
+  count = max(options.fixed.size, 1)
+  expect survey_of(given, count, count, options).shortlist == wanted.first_items(limit).sorted()
+}
+
 test "a start takes no pick's place, and adds only its own items" (seed: u32) {
   given = world(seed)
   options = started(given, seed)

@@ -68,9 +68,7 @@ pub fn cluster_table(rows: [List<Int>], fewest: Int, most: Int, options: Options
     every one in result.tried { one.swaps.size <= limit }
   }
 
-  claim if succeeds and options.max_candidates is some(limit) {
-    result.shortlist.size <= limit + min(options.start.size, limit)
-  }
+  claim if succeeds and options.max_candidates is some(limit) { result.shortlist.size <= limit }
 
   // No search ends worse than it began.
   claim if succeeds {

@@ -32,17 +32,20 @@ spec fn Options.are_good(self, item_count: Int, fewest: Int, most: Int) -> Bool 
 // The fixed items, and then the others of `start`.
 spec fn Options.opening(self) -> [Int] { @fixed + @start.filter(item => not @fixed.has(item)) }
 
+// Those of them that may represent. They have the first places on the shortlist.
+spec fn Options.usable_opening(self) -> [Int] { @opening().filter(item => @may_represent(item)) }
+
 spec fn Options.allow_shortlist(self, taken: [Int], item_count: Int) -> Bool {
   size = @shortlist_size(item_count)
-  size <= taken.size <= size + (if @takes_all(item_count) { 0 } else { min(@start.size, size) })
+  taken.size == size
     and (every item in taken { @may_represent(item) })
     and (every item in @fixed { taken.has(item) })
+    and (every at, item in @usable_opening() { at >= size or taken.has(item) })
     and if @takes_all(item_count) {
       every item in 0..item_count { taken.has(item) == @may_represent(item) }
     }
 }
 
-// Its size before any item of `start` is added.
 spec fn Options.shortlist_size(self, item_count: Int) -> Int {
   count = @eligible(item_count).size
   if @max_candidates is some(limit) and limit < count { limit } else { count }

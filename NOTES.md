@@ -1,9 +1,7 @@
 # Notes
 
 ## Open questions
-The ticket for `start` says that any item will do, and doesn't mention the shortlist. Rule 10 says that only a shortlisted item may represent, or be measured to.
-1. **Should an item of `start` represent even if `candidates` leaves it out, as a fixed item does?** For now the call is refused if a search would begin from one. Letting it in could leave a withdrawn reply or a closed depot as a representative, and passing over it could end above the total of the representatives that you gave. To begin from it, add it to `candidates`.
-2. **May `start` take the shortlist past `max_candidates`?** For now it does, by the items of `start` that weren't picked anyway. If they took the places of picks, giving a result back would change the picks, and a new one could be swapped in, against rule 14. If they were passed over, `start` would do little for a large collection.
+None.
 
 ## Rules that must always hold
 1. Every item is in exactly one group, and no other representative is nearer to it than its own.
@@ -15,17 +13,16 @@ The ticket for `start` says that any item will do, and doesn't mention the short
 7. Input that makes no sense is refused with a reason. It never gives a crash or a wrong answer. All other input is accepted. A distance that isn't measured, a false promise of symmetry and running out of memory are the exceptions, as below.
 8. With `weights_are_copies`, an item that has weight scores what each of its copies would with the same groups and stand-ins, apart from rounding.
 9. That option changes only the scores and which count is `best`. The shortlist, and each count's groups, totals, swaps and `converged`, are the same with it or without.
-10. Every representative is on the shortlist, and no distance is ever measured to an item that's off it.
+10. The shortlist never has more than `max_candidates` items. Every representative is on it, and no distance is ever measured to an item that's off it.
 11. A shortlist never makes the groups or totals estimates. Rules 1, 4 and 5 hold over all my items, at their full weights.
 12. A shortlist that holds every item gives exactly the answer that I'd get without asking for one, and as fast.
 13. I never end with a higher total than that of the representatives I began from.
-14. If I give a converged clustering's representatives back as `start`, with the same items, count and other options, I get the same representatives in the same order, the same total, and no swaps.
+14. If I give a converged clustering's representatives back as `start`, with the same items, count and other options, I get the same representatives in the same order, the same total, and no swaps. The one exception is when the earlier call's `start` changed its shortlist, and has an item that I don't give back, which frees a place.
 
 ## Other rules
 - An item that's equally near to two representatives may go to either, unless it's a representative itself.
 - Each count's search begins from the fixed items, then the other items of `start`, and then greedy picks, until there are enough. The groups come in that order, and an item that's swapped in takes the place of the one that it replaces. A group's members are in rising order.
-- A `start` with something that isn't an item, or with an item twice, is refused, even if no count reaches that far. An item that isn't a candidate is only refused if a count reaches it.
-- `start` doesn't affect which items are picked for the shortlist, or how many groups it allows. Its items join afterward, if they may represent and some allowed count could reach them. So the shortlist is at most twice `max_candidates`.
+- A `start` with something that isn't an item, or with an item twice, is refused, even if no count reaches that far. An item that may not represent is only refused if a count reaches it, and otherwise takes no place on the shortlist.
 - A count's clustering doesn't depend on which other counts were tried with it.
 - A permitted swap replaces one representative that isn't fixed with one shortlisted item that isn't a representative. One that would leave the total the same isn't made.
 - Weights that are all 0 are refused, since every grouping would be as good as any other.

@@ -38,7 +38,7 @@ The options can be left out, or given as in `medoids.Options { fixed: [0], max_s
 | `is_symmetric` | Promises that a distance is the same both ways, so two shortlisted items are measured in just one direction. With every item shortlisted, that halves the calls of `distance`. The promise isn't checked. |
 | `weights_are_copies` | Scores an item of weight w as one of w copies, as described below. It's false by default. |
 | `candidates` | Lists the items that may represent, in any order. A fixed item always may. By default every item may. |
-| `max_candidates` | Limits the shortlist, including the fixed items. If more than that may represent, the package picks exactly that many. By default it takes them all. Items of `start` that aren't picked are added on top. |
+| `max_candidates` | Limits the shortlist, including the fixed items. If more than that may represent, it has exactly that many: the fixed items, then those of `start`, and then the package's own picks. By default it takes them all. |
 | `start` | Lists items to begin the search from, such as an earlier result's representatives. It's empty by default. |
 
 The result's `tried` has a `Clustering` for each count, in rising order. Its `best` is the one with the fewest groups whose `silhouette` is at most 1e-12 below the highest, so that rounding alone doesn't get you more groups. Its `shortlist` lists the items that the representatives were chosen from, in rising order.
@@ -54,7 +54,7 @@ The result's `tried` has a `Clustering` for each count, in rising order. Its `be
 
 An item's silhouette is `(away - home) / max(away, home)`. `home` is its mean distance to the other items of its group, and `away` is its lowest mean distance to another group, both by weight. It's near 1 for an item that fits well, and below 0 for one that's closer on average to another group. It's 0 if no other group has weight, so a count of 1 always scores 0. By default it's also 0 if nothing else in its own group has weight.
 
-Bad input fails with a `medoids.Problem`, which says what's wrong and where (problem.stet lists them). A range is refused if it goes below 1 or the number of fixed items, or above the size that the shortlist has without `start`. So is a `max_candidates` that's too low for the fixed items, an entry of `candidates` or `start` that isn't an item or is listed twice, and a measured distance that would overflow an Int when multiplied by the total weight, so give an unreachable pair a large number, and not `Int.max_value()`.
+Bad input fails with a `medoids.Problem`, which says what's wrong and where (problem.stet lists them). A range is refused if it goes below 1 or the number of fixed items, or above the shortlist's size. So is a `max_candidates` that's too low for the fixed items, an entry of `candidates` or `start` that isn't an item or is listed twice, and a measured distance that would overflow an Int when multiplied by the total weight, so give an unreachable pair a large number, and not `Int.max_value()`.
 
 ## Regrouping a collection that has grown
 A fresh search may choose quite different representatives after a few items are added. Give the earlier ones as `start`, and one is replaced only if that lowers the total.
@@ -90,10 +90,11 @@ Each count's search begins from these, until there are enough:
 2. The items of `start` that aren't fixed, in the order given.
 3. Greedy picks, given those already taken.
 
-So `start` may be shorter or longer than a count. The groups come in that order, and an item that's swapped in takes the place of the one that it replaces. `starting_total` is the total for those that it began from, and it never ends higher. If you give a converged clustering's representatives back, with the same items, count and other options, you get them again in the same order, with the same total and no swaps.
+So `start` may be shorter or longer than a count. The groups come in that order, and an item that's swapped in takes the place of the one that it replaces. `starting_total` is the total for those that it began from, and it never ends higher. If you give a converged clustering's representatives back, with the same items, count and other options, you get them again in the same order, with the same total and no swaps, apart from the exception below.
 
 - **With `candidates`,** the call is refused if a search would begin from an item that's neither a candidate nor fixed. Take that item out of `start`, or add it to `candidates`.
-- **With `max_candidates`,** the shortlist is picked as it would be without `start`. Then it gains the items of `start` that a search for up to `max_candidates` groups could begin from. So it can pass the limit by that many, and is at most twice the limit. Scores depend on the shortlist, so they can shift a little when a result is given back.
+- **With `max_candidates`,** the shortlist takes the fixed items, then the other items of `start` that may represent, in the order given, and then the picks that would be made without `start`, in the order made, until it's full. So a long `start` crowds out picks, and one that's as long as the limit leaves room for none.
+- **The exception.** A result that's given back may change if the earlier call's `start` changed its shortlist, and has an item that isn't given back. That frees a place for another pick, which may be swapped in, or shift the scores.
 
 ## Large collections
 Distances are only measured to the shortlist, so time and memory grow as the items times its size. Set `max_candidates` to make a large collection fit, or `candidates` if only some items may represent, such as approved replies or depot sites. They also work together.
@@ -162,7 +163,7 @@ Other data can take several times as long, such as points on a line with rising 
 ## What's proved
 `cluster` accepts good input: counts, options and weights as described above, and a good distance to every item that may represent. It refuses bad counts, options or weights, and if a reason says what range the count must be in, that's the true range and isn't empty. It never returns a result if a distance to its shortlist is bad or fails. With `is_symmetric`, two shortlisted items are checked in just one direction. No input makes the package's own code overflow or panic, and the call always ends if your `distance` does.
 
-The shortlist has every fixed item, and only items that may represent. It has all of those if they fit. Otherwise it has `max_candidates` items, and a `start` can add up to its own length or `max_candidates`, whichever is less.
+The shortlist has every fixed item, and only items that may represent. It has all of those if they fit. Otherwise it has exactly `max_candidates` items, and the items of `start` that may represent get their places next, in order.
 
 A result has one clustering for each count, and in each of them:
 - Every item is in exactly one group, and no other representative is nearer to it than its own.
@@ -178,7 +179,7 @@ A result has one clustering for each count, and in each of them:
 
 `best` is one of those tried. Its `silhouette` is at most 1e-12 below the highest, and each with fewer groups is further below than that. `representatives()` lists the groups' representatives, in their order.
 
-If you give a converged clustering back as `start`, with the same items, count and other options, you get the same representatives in the same order, the same total and no swaps. With `max_candidates`, that depends on the second shortlist having no item that the first lacked, which is only tested. The rule is for that one count: if you try a range, the other counts may come out differently, and `best` may become one of them.
+If you give a converged clustering back as `start`, with the same items, count and other options, you get the same representatives in the same order, the same total and no swaps. With `max_candidates`, that depends on the second shortlist having no item that the first lacked. That's only tested, and has the exception above. The rule is for that one count: if you try a range, the other counts may come out differently, and `best` may become one of them.
 
 The rules are in rules.stet and silhouette_rules.stet. Their proofs stop here:
 - They don't say how well the shortlist is picked, how near a total is to the lowest possible, or how long a call takes.
@@ -191,7 +192,7 @@ The rules are in rules.stet and silhouette_rules.stet. Their proofs stop here:
 - `distance` is called once from each item to each shortlisted one, and never to any other, so a bad distance to a candidate that wasn't picked causes no refusal. With `is_symmetric`, two shortlisted items are measured in just one direction. It isn't called if the counts, options or weights are bad, or again after it has failed.
 - Picking catches a heavy item and a small, far-off group, in lists of up to 200,020 items. If a heavy item isn't a candidate, picking can miss the candidate that's nearest to it. The shortlist doesn't depend on the counts, the order of `candidates` or `fixed`, `max_swaps`, `weights_are_copies` or the scale of the weights.
 - A shortlist that holds every item gives the same result as asking for none.
-- `start` changes none of the shortlist's picks, and adds only its own items.
+- The places that `start` leaves go to the picks that would be made without it, in the order made.
 - A refusal has the right `Problem`, or your `distance`'s own failure.
 - The silhouettes are within 1e-12 of the textbook's. They're compared with a slow, plain version, on generated problems of up to 12 items with ties, small and zero weights, and one-way distances.
 - With `weights_are_copies`, an item that has weight scores within 1e-12 of what its copies do when they're written out with the same groups and stand-ins.

@@ -43,8 +43,8 @@ pub data Options {
   // The items that may represent, in any order. A fixed item always may. With none, every item may.
   candidates: List<Int>? = none,
   // The most items to shortlist, including the fixed ones. Time and memory grow as the items times
-  // the shortlist. With none, it has every item that may represent. Items of `start` that aren't
-  // picked are added on top.
+  // the shortlist. The items of `start` get their places before any pick does. With none, it has
+  // every item that may represent.
   max_candidates: Int? = none,
   // Items to begin the search from, such as an earlier result's representatives. Each count takes
   // the fixed items, then as many of these as it needs, and then greedy picks. Its groups come in
@@ -143,26 +143,22 @@ pub fn cluster<T, E>(
   check_opening(opening, most, eligible)
   weights = options.weights else List.filled(items.size, 1)
   must_pick = size < eligible.size
-  certain = if must_pick { options.fixed.sorted() } else { eligible }
+  certain = if must_pick { reserved_items(opening, eligible, size, items.size) } else { eligible }
   prove are_rising_items(certain, items.size) and certain.size <= size
+  proof filter_same(opening, item => eligible.has(item), item => options.may_represent(item))
+  prove every at, item in options.usable_opening() { at >= size or certain.has(item) }
   prove every item in options.fixed { certain.has(item) }
   prove every item in certain { eligible.has(item) }
   prove size == options.shortlist_size(items.size) and must_pick != options.takes_all(items.size)
   prove weights.sum() == options.total_weight(items.size)
   var measured = measure(items, weights, distance, options.is_symmetric, certain)
   if must_pick {
-    shortlist.extend(edit measured, eligible, size, items, distance, options.is_symmetric)
-
-    // These join after the picks, and take none of their places. So giving a result back as `start`
-    // shortlists nothing new, which might be swapped in.
-    joining = usable_start(opening, options.fixed.size, size, eligible)
-    shortlist.admit(edit measured, joining, items, distance, options.is_symmetric)
+    fixed = options.fixed.sorted()
+    shortlist.extend(edit measured, fixed, eligible, size, items, distance, options.is_symmetric)
   }
 
-  prove measured.size() == items.size
-  prove size
-    <= measured.listed_count()
-    <= size + (if must_pick { min(options.start.size, size) } else { 0 })
+  prove measured.size() == items.size and measured.listed_count() == size
+  prove every at, item in options.usable_opening() { at >= size or measured.is_listed(item) }
   prove every at, item in opening { at >= most or measured.is_listed(item) }
   prove every item in options.fixed { measured.is_listed(item) }
   prove if not must_pick {
@@ -217,17 +213,29 @@ fn check_opening(opening: [Int], most: Size, eligible: [Int]) fails Problem {
   }
 }
 
-// Returns the items of `start` that a search for up to `size` groups could begin from. Stopping
-// there keeps a long `start` from filling the memory that a shortlist is meant to save.
-fn usable_start(opening: [Int], fixed_count: Size, size: Size, eligible: [Int]) -> List<Int> {
-  proved require fixed_count <= min(size, opening.size)
-  claim result.size <= min(size, opening.size - fixed_count)
+// Returns the items that get places on the shortlist before any pick does, in rising order.
+fn reserved_items(opening: [Int], eligible: [Int], size: Size, item_count: Size) -> List<Int> {
+  proved require are_different_items(opening, item_count) and are_rising_items(eligible, item_count)
+  claim are_rising_items(result, item_count) and result.size <= size
   claim every item in result { eligible.has(item) }
-  claim every at, item in opening {
-    if fixed_count <= at < size and eligible.has(item) { result.has(item) }
+  claim every at, item in opening.filter(item => eligible.has(item)) {
+    at >= size or result.has(item)
   }
 
-  opening.first_items(size)[fixed_count..].filter(item => eligible.has(item))
+  claim every at, item in opening {
+    if at < size and eligible.has(item) { result.has(item) }
+  }
+
+  usable = opening.filter(item => is_among(eligible, item))
+  proof filter_same(opening, item => is_among(eligible, item), item => eligible.has(item))
+  usable.first_items(size).sorted()
+}
+
+// This is a binary search, since a start may be as long as the items.
+fn is_among(rising: [Int], item: Int) -> Bool {
+  claim if rising.is_sorted() { result == rising.has(item) }
+
+  rising.get(rising.partition_point(other => other < item)) == item
 }
 
 // Checks the candidates, and returns the items that may represent, in rising order.

@@ -591,8 +591,7 @@ test "any candidates get sound clusterings that no permitted swap improves" (see
 fn expect_measured_to_shortlist(given: World, options: Options) {
   count = max(options.fixed.size, 1)
   shortlist = survey_of(given, count, count, options).shortlist
-  most = min(shortlist.size, options.max_candidates else shortlist.size)
-  pairs = pairs_measured(given, most, Options { ..options, weights: given.weights })
+  pairs = pairs_measured(given, shortlist.size, Options { ..options, weights: given.weights })
   mirrored = pairs
     .filter(((from, to)) => options.is_symmetric and from != to and shortlist.has(from))
     .map(((from, to)) => (to, from))
@@ -797,13 +796,6 @@ test "no search begins from an item that may not represent" {
   expect cluster(numbers, 2, 2, gap, Options { ..options, fixed: [5] }).best.starting_total == 76
 }
 
-test "the start joins a picked shortlist, as far as any count could use it" {
-  options = Options { max_candidates: 2, max_swaps: 0 }
-  expect cluster(numbers, 2, 2, gap, options).shortlist == [0, 5]
-  found = cluster(numbers, 1, 2, gap, Options { ..options, start: [6, 1, 2, 3, 4] })
-  expect found.shortlist == [0, 1, 5, 6] and found.centers() == [[6], [6, 1]]
-}
-
 test "the start takes the places of picks, and a limit cuts it short" {
   (max_candidates, start, shortlist): (Int, List<Int>, List<Int>) =
     each((2, [6, 1], [1, 6]), (3, [6, 1, 2, 4], [1, 2, 6]))
@@ -829,7 +821,7 @@ fn started(given: World, seed: u32) -> Options {
 // Tries every count that the options allow.
 fn widest_survey(given: World, options: Options) -> Survey {
   fewest = max(options.fixed.size, 1)
-  most = survey_of(given, fewest, fewest, Options { ..options, start: [] }).shortlist.size
+  most = survey_of(given, fewest, fewest, options).shortlist.size
   survey_of(given, fewest, most, options)
 }
 
@@ -860,7 +852,9 @@ test "with a start, each count gets a sound clustering, whatever the range" (see
   }
 }
 
-test "a converged clustering that's given back stays as it is" (seed: u32) {
+test "a converged clustering that's given back stays as it is, unless that frees a place" (
+  seed: u32,
+) {
   is_symmetric = each(false, true)
   given = if is_symmetric { world(seed).mirrored() } else { world(seed) }
   options = Options {
@@ -869,9 +863,23 @@ test "a converged clustering that's given back stays as it is" (seed: u32) {
     max_swaps: each(none, some(0), some(1)),
   }
 
-  for first in widest_survey(given, options).tried.filter(one => one.converged) {
+  found = widest_survey(given, options)
+  picked = widest_survey(given, Options { ..options, start: [] }).shortlist
+  for first in found.tried.filter(one => one.converged) {
     start = first.representatives()
-    again = survey_of(given, start.size, start.size, Options { ..options, start }).best
+    second = survey_of(given, start.size, start.size, Options { ..options, start })
+    frees_place = found.shortlist != picked
+      and options.start.any(item => found.shortlist.has(item) and not start.has(item))
+    expect frees_place or second.shortlist == found.shortlist
+
+    // Only a pick that takes a freed place can give the search anything new.
+    again = second.best
+    if frees_place and given.with_shortlist(second.shortlist).can_improve(start, options.fixed) {
+      expect again.starting_total == first.total_distance
+      expect again.total_distance < first.total_distance or options.max_swaps == 0
+      continue
+    }
+
     expect again.representatives() == start and again.total_distance == first.total_distance
     expect again.swaps == [] and again.converged
   }
@@ -907,17 +915,6 @@ test "the shortlist takes the fixed items, the start and the picks, until it's f
   limit = options.max_candidates else panic("it's limited")
   count = max(options.fixed.size, 1)
   expect survey_of(given, count, count, options).shortlist == wanted.first_items(limit).sorted()
-}
-
-test "a start takes no pick's place, and adds only its own items" (seed: u32) {
-  given = world(seed)
-  options = started(given, seed)
-  picked = widest_survey(given, Options { ..options, start: [] }).shortlist
-  usable = options.start
-    .filter(item => not options.fixed.has(item))
-    .first_items(picked.size - options.fixed.size)
-  expected = given.items().filter(item => picked.has(item) or usable.has(item))
-  expect widest_survey(given, options).shortlist == expected
 }
 
 test "with a start, a distance is measured only to the shortlist, and only once" (seed: u32) {

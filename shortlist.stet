@@ -13,9 +13,12 @@ import ./silhouette { lowest_terms }
 // An item's nearest pick so far, and its distance to it.
 type Reach { pick: Int, distance: Int }
 
-// Adds eligible items to the shortlist until it has `size`.
+// Adds eligible items to the shortlist until it has `size`. The picks follow on from the fixed
+// items alone, whatever else is on it already. Otherwise giving a result back as `start` would
+// change the picks, and a new one might be swapped in.
 pub fn extend<T, E>(
   edit dataset: Dataset,
+  fixed: [Int],
   eligible: [Int],
   size: Int,
   items: [T],
@@ -23,6 +26,7 @@ pub fn extend<T, E>(
   is_symmetric: Bool,
 ) fails Problem | E {
   proved require dataset.size() == items.size and are_rising_items(eligible, items.size)
+  proved require every item in fixed { dataset.is_listed(item) }
   proved require dataset.listed_count() <= size <= eligible.size
   claim dataset.weights == (old dataset).weights
   claim if (old dataset).has_distances(items, distance, is_symmetric) {
@@ -35,68 +39,38 @@ pub fn extend<T, E>(
   claim never fails Problem.impossible_count(_, _, _)
 
   (weights, _) = lowest_terms(dataset)
-  picked = dataset.shortlist()
+  var left = eligible.filter(item => not fixed.has(item)), room = size - dataset.shortlist().size
 
   // Until there's a pick, every item is equally far from the same place.
   var reach = List.filled(items.size, Reach { pick: 0, distance: Int.max_value() })
-  for pick in picked { approach(edit reach, pick, dataset.to[pick]) }
+  for pick in fixed { approach(edit reach, pick, dataset.to[pick]) }
 
   // The seed is fixed, so the same input always gives the same shortlist.
-  var rng = random.new(0)
-  for turn in 0..size - picked.size {
+  var rng = random.new(0), is_draw = false
+  while room > 0 {
+    decreases left.size
     invariant dataset.weights == (old dataset).weights
     invariant if (old dataset).has_distances(items, distance, is_symmetric) {
       dataset.has_distances(items, distance, is_symmetric)
     }
 
     invariant grows_within(old dataset, dataset, eligible)
-    invariant dataset.listed_count() == picked.size + turn
+    invariant room >= 0 and dataset.listed_count() == size - room
+    invariant every item in left { eligible.has(item) }
+    invariant every item in eligible { left.has(item) or dataset.is_listed(item) }
     invariant reach.size == items.size and points_to_items(reach)
 
     proof one_is_left(dataset, eligible)
-    left = eligible.filter(item => dataset.to[item].is_empty())
     pulls = pulls_of(left, weights, reach)
-    drawn: Int? = if turn % 2 == 1 { rng.weighted(pulls) } else { none }
-    pick = left[drawn else hardest(pulls, left, reach)]
-    dataset.enlist(pick, items, distance, is_symmetric)
-    approach(edit reach, pick, dataset.to[pick])
-  }
-}
-
-// Adds those of `wanted` that aren't on the shortlist yet.
-pub fn admit<T, E>(
-  edit dataset: Dataset,
-  wanted: [Int],
-  items: [T],
-  distance: fn(T, T) -> Int fails E,
-  is_symmetric: Bool,
-) fails Problem | E {
-  proved require dataset.size() == items.size and every item in wanted { 0 <= item < items.size }
-  claim dataset.weights == (old dataset).weights
-  claim if (old dataset).has_distances(items, distance, is_symmetric) {
-    dataset.has_distances(items, distance, is_symmetric)
-  }
-
-  claim grows_within(old dataset, dataset, wanted)
-  claim if succeeds {
-    every item in wanted { dataset.is_listed(item) }
-  }
-
-  claim 0 <= dataset.listed_count() - (old dataset).listed_count() <= wanted.size
-  claim if are_good_distances(items, distance, false, dataset.weights.sum(), wanted) { succeeds }
-  claim never fails Problem.impossible_count(_, _, _)
-
-  for at, item in wanted {
-    invariant dataset.weights == (old dataset).weights
-    invariant if (old dataset).has_distances(items, distance, is_symmetric) {
-      dataset.has_distances(items, distance, is_symmetric)
+    drawn: Int? = if is_draw { rng.weighted(pulls) } else { none }
+    pick = left.remove(drawn else hardest(pulls, left, reach))
+    if dataset.to[pick].is_empty() {
+      dataset.enlist(pick, items, distance, is_symmetric)
+      room -= 1
     }
 
-    invariant grows_within(old dataset, dataset, wanted)
-    invariant every done in wanted[..at] { dataset.is_listed(done) }
-    invariant 0 <= dataset.listed_count() - (old dataset).listed_count() <= at
-
-    if dataset.to[item].is_empty() { dataset.enlist(item, items, distance, is_symmetric) }
+    approach(edit reach, pick, dataset.to[pick])
+    is_draw = not is_draw
   }
 }
 

@@ -4,7 +4,7 @@ fn gap(a: Int, b: Int) -> Int { (a - b).abs() }
 
 fn picks(points: [Int], weights: [Int], eligible: [Int], size: Int) -> List<Int> {
   var line = measure(points, weights, gap, shortlist: [])
-  extend(edit line, eligible, size, points, gap, false)
+  extend(edit line, [], eligible, size, points, gap, false)
   line.shortlist()
 }
 

@@ -103,5 +103,5 @@ fn main() {
   // However long the start is, only what a count could use is measured.
   start = List.filled_by(large.size, item => item)
   found = medoids.cluster(large, count, count, blocks_apart, Options { start, max_candidates: 50 })
-  insist(found.shortlist.size <= 100, "the shortlist")
+  insist(found.shortlist == start[..50], "the shortlist")
 }

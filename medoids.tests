@@ -742,6 +742,21 @@ test "a start that no swap improves is kept, even if another ties with it" {
   expect found.swaps == [] and found.converged
 }
 
+test "a tied item is in the earliest of its groups, with a start or without" {
+  points = [(1, 2), (1, 1), (3, 2), (4, 1), (1, 0), (4, 3)]
+  options = each(Options {}, Options { start: [5, 2, 1] })
+  found = cluster(points, 3, 3, (a, b) => gap(a.0, b.0) + gap(a.1, b.1), options).best
+  expect found.representatives() == [5, 2, 1] and found.total_distance == 4
+  expect found.groups.map(group => group.members) == [[3, 5], [2], [0, 1, 4]]
+  expect are_close(found.item_silhouettes, [0.25, 2.0 / 3.0, 0.0, 0.0, 0.625, 0.0])
+}
+
+test "a tie goes by the order of the groups, but a representative stays in its own" {
+  expect cluster([0, 5, 10], 2, 2, gap, Options { fixed: [0, 2] }).best.group_of == [0, 0, 1]
+  expect cluster([0, 5, 10], 2, 2, gap, Options { fixed: [2, 0] }).best.group_of == [1, 0, 0]
+  expect cluster([5, 5, 5], 2, 2, gap, Options { fixed: [1, 0] }).best.group_of == [1, 0, 0]
+}
+
 test "an empty start leaves it all to the greedy picks" {
   found = cluster(numbers, 2, 2, gap, Options { start: [] }).best
   expect found.representatives() == [2, 5] and found.swaps.size == 1 and found.starting_total == 13

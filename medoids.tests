@@ -106,6 +106,7 @@ fn expect_sound(given: World, found: Clustering) {
     }
   }
 
+  expect found.group_of == given.group_of(centers)
   expect found.total_distance == given.total(centers)
   totals = [found.starting_total] + found.swaps.map(swap => swap.total_distance)
   expect totals.last() == found.total_distance
@@ -896,7 +897,10 @@ test "a converged clustering that's given back stays as it is, unless that frees
     }
 
     expect again.representatives() == start and again.total_distance == first.total_distance
-    expect again.swaps == [] and again.converged
+    expect again.swaps == [] and again.converged and again.groups == first.groups
+    if second.shortlist == found.shortlist {
+      expect again == Clustering { ..first, starting_total: first.total_distance, swaps: [] }
+    }
   }
 }
 

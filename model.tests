@@ -77,6 +77,15 @@ pub fn World.total(self, centers: [Int]) -> Int {
   @items().sum(item => @weights[item] * @distances(item, centers)[0])
 }
 
+// A center is in its own group, and any other item in the earliest whose center is nearest.
+pub fn World.group_of(self, centers: [Int]) -> List<Int> {
+  @items().map(item => {
+    shortest = @distances(item, centers)[0]
+    earliest = centers.find_where(center => @rows[item][center] == shortest)
+    centers.find(item) else earliest else panic("one is nearest")
+  })
+}
+
 // The earliest shortlisted item that gives the lowest total as one more center.
 pub fn World.best_next(self, centers: List<Int>) -> Int {
   left = @shortlist().filter(item => not centers.has(item))

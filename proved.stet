@@ -31,6 +31,18 @@ pub fn cluster_table(rows: [List<Int>], fewest: Int, most: Int, options: Options
     }
   }
 
+  // No item but a representative is in a later group than it could be.
+  claim if succeeds {
+    every one in result.tried {
+      every item, home in one.group_of {
+        item == one.groups[home].representative or every earlier in 0..home {
+          rows[item][one.groups[home].representative]
+            < rows[item][one.groups[earlier].representative]
+        }
+      }
+    }
+  }
+
   // Nothing represents that's off the shortlist, or that the caller didn't approve.
   claim if succeeds {
     every one in result.tried {

@@ -123,6 +123,9 @@ spec fn Clustering.keeps_rules(self, measured: Dataset, count: Int, options: Opt
     and (every item, slot in @group_of {
       measured.distance(item, centers[slot]) == measured.reach(item, centers)
     })
+    and (every item, slot in @group_of {
+      item == centers[slot] or is_earliest(measured, centers, item, slot)
+    })
     and @total_distance == measured.total(centers)
     and search.is_descent(measured, @starting_total, @swaps, centers)
     and options.begin_with(search.undone(@swaps, centers), measured)
@@ -140,6 +143,13 @@ spec fn Clustering.keeps_rules(self, measured: Dataset, count: Int, options: Opt
     )
     and silhouette.is_weighted_mean(@silhouette, @item_silhouettes, measured.weights)
     and -1.0 <= @silhouette <= 1.0
+}
+
+// Whether every center before the one in `slot` is farther from the item.
+spec fn is_earliest(measured: Dataset, centers: [Int], item: Int, slot: Int) -> Bool {
+  0 <= slot < centers.size and every earlier in 0..slot {
+    measured.distance(item, centers[earlier]) > measured.distance(item, centers[slot])
+  }
 }
 
 // Whether these are the centers that a search should begin from: as much of the opening as fits,
@@ -182,6 +192,7 @@ internal proof fn stays_when_given_back(
   require after.is_part_of(before) and first.keeps_rules(before, count, options) and first.converged
   require again.keeps_rules(after, count, Options { ..options, start: first.representatives() })
   claim again.representatives() == first.representatives()
+  claim again.group_of == first.group_of and again.groups == first.groups
   claim again.total_distance == first.total_distance and again.swaps.is_empty()
 
   centers = first.groups.map(group => group.representative)

@@ -4,7 +4,7 @@
 None.
 
 ## Rules that must always hold
-1. Every item is in exactly one group, and no other representative is nearer to it than its own.
+1. Every item is in exactly one group, and no other representative is nearer to it than its own. If it isn't a representative, that's the earliest group whose representative is nearest.
 2. I get as many groups as I asked for, each around a different one of my items, which is in that group.
 3. A representative that I fixed is never replaced, even for a while.
 4. Each swap lowers the total distance, and the total that I'm told is the true one. There are no more swaps than I allowed.
@@ -17,10 +17,9 @@ None.
 11. A shortlist never makes the groups or totals estimates. Rules 1, 4 and 5 hold over all my items, at their full weights.
 12. A shortlist that holds every item gives exactly the answer that I'd get without asking for one, and as fast.
 13. I never end with a higher total than that of the representatives I began from.
-14. If I give a converged clustering's representatives back as `start`, with the same items, count and other options, I get the same representatives in the same order, the same total, and no swaps. The one exception is when the earlier call's `start` changed its shortlist, and has an item that I don't give back, which frees a place.
+14. If I give a converged clustering's representatives back as `start`, with the same items, count and other options, I get the same representatives in the same order, the same members, total and scores, and no swaps. The one exception is when the earlier call's `start` changed its shortlist, and has an item that I don't give back, which frees a place.
 
 ## Other rules
-- An item that's equally near to two representatives may go to either, unless it's a representative itself.
 - Each count's search begins from the fixed items, then the other items of `start`, and then greedy picks, until there are enough. The groups come in that order, and an item that's swapped in takes the place of the one that it replaces. A group's members are in rising order.
 - A `start` with something that isn't an item, or with an item twice, is refused, even if no count reaches that far. An item that may not represent is only refused if a count reaches it, and otherwise takes no place on the shortlist.
 - A count's clustering doesn't depend on which other counts were tried with it.

@@ -46,7 +46,7 @@ The result's `tried` has a `Clustering` for each count, in rising order. Its `be
 | In a `Clustering` | What it is |
 |-|-|
 | `groups` | Each group's `representative` and `members`. `representatives()` lists just the former. |
-| `group_of` | For each item, the position of its group. |
+| `group_of` | For each item, the position of its group. One that's equally near to several representatives is in the earliest of their groups, unless it's a representative itself. |
 | `total_distance` | The sum of each item's weight times its distance to its representative. |
 | `item_silhouettes`, `silhouette` | Each item's score, and their mean by weight. |
 | `starting_total`, `swaps` | The total before any swap, and each swap's `removed`, `added` and new `total_distance`. |
@@ -90,7 +90,7 @@ Each count's search begins from these, until there are enough:
 2. The items of `start` that aren't fixed, in the order given.
 3. Greedy picks, given those already taken.
 
-So `start` may be shorter or longer than a count. The groups come in that order, and an item that's swapped in takes the place of the one that it replaces. `starting_total` is the total for those that it began from, and it never ends higher. If you give a converged clustering's representatives back, with the same items, count and other options, you get them again in the same order, with the same total and no swaps, apart from the exception below.
+So `start` may be shorter or longer than a count. The groups come in that order, and an item that's swapped in takes the place of the one that it replaces. `starting_total` is the total for those that it began from, and it never ends higher. If you give a converged clustering's representatives back, with the same items, count and other options, you get them again in the same order, with the same members, total and scores, and no swaps, apart from the exception below.
 
 - **With `candidates`,** the call is refused if a search would begin from an item that's neither a candidate nor fixed. Take that item out of `start`, or add it to `candidates`.
 - **With `max_candidates`,** the shortlist takes the fixed items, then the other items of `start` that may represent, in the order given, and then the picks that would be made without `start`, in the order made, until it's full. So a long `start` crowds out picks, and one that's as long as the limit leaves room for none.
@@ -166,7 +166,7 @@ Other data can take several times as long, such as points on a line with rising 
 The shortlist has every fixed item, and only items that may represent. It has all of those if they fit. Otherwise it has exactly `max_candidates` items, and the items of `start` that may represent get their places next, in order.
 
 A result has one clustering for each count, and in each of them:
-- Every item is in exactly one group, and no other representative is nearer to it than its own.
+- Every item is in exactly one group, and no other representative is nearer to it than its own. If it isn't a representative, none of an earlier group is as near.
 - The representatives are different items of the shortlist, and each is in its own group.
 - Every fixed item is a representative, their groups come first, and no swap removed one.
 - The search began from the fixed items, then the others of `start`, and then greedy picks. Each pick is the shortlisted item that gave the lowest total, and the earliest on a tie. The groups keep that order.
@@ -179,7 +179,7 @@ A result has one clustering for each count, and in each of them:
 
 `best` is one of those tried. Its `silhouette` is at most 1e-12 below the highest, and each with fewer groups is further below than that. `representatives()` lists the groups' representatives, in their order.
 
-If you give a converged clustering back as `start`, with the same items, count and other options, you get the same representatives in the same order, the same total and no swaps. With `max_candidates`, that depends on the second shortlist having no item that the first lacked. That's only tested, and has the exception above. The rule is for that one count: if you try a range, the other counts may come out differently, and `best` may become one of them.
+If you give a converged clustering back as `start`, with the same items, count and other options, you get the same representatives in the same order, the same members and total, and no swaps. That the scores are exactly the same is only tested. With `max_candidates`, that depends on the second shortlist having no item that the first lacked. That's only tested, and has the exception above. The rule is for that one count: if you try a range, the other counts may come out differently, and `best` may become one of them.
 
 The rules are in rules.stet and silhouette_rules.stet. Their proofs stop here:
 - They don't say how well the shortlist is picked, how near a total is to the lowest possible, or how long a call takes.

@@ -103,9 +103,13 @@ fn find_nearest(dataset: Dataset, centers: [Int], item: Int) -> Nearest {
   nearest
 }
 
-// Returns the nearest two, once another center has been considered.
+// Returns the nearest two, once another center has been considered. A tie for nearest goes to the
+// earlier slot, so that an item's group doesn't depend on the swaps that led to these centers.
 fn Nearest.with_link(self, link: Link) -> Nearest {
-  if link.distance < @first.distance { return Nearest { first: link, second: @first } }
+  if (link.distance, link.slot) < (@first.distance, @first.slot) {
+    return Nearest { first: link, second: @first }
+  }
+
   if link.distance < @second.distance { return Nearest { first: @first, second: link } }
   self
 }
@@ -144,12 +148,13 @@ spec fn are_right(nearest: [Nearest], dataset: Dataset, centers: [Int]) -> Bool 
     and every item in 0..nearest.size { nearest[item].is_right(dataset, centers, item) }
 }
 
-// Whether these really are the item's nearest two centers.
+// Whether these really are the item's nearest two centers, and the first is the earliest on a tie.
 spec fn Nearest.is_right(self, dataset: Dataset, centers: [Int], item: Int) -> Bool {
   @first.is_real(dataset, centers, item)
     and (@second.is_real(dataset, centers, item) or @second == nowhere)
     and @first.slot != @second.slot
     and @first.distance <= @second.distance
+    and (every slot in 0..@first.slot { @first.distance < dataset.distance(item, centers[slot]) })
     and every slot in 0..centers.size {
       slot == @first.slot or @second.distance <= dataset.distance(item, centers[slot])
     }

@@ -120,12 +120,7 @@ spec fn Clustering.keeps_rules(self, measured: Dataset, count: Int, options: Opt
     and measured.can_center_on(centers)
     and (every slot, item in options.fixed { centers.get(slot) == item })
     and @is_partition(measured.size())
-    and (every item, slot in @group_of {
-      measured.distance(item, centers[slot]) == measured.reach(item, centers)
-    })
-    and (every item, slot in @group_of {
-      item == centers[slot] or is_earliest(measured, centers, item, slot)
-    })
+    and @keeps_items_near(measured, centers)
     and @total_distance == measured.total(centers)
     and search.is_descent(measured, @starting_total, @swaps, centers)
     and options.begin_with(search.undone(@swaps, centers), measured)
@@ -145,10 +140,15 @@ spec fn Clustering.keeps_rules(self, measured: Dataset, count: Int, options: Opt
     and -1.0 <= @silhouette <= 1.0
 }
 
-// Whether every center before the one in `slot` is farther from the item.
-spec fn is_earliest(measured: Dataset, centers: [Int], item: Int, slot: Int) -> Bool {
-  0 <= slot < centers.size and every earlier in 0..slot {
-    measured.distance(item, centers[earlier]) > measured.distance(item, centers[slot])
+// Whether each item is with a nearest center, and with the earliest of those unless it's one
+// itself.
+spec fn Clustering.keeps_items_near(self, measured: Dataset, centers: [Int]) -> Bool {
+  every item, slot in @group_of {
+    0 <= slot < centers.size
+      and measured.distance(item, centers[slot]) == measured.reach(item, centers)
+      and (item == centers[slot] or every earlier in 0..slot {
+        measured.distance(item, centers[earlier]) > measured.distance(item, centers[slot])
+      })
   }
 }
 
@@ -206,4 +206,31 @@ internal proof fn stays_when_given_back(
   ended = again.groups.map(group => group.representative)
   prove search.undone(again.swaps, ended) == centers
   stays_settled(after, before, centers, fixed.size)
+  prove ended == centers
+  same_groups(first, again, before, after, centers)
+}
+
+// The representatives alone decide the groups.
+proof fn same_groups(
+  first: Clustering,
+  again: Clustering,
+  before: Dataset,
+  after: Dataset,
+  centers: [Int],
+) {
+  require after.is_part_of(before) and after.can_center_on(centers)
+  require first.groups.map(group => group.representative) == centers
+  require again.groups.map(group => group.representative) == centers
+  require first.is_partition(before.size()) and first.keeps_items_near(before, centers)
+  require again.is_partition(after.size()) and again.keeps_items_near(after, centers)
+  claim again.group_of == first.group_of and again.groups == first.groups
+
+  prove every item in 0..before.size() { again.group_of[item] == first.group_of[item] } by {
+    prove every center in centers {
+      after.distance(item, center) == before.distance(item, center)
+    }
+  }
+
+  prove again.group_of == first.group_of
+  prove every slot, group in first.groups { again.groups[slot] == group }
 }

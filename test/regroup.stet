@@ -83,7 +83,25 @@ fn check_limit() {
   insist(mixed[3..].all(item => picked.has(item)), "a short start's picks")
 }
 
+// Adds a few points to 2,000, forty times over, and regroups them with a limit of 200.
+fn check_few_added(added: Size, most_lost: Int) {
+  size = 2000 + added
+  var lost = 0, totals = 0
+  for trial in 0..40 {
+    points = scatter(size * trial, size)
+    start = group(points[..2000], Options { max_candidates: 200 }).representatives()
+    grown = group(points, Options { max_candidates: 200, start })
+    lost += start.count(item => not grown.representatives().has(item))
+    totals += grown.total_distance
+  }
+
+  insist(lost <= most_lost, "adding {added} lost {lost} of 400 representatives")
+  insist(totals <= 40 * 31_500_000, "adding {added} gave a mean total of {totals / 40}")
+}
+
 fn main() {
+  check_few_added(1, 40)
+  check_few_added(20, 80)
   check_limit()
 
   var replaced = 0, replaced_afresh = 0

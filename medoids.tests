@@ -693,6 +693,22 @@ test "a picked shortlist depends on no count, order, scale or other option" (see
   expect survey_of(scaled, before.size, before.size, changed).shortlist == before
 }
 
+test "items at the end that aren't picked change none of the picks" (seed: u32) {
+  given = world(seed)
+  fixed = given.pick(Sim.below(3), seed)
+  count = max(fixed.size, 1)
+  for max_candidates in count..given.rows.size {
+    options = Options { fixed, max_candidates }
+    picked = survey_of(given, count, count, options).shortlist
+    for size in picked[picked.size - 1] + 1..given.rows.size {
+      shorter = World { rows: given.rows[..size], weights: given.weights[..size] }
+      if shorter.weights.sum() > 0 {
+        expect survey_of(shorter, count, count, options).shortlist == picked
+      }
+    }
+  }
+}
+
 test "a bad distance to an item that wasn't picked changes nothing" (seed: u32) {
   given = world(seed)
   options = Options { ..limited(given, seed), is_symmetric: each(false, true) }

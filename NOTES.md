@@ -1,7 +1,7 @@
 # Notes
 
 ## Open questions
-None.
+1. **Should a new item that's far off or heavy spare the representatives too?** With `max_candidates`, a few added items should change about as few representatives as without it, and the picks have to keep their rules. By those rules such an item is picked early, which shifts later picks, and a new pick may be swapped in. For now the rules win. One far-off point among 2,000 changes 1.1 of 10 representatives, against 0.03 with no limit, and one that's the heaviest changes 2.3, against 0.4.
 
 ## Rules that must always hold
 1. Every item is in exactly one group, and no other representative is nearer to it than its own. If it isn't a representative, that's the earliest group whose representative is nearest.

@@ -94,6 +94,7 @@ So `start` may be shorter or longer than a count. The groups come in that order,
 
 - **With `candidates`,** the call is refused if a search would begin from an item that's neither a candidate nor fixed. Take that item out of `start`, or add it to `candidates`.
 - **With `max_candidates`,** the shortlist takes the fixed items, then the other items of `start` that may represent, in the order given, and then the picks that would be made without `start`, in the order made, until it's full. So a long `start` crowds out picks, and one that's as long as the limit leaves room for none.
+- **New items and `max_candidates`.** Without `candidates`, items at the end change no pick unless they're picked themselves. Adding 1 point to 2,000 scattered ones, with a limit of 200, changed 0.1 of the 10 representatives on average, and adding 20 changed 0.6. With no limit it was 0.2 and 1.5. A new item that's picked early shifts later picks, so one that was far off changed 1.1, and one that was the heaviest changed 2.3.
 - **The exception.** A result that's given back may change if the earlier call's `start` changed its shortlist, and has an item that isn't given back. That frees a place for another pick, which may be swapped in, or shift the scores.
 
 ## Large collections
@@ -115,12 +116,12 @@ fn main() {
 ```
 ```text
 sizes: [40000, 40000, 40000, 40000, 40000, 20]
-total: 2,000,364,398
+total: 2,000,444,632
 ```
 
 That took 4 s and 380 MB, where measuring every pair would need 320 GB. The total is 0.02% above the lowest possible.
 
-**How it's picked.** The fixed items come first, and the rest are added one at a time. A candidate's pull is its weight times its distance to the nearest item picked so far. The picks take turns: one is the candidate that pulls hardest, which catches heavy items and far-off groups, and the next is drawn in proportion to pull, so that outliers don't crowd out ordinary items. An item that can't be picked lends its weight to the candidates that have the same nearest pick. The draws have a fixed seed, and picking uses only the distances that the search needs anyway. One shortlist serves every count.
+**How it's picked.** The fixed items come first, and the rest are added one at a time. A candidate's pull is its weight times its distance to the nearest item picked so far. The picks take turns: one is the candidate that pulls hardest, which catches heavy items and far-off groups, and the next is drawn in proportion to pull, so that outliers don't crowd out ordinary items. An item that can't be picked lends its weight to the candidates that have the same nearest pick. The draws have a fixed seed, and each item's luck in them depends only on its position, so items that are added at the end disturb few of the others. Picking uses only the distances that the search needs anyway. One shortlist serves every count.
 
 **What's lost.** Every item is still with a nearest representative, and the totals are the true ones over all your items. But:
 - **Totals may be higher,** since the best representative may be off the shortlist, even when the search has converged.
@@ -130,10 +131,10 @@ That took 4 s and 380 MB, where measuring every pair would need 320 GB. The tota
 
 | Shortlist | Rise in the total | Silhouette | Time | Memory |
 |-:|-:|-:|-:|-:|
-| 10 | 32% | 0.373 | 0.01 s | 14 MB |
-| 50 | 4.5% | 0.340 | 0.06 s | 14 MB |
-| 200 | 1.5% | 0.341 | 0.15 s | 36 MB |
-| 1,000 | 0.3% | 0.339 | 0.8 s | 160 MB |
+| 10 | 33% | 0.362 | 0.01 s | 14 MB |
+| 50 | 4.0% | 0.350 | 0.06 s | 14 MB |
+| 200 | 1.5% | 0.345 | 0.15 s | 36 MB |
+| 1,000 | 0.5% | 0.350 | 0.8 s | 160 MB |
 | All | | 0.350 | 10 s | 3.2 GB |
 
 ## When weights count copies
@@ -192,6 +193,7 @@ The rules are in rules.stet and silhouette_rules.stet. Their proofs stop here:
 - `distance` is called once from each item to each shortlisted one, and never to any other, so a bad distance to a candidate that wasn't picked causes no refusal. With `is_symmetric`, two shortlisted items are measured in just one direction. It isn't called if the counts, options or weights are bad, or again after it has failed.
 - Picking catches a heavy item and a small, far-off group, in lists of up to 200,020 items. If a heavy item isn't a candidate, picking can miss the candidate that's nearest to it. The shortlist doesn't depend on the counts, the order of `candidates` or `fixed`, `max_swaps`, `weights_are_copies` or the scale of the weights.
 - A shortlist that holds every item gives the same result as asking for none.
+- Without `candidates`, items at the end that aren't picked change none of the picks. Adding 1 or 20 scattered points to 2,000 replaces at most 1 or 2 of 10 representatives on average, with a limit of 200.
 - The places that `start` leaves go to the picks that would be made without it, in the order made.
 - A refusal has the right `Problem`, or your `distance`'s own failure.
 - The silhouettes are within 1e-12 of the textbook's. They're compared with a slow, plain version, on generated problems of up to 12 items with ties, small and zero weights, and one-way distances.

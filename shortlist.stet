@@ -46,7 +46,7 @@ pub fn extend<T, E>(
   for pick in fixed { approach(edit reach, pick, dataset.to[pick]) }
 
   // The seed is fixed, so the same input always gives the same shortlist.
-  var rng = random.new(0), is_draw = false
+  var laps = draw_laps(items.size, 0), is_draw = false
   while room > 0 {
     decreases left.size
     invariant dataset.weights == (old dataset).weights
@@ -58,11 +58,11 @@ pub fn extend<T, E>(
     invariant room >= 0 and dataset.listed_count() == size - room
     invariant every item in left { eligible.has(item) }
     invariant every item in eligible { left.has(item) or dataset.is_listed(item) }
-    invariant reach.size == items.size and points_to_items(reach)
+    invariant laps.size == items.size and reach.size == items.size and points_to_items(reach)
 
     proof one_is_left(dataset, eligible)
     pulls = pulls_of(left, weights, reach)
-    drawn: Int? = if is_draw { rng.weighted(pulls) } else { none }
+    drawn: Int? = if is_draw { race(edit laps, left, pulls) } else { none }
     pick = left.remove(drawn else hardest(pulls, left, reach))
     if dataset.to[pick].is_empty() {
       dataset.enlist(pick, items, distance, is_symmetric)
@@ -106,6 +106,33 @@ fn pulls_of(left: [Int], weights: [Int], reach: [Reach]) -> List<F64> {
     nearest = reach[item]
     (F64(weights[item]) + lent[nearest.pick] / sharers[nearest.pick]) * F64(nearest.distance)
   })
+}
+
+// A draw is a race, in which each candidate runs a lap of its own at the speed of its pull. The
+// laps' lengths are exponentially distributed, so each one's chance is in proportion to its pull,
+// however far it has run in earlier races. An item's lap depends only on its position, so one
+// that's added at the end changes no draw until it wins. With a single random number for each draw,
+// it would shift them all, and regrouping would swap in many new picks.
+fn draw_laps(item_count: Size, seed: Int) -> List<F64> {
+  var rng = random.new(seed)
+  List.filled_by(item_count, _ => -(1.0 - rng.float()).ln())
+}
+
+// Returns the position of the first to finish, or none if nothing pulls. The rest keep what they've
+// run.
+fn race(edit laps: [F64], left: [Int], pulls: [F64]) -> Int? {
+  proved require pulls.size == left.size and every item in left { 0 <= item < laps.size }
+  claim if result is some(at) { 0 <= at < left.size }
+  claim never panics
+
+  var winner: Int? = none, time = F64.infinity()
+  for at, pull in pulls {
+    if pull > 0.0 and laps[left[at]] / pull < time { (winner, time) = (at, laps[left[at]] / pull) }
+  }
+
+  if winner is none { return none }
+  for at, pull in pulls { laps[left[at]] -= pull * time }
+  winner
 }
 
 // Returns the position of the hardest pull. A tie goes to the farthest, and then the earliest.

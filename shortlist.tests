@@ -33,3 +33,22 @@ test "sites with no weight are picked near the customers" {
 test "identical items still fill the shortlist" {
   expect picks([7, 7, 7, 7], [0, 0, 1, 0], [0, 1, 2, 3], 3) == [0, 1, 2]
 }
+
+test "each draw is in proportion to pull, whoever won the last" {
+  // A row has the second draws that followed one result of the first.
+  var wins = List.filled(3, List.filled(4, 0))
+  for seed in 0..20_000 {
+    var laps = draw_laps(4, seed), left: List<Int> = [0, 1, 2, 3]
+    first = left.remove(race(edit laps, left, [1.0, 3.0, 4.0, 0.0]) else panic("some pull"))
+    second = left[race(edit laps, left, [5.0, 2.0, 1.0]) else panic("they all pull")]
+    wins[first][second] += 1
+  }
+
+  // The chances are in 64ths, of which 1 is about 312 wins.
+  chances = [[0, 5, 2, 1], [15, 0, 6, 3], [20, 8, 0, 4]]
+  for first, row in wins {
+    for second, count in row {
+      expect gap(count, chances[first][second] * 20_000 / 64) < 150
+    }
+  }
+}

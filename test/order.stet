@@ -1,4 +1,5 @@
-// Checks that the order in which the items come doesn't make the built package slow.
+// Checks that neither the order in which the items come, nor a poor start, makes the built package
+// slow.
 
 import medoids { Options }
 import random
@@ -23,14 +24,40 @@ fn distance(shape: Shape, a: Int, b: Int) -> Int {
   }
 }
 
-fn time_for(shape: Shape, items: [Int]) -> Duration {
-  options = Options { weights: copy items }
+fn time_for(
+  shape: Shape,
+  items: [Int],
+  count: Int = group_count,
+  given: Options = Options {},
+) -> Duration {
+  options = Options { ..given, weights: copy items }
   start = Clock.monotonic()
-  _ = medoids.cluster(items, group_count, group_count, (a, b) => distance(shape, a, b), options)
+  _ = medoids.cluster(items, count, count, (a, b) => distance(shape, a, b), options)
   Clock.monotonic() - start
 }
 
+// Whichever items a swap disturbs, it should cost far less than a look at the whole table. So 200
+// of them can't take many times as long as the rest of the call, which needs a few such looks.
+fn check_swaps(shape: Shape, items: [Int]) {
+  start = List.filled_by(items.size / 2, item => item)
+  var times = List<Duration>()
+  for _ in 0..3 {
+    unswapped = time_for(shape, items, start.size, Options { start: copy start, max_swaps: 0 })
+    swapped = time_for(shape, items, start.size, Options { start: copy start, max_swaps: 200 })
+    if swapped <= unswapped * 8 { return }
+    times.extend([unswapped, swapped])
+  }
+
+  fail TooSlow { shape, times }
+}
+
 fn main() {
+  many = List.filled_by(4000, at => at + 1)
+  for shape in Shape.all {
+    check_swaps(shape, many)
+    check_swaps(shape, many.reversed())
+  }
+
   rising = List.filled_by(size, at => at + 1)
   var shuffled = copy rising, rng = random.new(1)
   rng.shuffle(edit shuffled)

@@ -144,7 +144,7 @@ With `weights_are_copies`, an item of weight w is scored as one of w copies, whi
 - **Leave it off if your weights are long-tailed, or only say how much each item matters.** With it, any item that weighs 2 or more can score 1 just for being alone, so a few heavy ones can get you too many groups. The weights' sizes matter too, so multiplying them all may change the scores and `best`. Without it, only their ratios do.
 
 ## Time and memory
-It picks greedily any starting representatives that you don't give, and then swaps them as FasterPAM does. Each item's nearest and second-nearest representative are tracked, so one pass over the items prices a candidate against every representative.
+It picks greedily any starting representatives that you don't give, and then swaps them as FasterPAM does. Each item's nearest and second-nearest representative are tracked, so one pass over the items prices a candidate against every representative. With 64 groups or more, the nearest two in each 64 are tracked too, so a swap is cheap even if it takes away one of every item's two. That adds at most a sixteenth to the memory for distances.
 
 Each item's distance to each shortlisted item is kept in memory, at 8 bytes, so 100,000 items would need 80 GB if all were shortlisted. No call is refused for its size, and the program ends if memory runs out. bench/main.stet measured these on one core, with scattered points and a cheap distance:
 
@@ -159,7 +159,7 @@ Each item's distance to each shortlisted item is kept in memory, at 8 bytes, so 
 | 100,000 | 1,000 | 2 to 10 | 13 s | 840 MB |
 | 1,000,000 | 200 | 2 to 10 | 36 s | 2 GB |
 
-Other data can take several times as long, such as points on a line with rising weights. Each count has a search of its own, so a wide range is slow: 1,500 items take 39 s for every count from 1 to 1,500.
+Other data can take several times as long, such as points on a line with rising weights. Regrouping costs a little for each swap, so it can take longer than starting afresh. When all routes go through a hub, and 5,000 items grow to 10,000 in 2,000 groups, it takes 4 s against 1.2 s. Each count has a search of its own, so a wide range is slow: 1,500 items take 39 s for every count from 1 to 1,500.
 
 ## What's proved
 `cluster` accepts good input: counts, options and weights as described above, and a good distance to every item that may represent. It refuses bad counts, options or weights, and if a reason says what range the count must be in, that's the true range and isn't empty. It never returns a result if a distance to its shortlist is bad or fails. With `is_symmetric`, two shortlisted items are checked in just one direction. No input makes the package's own code overflow or panic, and the call always ends if your `distance` does.
@@ -202,5 +202,6 @@ The rules are in rules.stet and silhouette_rules.stet. Their proofs stop here:
 - Without that option, multiplying every weight by the same number changes no score or recommendation, unless the totals get too large and the call is refused.
 - A count's clustering doesn't depend on the other counts, and `max_swaps` only cuts the same swaps short.
 - Items take about as long whether they come in rising, falling or shuffled order.
+- Swaps from a poor `start` are cheap for five shapes of data, and regrouping those routes through a hub takes at most ten times as long as starting afresh.
 
 Many sums and indexes still have a check at run time, though it's proved that none can fail. Because of them, a file that says `must not panic` can't call `cluster`. Write `claim never panics` on the function that calls it instead.

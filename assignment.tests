@@ -1,3 +1,4 @@
+import random
 import ./dataset { measure }
 import ./model { World, replaced, world }
 
@@ -40,4 +41,44 @@ test "the nearest two and the prices stay right through any swaps" (
       expect nearest.first.slot != nearest.second.slot
     }
   }
+}
+
+// Returns enough items to fill a few blocks. Either they tie often, or all routes go through a hub,
+// or the one item that has weight is as far from many as an Int allows.
+fn crowd(size: Size, edit rng: random.Rng) -> World {
+  shape = rng.below(3)
+  spread = [2, 30, 1000][rng.below(3)]
+  spokes = List.filled_by(size, _ => rng.below(spread))
+  rows = List.filled_by(size, from => List.filled_by(size, to => {
+    if from == to { return 0 }
+    match shape {
+      0 => rng.below(spread)
+      1 => spokes[from] + spokes[to]
+      else => if spokes[to] == 0 { 1 } else { Int.max_value() }
+    }
+  }))
+
+  World { rows, weights: List.filled_by(size, item => if shape < 2 or item == 0 { 1 } else { 0 }) }
+}
+
+test "with blocks of centers, the nearest two stay right as the nearest are swapped out" {
+  count = each(block_size - 1, block_size, block_size + 1, 2 * block_size, 2 * block_size + 21)
+  var rng = random.stream(each(0..8), count)
+  given = crowd(count + 10, edit rng)
+  measured = dataset_of(given)
+  var assignment = Assignment(measured, rng.sample(given.items(), count))
+  for _ in 0..12 {
+    left = given.items().filter(item => not assignment.centers.has(item))
+    victim = assignment.nearest[rng.below(given.rows.size)]
+    slots = [victim.first.slot, victim.second.slot, rng.below(count)].filter(slot => slot < count)
+    assignment.swap(measured, slots[rng.below(slots.size)], left[rng.below(left.size)])
+    centers = assignment.centers
+    for item, nearest in assignment.nearest {
+      lengths = centers.map(center => given.rows[item][center])
+      expect [nearest.first.distance, nearest.second.distance] == lengths.sorted()[..2]
+      expect lengths.find(nearest.first.distance) == nearest.first.slot
+    }
+  }
+
+  expect assignment.total == given.total(assignment.centers)
 }

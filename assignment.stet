@@ -37,8 +37,6 @@ pub fn Assignment.new(dataset: Dataset, centers: [Int]) -> Assignment {
   everyone = List.filled_by(dataset.size(), item => item)
   var blocks = List<List<Nearest>>()
   for block in 0..centers.size / block_size {
-    invariant blocks.size == block and are_right_blocks(blocks, dataset, centers)
-
     var in_block = List.filled(dataset.size(), unknown)
     search_block(edit in_block, everyone, dataset, centers, block)
     blocks.push(in_block)
@@ -62,7 +60,6 @@ pub fn Assignment.swap(edit self, dataset: Dataset, slot: Int, candidate: Int) {
     search_block(edit @blocks[block], lost, dataset, @centers, block)
   }
 
-  prove are_right_blocks(@blocks, dataset, @centers)
   lost = replace_link(edit @nearest, slot, dataset.to[candidate])
   search_all(edit @nearest, lost, dataset, @centers, @blocks)
   @total = add_up(dataset, @nearest)
@@ -123,17 +120,6 @@ fn replace_link(edit nearest: [Nearest], slot: Int, distances: [Int]) -> List<In
 
   var lost = List<Int>()
   for item, distance in distances {
-    invariant are_rising_items(lost, item)
-    invariant every at, before in old nearest {
-      lost.has(at) == (at < item and before.has(slot))
-        and nearest[at]
-          == if at < item {
-            before.replaced(Link { slot, distance: distances[at] })
-          } else {
-            before
-          }
-    }
-
     before = nearest[item]
     if before.has(slot) {
       nearest[item] = unknown
@@ -218,7 +204,6 @@ fn search_slots(
   var done = from
   while done < to {
     decreases to - done
-    invariant from <= done <= to
     invariant every low in 0..=from {
       if are_partway(old nearest, lost, dataset, centers, low, from, to) {
         are_partway(nearest, lost, dataset, centers, low, done, to)
@@ -266,12 +251,6 @@ fn Nearest.with_slots(
 
   var nearest = self
   for slot in from..to {
-    invariant every low in 0..=from {
-      if @is_right(dataset, centers, item, low, from) {
-        nearest.is_right(dataset, centers, item, low, slot)
-      }
-    }
-
     nearest = nearest.with_link(Link { slot, distance: dataset.to[centers[slot]][item] })
   }
 

@@ -226,9 +226,7 @@ fn reserved_items(opening: [Int], eligible: [Int], size: Size, item_count: Size)
     if at < size and eligible.has(item) { result.has(item) }
   }
 
-  usable = opening.filter(item => is_among(eligible, item))
-  proof filter_same(opening, item => is_among(eligible, item), item => eligible.has(item))
-  usable.first_items(size).sorted()
+  opening.filter(item => is_among(eligible, item)).first_items(size).sorted()
 }
 
 // This is a binary search, since a start may be as long as the items.

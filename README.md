@@ -180,7 +180,7 @@ A result has one clustering for each count, and in each of them:
 
 `best` is one of those tried. Its `silhouette` is at most 1e-12 below the highest, and each with fewer groups is further below than that. `representatives()` lists the groups' representatives, in their order.
 
-If you give a converged clustering back as `start`, with the same items, count and other options, you get the same representatives in the same order, the same members and total, and no swaps. That the scores are exactly the same is only tested. With `max_candidates`, that depends on the second shortlist having no item that the first lacked. That's only tested, and has the exception above. The rule is for that one count: if you try a range, the other counts may come out differently, and `best` may become one of them.
+If you give a converged clustering back as `start`, with the same items, count and other options, you get the same representatives in the same order, the same members and total, and no swaps. With `max_candidates`, that depends on the second shortlist having no item that the first lacked, which is only tested, and can fail in the exception above. That the scores are the same is only tested too. The rule is for that one count: if you try a range, the other counts may come out differently, and `best` may become one of them.
 
 The rules are in rules.stet and silhouette_rules.stet. Their proofs stop here:
 - They don't say how well the shortlist is picked, how near a total is to the lowest possible, or how long a call takes.

@@ -1,4 +1,4 @@
-fn gap(a: Int, b: Int) -> Int { (a - b).abs() }
+import ./test/support { gap }
 
 // Going up costs twice as much as coming down.
 fn climb(from: Int, to: Int) -> Int {

@@ -1,7 +1,6 @@
 import sim
 import ./model { World, are_close, is_close, replaced, world }
-
-fn gap(a: Int, b: Int) -> Int { (a - b).abs() }
+import ./test/support { gap }
 
 fn Survey.scores(self) -> List<F64> { @tried.map(one => one.silhouette) }
 

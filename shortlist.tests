@@ -1,6 +1,5 @@
 import ./dataset { measure }
-
-fn gap(a: Int, b: Int) -> Int { (a - b).abs() }
+import ./test/support { gap }
 
 fn picks(points: [Int], weights: [Int], eligible: [Int], size: Int) -> List<Int> {
   var line = measure(points, weights, gap, shortlist: [])

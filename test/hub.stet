@@ -2,9 +2,9 @@
 // hub.
 
 import medoids { Clustering, Options }
+import ./support { Wrong, insist }
 
 data Spoke { id: Int, length: Int }
-data Wrong { what: Text }
 
 fn via_hub(a: Spoke, b: Spoke) -> Int {
   if a.id == b.id { 0 } else { a.length + b.length }
@@ -26,9 +26,8 @@ fn main() {
   for _ in 0..3 {
     (_, afresh) = timed(items, Options {})
     (found, regrouping) = timed(items, options)
-    if not (found.converged and found.total_distance == 320_047_772 and found.swaps.size == 1371) {
-      fail Wrong { what: "the result" }
-    }
+    insist(found.converged and found.total_distance == 320_047_772, "the total")
+    insist(found.swaps.size == 1371, "the number of swaps")
 
     if regrouping <= afresh * 10 { return }
     times.push((regrouping, afresh))

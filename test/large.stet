@@ -2,17 +2,10 @@
 
 import medoids { Options }
 import random
+import ./support { gap, insist }
 
 const size = 3000
 const clumps = 6
-
-data Wrong { what: Text }
-
-fn insist(holds: Bool, what: Str) {
-  if not holds { fail Wrong { what } }
-}
-
-fn gap(a: Int, b: Int) -> Int { (a - b).abs() }
 
 fn total(points: [Int], weights: [Int], centers: [Int]) -> Int {
   var sum = 0

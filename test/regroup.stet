@@ -2,15 +2,11 @@
 
 import medoids { Clustering, Options }
 import random
+import ./support { insist }
 
 const count = 10
 
 data Point { x: Int, y: Int }
-data Wrong { what: Text }
-
-fn insist(holds: Bool, what: Str) {
-  if not holds { fail Wrong { what } }
-}
 
 fn blocks_apart(a: Point, b: Point) -> Int { (a.x - b.x).abs() + (a.y - b.y).abs() }
 

@@ -2,18 +2,12 @@
 // 40,000 and a far-off one of 20.
 
 import medoids { Clustering, Options }
+import ./support { gap, insist }
 
 const size = 200_020
 const shortlist_size = 200
 const lowest_total = 2_000_000_100
 
-data Wrong { what: Text }
-
-fn insist(holds: Bool, what: Str) {
-  if not holds { fail Wrong { what } }
-}
-
-fn gap(a: Int, b: Int) -> Int { (a - b).abs() }
 fn clump(point: Int) -> Int { point / 10_000_000 }
 
 // Returns the best clustering, having checked that its groups are the six clumps.

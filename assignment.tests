@@ -1,18 +1,14 @@
 import random
-import ./dataset { measure }
+import ./dataset { dataset_of, line }
 import ./model { World, replaced, world }
 
-fn dataset_of(given: World) -> Dataset {
-  measure(given.items(), given.weights, (from, to) => given.rows[from][to])
-}
-
 test "an item knows its two nearest centers" {
-  line = measure([0, 4, 10, 30], [1, 2, 1, 1], (a, b) => (a - b).abs())
-  assignment = Assignment(line, [3, 2, 0])
+  points = line([0, 4, 10, 30], [1, 2, 1, 1])
+  assignment = Assignment(points, [3, 2, 0])
   expect assignment.nearest[1].first == Link { slot: 2, distance: 4 }
   expect assignment.nearest[1].second == Link { slot: 1, distance: 6 }
   expect assignment.total == 8
-  expect assignment.totals_with(line, 1) == [20, 6, 4]
+  expect assignment.totals_with(points, 1) == [20, 6, 4]
 }
 
 test "the nearest two and the prices stay right through any swaps" (

@@ -1,4 +1,17 @@
+import ./model { World }
 import ./test/support { gap }
+
+// The other modules' tests make their datasets with these two.
+pub fn dataset_of(given: World) -> Dataset {
+  items = given.items()
+  measure(items, given.weights, (from, to) => given.rows[from][to], false, given.shortlist())
+}
+
+// By default, each point weighs 1 and is on the shortlist.
+pub fn line(points: [Int], weights: List<Int>? = none, shortlist: List<Int>? = none) -> Dataset {
+  listed = shortlist else List.filled_by(points.size, item => item)
+  measure(points, weights else points.map(_ => 1), gap, false, listed)
+}
 
 // Going up costs twice as much as coming down.
 fn climb(from: Int, to: Int) -> Int {

@@ -1,17 +1,13 @@
-import ./dataset { measure }
+import ./dataset { dataset_of, line }
 import ./model { replaced, world }
 
 test "two centers that start in one clump end up in the middle of both" {
-  line = measure([0, 1, 2, 50, 51, 52], [1, 1, 1, 1, 1, 1], (a, b) => (a - b).abs())
-  outcome = improve(line, [0, 1], 0, none)
+  outcome = improve(line([0, 1, 2, 50, 51, 52]), [0, 1], 0, none)
   expect outcome.assignment.centers.sorted() == [1, 4]
   expect outcome.starting_total == 151 and outcome.assignment.total == 4
 }
 
-test "a swap that only ties isn't made" {
-  pair = measure([0, 9], [1, 1], (a, b) => (a - b).abs())
-  expect improve(pair, [1], 0, none).swaps == []
-}
+test "a swap that only ties isn't made" { expect improve(line([0, 9]), [1], 0, none).swaps == [] }
 
 test "from any start, each swap lowers the total until none can" (
   seed: u32,
@@ -19,7 +15,7 @@ test "from any start, each swap lowers the total until none can" (
   fixed_count: u8,
 ) {
   given = world(seed)
-  measured = measure(given.items(), given.weights, (from, to) => given.rows[from][to])
+  measured = dataset_of(given)
   var centers = given.pick(1 + Int(count) % given.rows.size, seed)
   fixed = copy centers[..Int(fixed_count) % (centers.size + 1)]
   outcome = improve(measured, centers, fixed.size, none)
@@ -40,7 +36,7 @@ test "a limit cuts the swaps short, and it has converged just if none is left" (
   count: u8,
 ) {
   given = world(seed)
-  measured = measure(given.items(), given.weights, (from, to) => given.rows[from][to])
+  measured = dataset_of(given)
   start = given.pick(1 + Int(count) % given.rows.size, seed)
   all_swaps = improve(measured, start, 0, none).swaps
   for limit in 0..=all_swaps.size + 1 {
@@ -53,8 +49,7 @@ test "a limit cuts the swaps short, and it has converged just if none is left" (
 test "with a shortlist, only those on it are swapped in" (seed: u32, count: u8) {
   given = world(seed).narrowed(seed)
   shortlist = given.shortlist()
-  measured =
-    measure(given.items(), given.weights, (from, to) => given.rows[from][to], shortlist: shortlist)
+  measured = dataset_of(given)
   outcome = improve(measured, given.pick(1 + Int(count) % shortlist.size, seed), 0, none)
   expect outcome.swaps.all(swap => shortlist.has(swap.added))
   expect outcome.assignment.total == given.total(outcome.assignment.centers)

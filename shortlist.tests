@@ -1,10 +1,10 @@
-import ./dataset { measure }
+import ./dataset { line }
 import ./test/support { gap }
 
 fn picks(points: [Int], weights: [Int], eligible: [Int], size: Int) -> List<Int> {
-  var line = measure(points, weights, gap, shortlist: [])
-  extend(edit line, [], eligible, size, points, gap, false)
-  line.shortlist()
+  var measured = line(points, weights, shortlist: [])
+  extend(edit measured, [], eligible, size, points, gap, false)
+  measured.shortlist()
 }
 
 test "a heavy item and a far-off one are caught, wherever they are" {

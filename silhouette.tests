@@ -1,27 +1,23 @@
 import sim
-import ./dataset { measure }
+import ./dataset { dataset_of, line }
 import ./model { is_close, world }
-
-fn line(points: [Int], weights: [Int]) -> Dataset {
-  measure(points, weights, (a, b) => (a - b).abs())
-}
 
 test "scores that were worked out by hand" {
   // The point 0 is 2 from its partner, and a mean of 10 from the other group.
-  points = line([0, 2, 8, 12], [1, 1, 1, 1])
+  points = line([0, 2, 8, 12])
   found = scores(points, [0, 0, 1, 1], 2)
   expect found == [8.0 / 10.0, 6.0 / 8.0, 3.0 / 7.0, 7.0 / 11.0]
   expect is_close(overall(points, found), 0.653733766233766)
 }
 
 test "an item in the wrong group scores below 0" {
-  expect scores(line([0, 9, 10], [1, 1, 1]), [0, 0, 1], 2)[1] == -8.0 / 9.0
+  expect scores(line([0, 9, 10]), [0, 0, 1], 2)[1] == -8.0 / 9.0
 }
 
 test "an item scores 0 when it's alone, has no other group, or is no distance from anything" {
-  expect scores(line([0, 9], [1, 1]), [0, 1], 2) == [0.0, 0.0]
-  expect scores(line([0, 9], [1, 1]), [0, 0], 1) == [0.0, 0.0]
-  expect scores(line([4, 4, 4], [1, 1, 1]), [0, 0, 1], 2) == [0.0, 0.0, 0.0]
+  expect scores(line([0, 9]), [0, 1], 2) == [0.0, 0.0]
+  expect scores(line([0, 9]), [0, 0], 1) == [0.0, 0.0]
+  expect scores(line([4, 4, 4]), [0, 0, 1], 2) == [0.0, 0.0, 0.0]
 }
 
 test "means are by weight, and a heavy item that's alone still scores 0" {
@@ -34,7 +30,7 @@ test "means are by weight, and a heavy item that's alone still scores 0" {
 
 test "any split scores as the textbook says" (seed: u32) {
   given = world(seed)
-  measured = measure(given.items(), given.weights, (from, to) => given.rows[from][to])
+  measured = dataset_of(given)
   group_of = given.items().map(_ => Sim.below(3))
   found = scores(measured, group_of, 3)
   for item in given.items() {
@@ -47,8 +43,7 @@ test "any split scores as the textbook says" (seed: u32) {
 test "with a shortlist, any split scores as the textbook says of the stand-ins" (seed: u32) {
   given = world(seed).narrowed(seed)
   shortlist = given.shortlist()
-  measured =
-    measure(given.items(), given.weights, (from, to) => given.rows[from][to], shortlist: shortlist)
+  measured = dataset_of(given)
   var group_of = given.items().map(_ => Sim.below(3))
   for item in given.unlisted { group_of[item] = group_of[sim.one_of(shortlist)] }
   found = scores(measured, group_of, 3)

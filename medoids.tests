@@ -1,8 +1,10 @@
 import sim
 import ./model { World, are_close, is_close, replaced, world }
 import ./test/support { gap }
-
-fn Survey.scores(self) -> List<F64> { @tried.map(one => one.silhouette) }
+import ./tests/surveys {
+  NoRoute, as_copies, centers_of, expect_best, expect_sound, expect_sound_for_shortlist, limited,
+  members_of, numbers, scores_of, started, survey_of, totals_of,
+}
 
 test "two clumps are grouped around their middles" {
   found = cluster([50, 0, 51, 1, 52, 2], 2, 2, gap).best
@@ -58,14 +60,14 @@ test "counts that score the same go to the fewest groups" {
 test "counts that only rounding parts go to the fewest groups" {
   found =
     cluster([0, 2, 3, 3, 3, 4, 6], 2, 3, gap, Options { weights_are_copies: each(false, true) })
-  expect are_close(found.scores(), [13.0 / 28.0, 13.0 / 28.0])
+  expect are_close(scores_of(found), [13.0 / 28.0, 13.0 / 28.0])
   expect found.best.groups.size == 2
 }
 
 test "a score that rounds to just above 0 doesn't beat a single group" {
   rows = [[0, 1, 2, 2, 2], [2, 0, 4, 2, 2], [1, 3, 0, 2, 4], [3, 3, 4, 0, 1], [1, 1, 2, 2, 0]]
   found = cluster([0, 1, 2, 3, 4], 1, 5, (from, to) => rows[from][to])
-  expect are_close(found.scores(), [0.0, 0.0, -31.0 / 150.0, -0.1, 0.0])
+  expect are_close(scores_of(found), [0.0, 0.0, -31.0 / 150.0, -0.1, 0.0])
   expect found.best.groups.size == 1
 }
 
@@ -92,39 +94,6 @@ test "a tie is measured from the highest score, and includes a gap of just 1e-12
 
   // This subtraction rounds down, so it leaves a gap of a little over 1e-12.
   expect best_of([0.25 - 1e-12, 0.25]) == 1
-}
-
-fn expect_sound(given: World, found: Clustering) {
-  centers = found.representatives()
-  expect found.groups.flat_map(group => group.members).sorted() == given.items()
-  for slot, group in found.groups {
-    expect group.members.has(group.representative) and group.members.is_sorted()
-    for item in group.members {
-      expect found.group_of[item] == slot
-      expect given.rows[item][group.representative] == given.distances(item, centers)[0]
-    }
-  }
-
-  expect found.group_of == given.group_of(centers)
-  expect found.total_distance == given.total(centers)
-  totals = [found.starting_total] + found.swaps.map(swap => swap.total_distance)
-  expect totals.last() == found.total_distance
-  for at in 1..totals.size { expect totals[at] < totals[at - 1] }
-
-  expect is_close(found.silhouette, given.mean_silhouette(found.group_of))
-  for item in given.items() {
-    expect is_close(found.item_silhouettes[item], given.silhouette(item, found.group_of))
-  }
-}
-
-fn expect_best(found: Survey) {
-  highest = found.scores().max() else panic("a count was tried")
-  expect found.tried.first_where(one => highest - one.silhouette <= 1e-12) == found.best
-}
-
-fn survey_of(given: World, fewest: Int, most: Int, options: Options) -> Survey {
-  weighted = Options { ..options, weights: given.weights }
-  cluster(given.items(), fewest, most, (from, to) => given.rows[from][to], weighted)
 }
 
 test "each count gets a sound clustering that no swap improves" (seed: u32) {
@@ -263,24 +232,20 @@ test "tripling the weights doesn't break a tie between counts" {
   expect survey_of(World { rows, weights }, 1, 3, Options {}).best.groups.size == 1
 }
 
-fn Options.as_copies(self) -> Options { Options { ..self, weights_are_copies: true } }
-
-fn Clustering.members(self) -> List<List<Int>> { @groups.map(group => group.members).sorted() }
-
 test "as copies, heavy items score well alone" {
   options = Options { weights: [50, 50, 50] }
-  copied = cluster([0, 100, 200], 1, 3, gap, options.as_copies())
-  expect are_close(copied.scores(), [0.0, 74.0 / 99.0, 1.0]) and copied.best.groups.size == 3
+  copied = cluster([0, 100, 200], 1, 3, gap, as_copies(options))
+  expect are_close(scores_of(copied), [0.0, 74.0 / 99.0, 1.0]) and copied.best.groups.size == 3
   plain = cluster([0, 100, 200], 1, 3, gap, options)
-  expect are_close(plain.scores(), [0.0, 1.0 / 6.0, 0.0]) and plain.best.groups.size == 2
+  expect are_close(scores_of(plain), [0.0, 1.0 / 6.0, 0.0]) and plain.best.groups.size == 2
 }
 
 test "as copies, only the items that weigh more than 1 score differently" {
   options = Options { weights: [3, 1, 0, 2, 1] }
-  copied = cluster([0, 2, 3, 10, 30], 3, 3, gap, options.as_copies()).best
+  copied = cluster([0, 2, 3, 10, 30], 3, 3, gap, as_copies(options)).best
   plain = cluster([0, 2, 3, 10, 30], 3, 3, gap, options).best
   for found in [copied, plain] {
-    expect found.members() == [[0, 1, 2], [3], [4]] and found.total_distance == 2
+    expect members_of(found) == [[0, 1, 2], [3], [4]] and found.total_distance == 2
   }
 
   expect are_close(copied.item_silhouettes, [14.0 / 15.0, 0.75, 9.0 / 14.0, 1.0, 0.0])
@@ -293,15 +258,15 @@ test "as copies, only the items that weigh more than 1 score differently" {
 test "as copies, a much repeated item is recommended a group of its own" {
   points = [10, 11, 12, 30, 100, 101, 102]
   options = Options { weights: [1, 1, 1, 20, 1, 1, 1] }
-  copied = cluster(points, 2, 4, gap, options.as_copies())
+  copied = cluster(points, 2, 4, gap, as_copies(options))
   plain = cluster(points, 2, 4, gap, options)
   for found in [copied, plain] {
     expect found.tried.map(one => one.total_distance) == [59, 4, 3]
   }
 
-  expect copied.best.members() == [[0, 1, 2], [3], [4, 5, 6]]
+  expect members_of(copied.best) == [[0, 1, 2], [3], [4, 5, 6]]
   expect copied.best.silhouette.to_fixed(4) == "0.9897"
-  expect plain.best.members() == [[0, 1, 2, 3], [4, 5, 6]]
+  expect members_of(plain.best) == [[0, 1, 2, 3], [4, 5, 6]]
   expect plain.best.silhouette.to_fixed(4) == "0.7698"
 }
 
@@ -311,7 +276,7 @@ test "as copies, an item scores what each of them would if they were written out
   given = World { ..small, weights: small.weights.map(weight => weight * factor) }
   written = given.written_out()
   candidates: List<Int>? = if given.unlisted.is_empty() { none } else { given.shortlist() }
-  found = survey_of(given, 1, given.shortlist().size, Options { candidates }.as_copies())
+  found = survey_of(given, 1, given.shortlist().size, as_copies(Options { candidates }))
   for clustering in found.tried {
     group_of = given.originals().map(item => clustering.group_of[item])
     expected = written.copies().map(one => written.silhouette(one, group_of))
@@ -328,7 +293,7 @@ test "weights as copies change nothing but the scores of items that have weight"
   given = World { ..small, weights: small.weights.map(weight => weight * factor) }
   options = each(Options {}, Options { fixed: given.pick(1, seed), max_swaps: Sim.below(2) })
   plain = survey_of(given, 1, given.rows.size, options)
-  copied = survey_of(given, 1, given.rows.size, options.as_copies())
+  copied = survey_of(given, 1, given.rows.size, as_copies(options))
   for at, before in plain.tried {
     Clustering { silhouette: mean, item_silhouettes, .. } = copied.tried[at]
     expect copied.tried[at] == Clustering { ..before, silhouette: mean, item_silhouettes }
@@ -472,8 +437,6 @@ test "with a promise of symmetry, each pair is measured in just one direction" (
   }
 }
 
-data NoRoute {}
-
 test "a failure of any one distance is passed on, and nothing is measured after it" {
   broken = (each(0..3), each(0..3))
   var pairs = List<(Int, Int)>()
@@ -486,12 +449,10 @@ test "a failure of any one distance is passed on, and nothing is measured after 
   expect pairs.last() == broken
 }
 
-const numbers: List<Int> = [0, 2, 3, 4, 20, 21, 26]
-
 test "only candidates represent, and the scores are by their stand-ins" {
   found = cluster(numbers, 2, 2, gap, Options { candidates: [6, 0, 3] })
   expect found.shortlist == [0, 3, 6] and found.best.representatives() == [3, 6]
-  expect found.best.members() == [[0, 1, 2, 3], [4, 5, 6]]
+  expect members_of(found.best) == [[0, 1, 2, 3], [4, 5, 6]]
   expect found.best.total_distance == 18 and found.best.converged
   exact = [35.0 / 39.0, 11.0 / 12.0, 62.0 / 69.0, 29.0 / 33.0, 2.0 / 3.0, 14.0 / 19.0, 1.0]
   expect are_close(found.best.item_silhouettes, exact)
@@ -519,7 +480,7 @@ test "an item's other copies are as far off as its stand-in" {
   expect plain.representatives().sorted() == [0, 3] and plain.total_distance == 7
   expect are_close(plain.item_silhouettes, [0.95, 52.0 / 57.0, 0.75, 0.0])
 
-  copied = cluster([0, 1, 4, 20], 2, 2, gap, options.as_copies()).best
+  copied = cluster([0, 1, 4, 20], 2, 2, gap, as_copies(options)).best
   exact = [0.96, 88.0 / 95.0, 0.75, 1.0]
   expect are_close(copied.item_silhouettes, exact)
   written = cluster([0, 0, 1, 1, 1, 4, 20, 20], 2, 2, gap, Options { candidates: [0, 1, 5, 6, 7] })
@@ -561,20 +522,6 @@ test "bad candidates, or too few, are refused before anything is measured" {
   expect_refused_unmeasured(1, 1, Options { candidates: [3, 0, 3] }, :candidate_twice(3))
   expect_refused_unmeasured(1, 1, Options { candidates: [] }, :shortlist_too_short(1, 0))
   expect_refused_unmeasured(2, 4, Options { candidates: [0, 3, 6] }, :shortlist_too_short(4, 3))
-}
-
-// Checks each count against the slow model, which is given the shortlist that the result names.
-fn expect_sound_for_shortlist(whole: World, found: Survey, fixed: [Int]) {
-  given = whole.with_shortlist(found.shortlist)
-  expect found.shortlist == given.shortlist()
-  for clustering in found.tried {
-    expect_sound(given, clustering)
-    centers = clustering.representatives()
-    expect centers[..fixed.size] == fixed and centers.all(center => found.shortlist.has(center))
-    expect clustering.converged and not given.can_improve(centers, fixed)
-  }
-
-  expect_best(found)
 }
 
 test "any candidates get sound clusterings that no permitted swap improves" (seed: u32) {
@@ -634,7 +581,7 @@ test "a limit that's too low for the fixed items is given as the reason, with bo
   options = Options { fixed: [0, 1, 2], max_candidates: 2 }
   reason = refusal_unmeasured(count, count, options)
   expect "{reason}" == "max_candidates is 2, and can't be below the number of fixed items, 3"
-  expect cluster(numbers, 3, 3, gap, Options { ..options, max_candidates: 3 }).totals() == [59]
+  expect totals_of(cluster(numbers, 3, 3, gap, Options { ..options, max_candidates: 3 })) == [59]
 }
 
 test "a shortlist that holds every item changes nothing" {
@@ -645,17 +592,6 @@ test "a shortlist that holds every item changes nothing" {
   )
   found = cluster(numbers, 1, 7, gap, options)
   expect found == cluster(numbers, 1, 7, gap) and found.shortlist == [0, 1, 2, 3, 4, 5, 6]
-}
-
-// Draws some fixed items, perhaps some candidates, and a limit that leaves room for the former.
-fn limited(given: World, seed: u32) -> Options {
-  fixed = given.pick(Sim.below(3), seed)
-  var options = Options { fixed, max_candidates: max(fixed.size, 1) + Sim.below(6) }
-  if Sim.below(2) == 1 {
-    options.candidates = given.narrowed(seed).pick(given.rows.size, seed)
-  }
-
-  options
 }
 
 test "a picked shortlist is full, and gets sound clusterings" (seed: u32) {
@@ -682,7 +618,7 @@ test "a picked shortlist depends on no count, order, scale or other option" (see
   factor = each(3, 100_000_000_000_001)
   scaled = World { ..given, weights: given.weights.map(weight => weight * factor) }
   changed = Options {
-    ..options.as_copies(),
+    ..as_copies(options),
     fixed: options.fixed.reversed(),
     candidates: options.candidates.map(listed => listed.reversed()),
     max_swaps: 0,
@@ -733,16 +669,13 @@ test "with any other options, a shortlist that holds every item changes nothing"
   expect survey_of(given, fewest, size, listed) == survey_of(given, fewest, size, plain)
 }
 
-fn Survey.centers(self) -> List<List<Int>> { @tried.map(one => one.representatives()) }
-fn Survey.totals(self) -> List<Int> { @tried.map(one => one.total_distance) }
-
 test "each count begins from as much of the start as it needs, and then from greedy picks" {
   options = Options { start: [6, 0], max_swaps: 0 }
   found = cluster(numbers, 1, 3, gap, options)
-  expect found.centers() == [[6], [6, 0], [6, 0, 4]] and found.totals() == [106, 20, 10]
+  expect centers_of(found) == [[6], [6, 0], [6, 0, 4]] and totals_of(found) == [106, 20, 10]
   expect found.tried.all(one => not one.converged)
   weighted = cluster(numbers, 1, 3, gap, Options { ..options, weights: [1, 1, 1, 1, 1, 3, 1] })
-  expect weighted.centers()[2] == [6, 0, 5] and weighted.totals()[2] == 10
+  expect centers_of(weighted)[2] == [6, 0, 5] and totals_of(weighted)[2] == 10
 }
 
 test "an item that replaces one of the start takes its place in the order" {
@@ -789,7 +722,7 @@ test "a grown collection changes only the representative that lowers the total" 
 test "fixed items come before the start, and count once if they're in it" {
   options = Options { fixed: [4], start: [0, 4, 6] }
   stopped = cluster(numbers, 2, 3, gap, Options { ..options, max_swaps: 0 })
-  expect stopped.centers() == [[4, 0], [4, 0, 6]] and stopped.totals() == [16, 10]
+  expect centers_of(stopped) == [[4, 0], [4, 0, 6]] and totals_of(stopped) == [16, 10]
   found = cluster(numbers, 2, 2, gap, options).best
   expect found.representatives() == [4, 1] or found.representatives() == [4, 2]
   expect found.total_distance == 12 and found.converged
@@ -831,22 +764,13 @@ test "the start takes the places of picks, and a limit cuts it short" {
   (max_candidates, start, shortlist): (Int, List<Int>, List<Int>) =
     each((2, [6, 1], [1, 6]), (3, [6, 1, 2, 4], [1, 2, 6]))
   found = cluster(numbers, 2, 2, gap, Options { max_candidates, start })
-  expect found.shortlist == shortlist and found.centers() == [[6, 1]] and found.totals() == [16]
+  expect found.shortlist == shortlist and centers_of(found) == [[6, 1]] and totals_of(found) == [16]
   expect found.best.swaps == [] and found.best.converged
 }
 
 test "the fixed items get their places on the shortlist before the start" {
   found = cluster(numbers, 2, 2, gap, Options { max_candidates: 2, fixed: [4], start: [1, 6] })
-  expect found.shortlist == [1, 4] and found.centers() == [[4, 1]] and found.totals() == [12]
-}
-
-// Draws any options that leave room for a group, with a start of any length that may all represent.
-fn started(given: World, seed: u32) -> Options {
-  var options = limited(given, seed)
-  if Sim.below(3) == 0 { options.max_candidates = none }
-  allowed = given.with_shortlist((options.candidates else given.items()) + options.fixed)
-  options.start = allowed.pick(Sim.below(given.rows.size + 1), seed +% 1)
-  options
+  expect found.shortlist == [1, 4] and centers_of(found) == [[4, 1]] and totals_of(found) == [12]
 }
 
 // Tries every count that the options allow.

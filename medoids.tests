@@ -2,8 +2,9 @@ import sim
 import ./model { World, are_close, is_close, replaced, world }
 import ./test/support { gap }
 import ./tests/surveys {
-  NoRoute, as_copies, centers_of, expect_best, expect_sound, expect_sound_for_shortlist, limited,
-  members_of, numbers, scores_of, started, survey_of, totals_of,
+  NoRoute, as_copies, centers_of, cluster_recording, expect_best, expect_refused_unmeasured,
+  expect_sound, expect_sound_for_shortlist, limited, members_of, numbers, scores_of, started,
+  survey_of, totals_of,
 }
 
 test "two clumps are grouped around their middles" {
@@ -390,29 +391,25 @@ test "a refusal names the weight or the distance that's wrong" (seed: u32) {
 }
 
 test "bad counts, options and weights are refused before anything is measured" {
-  options = each(
-    Options { fixed: [5] },
-    Options { fixed: [0, 1] },
-    Options { max_swaps: -1 },
-    Options { weights: [0, 0] },
-  )
-  var calls = 0
-  expect cluster([1, 2], 1, 2, (a, b) => {
-    calls += 1
-    gap(a, b)
-  }, options) fails _
-
-  expect calls == 0
+  expect_refused_unmeasured(1, 2, Options { fixed: [7] }, :no_such_item(7))
+  expect_refused_unmeasured(1, 2, Options { fixed: [0, 1] }, :impossible_count(1, 2, 7))
+  expect_refused_unmeasured(1, 2, Options { max_swaps: -1 }, :negative_max_swaps)
+  expect_refused_unmeasured(1, 2, Options { weights: numbers.map(_ => 0) }, :no_weight)
 }
 
 // Returns the pairs that a successful `cluster` measured, in rising order and with any repeats.
 fn pairs_measured(given: World, most: Int, options: Options) -> List<(Int, Int)> {
   var pairs = List<(Int, Int)>()
-  _ = cluster(given.items(), max(options.fixed.size, 1), most, (from, to) => {
-    pairs.push((from, to))
-    given.rows[from][to]
-  }, options)
-
+  items = given.items()
+  fewest = max(options.fixed.size, 1)
+  _ = cluster_recording(
+    edit pairs,
+    items,
+    fewest,
+    most,
+    (from, to) => given.rows[from][to],
+    options,
+  )
   pairs.sorted()
 }
 
@@ -440,8 +437,7 @@ test "with a promise of symmetry, each pair is measured in just one direction" (
 test "a failure of any one distance is passed on, and nothing is measured after it" {
   broken = (each(0..3), each(0..3))
   var pairs = List<(Int, Int)>()
-  expect cluster([0, 1, 2], 1, 3, (from, to) => {
-    pairs.push((from, to))
+  expect cluster_recording(edit pairs, [0, 1, 2], 1, 3, (from, to) => {
     if (from, to) == broken { fail NoRoute {} }
     gap(from, to)
   }) fails NoRoute {}
@@ -496,24 +492,6 @@ test "sites can be chosen with no distance to a customer" {
   expect found.group_of.map(slot => found.groups[slot].representative) == [0, 2, 2, 0, 2]
   expect found.total_distance == 7
   expect are_close(found.item_silhouettes, [1.0, 1.0 / 7.0, 1.0, 0.0, 0.0])
-}
-
-// Returns why the numbers were refused, having checked that nothing was measured.
-fn refusal_unmeasured(fewest: Int, most: Int, options: Options) -> Problem {
-  var calls = 0, refusal: Problem? = none
-  _ = cluster(numbers, fewest, most, (a, b) => {
-    calls += 1
-    gap(a, b)
-  }, options) catch e {
-    refusal = e
-  }
-
-  expect calls == 0
-  refusal else panic("it should have been refused")
-}
-
-fn expect_refused_unmeasured(fewest: Int, most: Int, options: Options, reason: Problem) {
-  expect refusal_unmeasured(fewest, most, options) == reason
 }
 
 test "bad candidates, or too few, are refused before anything is measured" {
@@ -579,7 +557,8 @@ test "any limit below the fixed items is the reason, whatever the counts" (fewes
 test "a limit that's too low for the fixed items is given as the reason, with both numbers" {
   count = each(2, 3)
   options = Options { fixed: [0, 1, 2], max_candidates: 2 }
-  reason = refusal_unmeasured(count, count, options)
+  reason = Problem.limit_below_fixed(2, 3)
+  expect_refused_unmeasured(count, count, options, reason)
   expect "{reason}" == "max_candidates is 2, and can't be below the number of fixed items, 3"
   expect totals_of(cluster(numbers, 3, 3, gap, Options { ..options, max_candidates: 3 })) == [59]
 }

@@ -1,8 +1,9 @@
 // What the tests of `cluster` share: ways to call it, and checks against the slow model.
 
 import sim
-import /medoids { Clustering, Options, Survey, cluster }
+import /medoids { Clustering, Options, Problem, Survey, cluster }
 import /model { World, is_close }
+import /test/support { gap }
 
 pub const numbers: List<Int> = [0, 2, 3, 4, 20, 21, 26]
 
@@ -86,4 +87,27 @@ pub fn expect_sound_for_shortlist(whole: World, found: Survey, fixed: [Int]) {
   }
 
   expect_best(found)
+}
+
+// Calls `cluster`, and adds each pair that it measures to `pairs`, in order.
+pub fn cluster_recording<E>(
+  edit pairs: List<(Int, Int)>,
+  items: [Int],
+  fewest: Int,
+  most: Int,
+  distance: fn(Int, Int) -> Int fails E,
+  options: Options = Options {},
+) -> Survey fails Problem | E {
+  cluster(items, fewest, most, (from, to) => {
+    pairs.push((from, to))
+    distance(from, to)
+  }, options)
+}
+
+// Checks that the numbers are refused for this reason, and that nothing was measured.
+pub fn expect_refused_unmeasured(fewest: Int, most: Int, options: Options, reason: Problem) {
+  var pairs = List<(Int, Int)>()
+  expect cluster_recording(edit pairs, numbers, fewest, most, gap, options) fails found
+    and found == reason
+  expect pairs == []
 }

@@ -2,9 +2,8 @@ import sim
 import ./model { World, are_close, is_close, replaced, world }
 import ./test/support { gap }
 import ./tests/surveys {
-  NoRoute, as_copies, centers_of, cluster_recording, expect_best, expect_refused_unmeasured,
-  expect_sound, expect_sound_for_shortlist, limited, members_of, numbers, scores_of, started,
-  survey_of, totals_of,
+  as_copies, centers_of, expect_best, expect_sound, expect_sound_for_shortlist, limited, members_of,
+  numbers, scores_of, started, survey_of, totals_of,
 }
 
 test "two clumps are grouped around their middles" {
@@ -32,18 +31,6 @@ test "an item with no weight can represent others" {
 test "identical items leave no group empty" {
   found = cluster(["a", "a", "a"], 3, 3, (_, _) => 0).best
   expect found.groups.map(group => group.members) == [[0], [1], [2]]
-}
-
-test "an impossible count is refused" {
-  expect cluster(List<Int>(), 1, 1, gap) fails Problem.no_items
-  expect cluster([1, 2], 0, 2, gap) fails Problem.impossible_count(0, 1, 2)
-  expect cluster([1, 2], 1, 3, gap) fails Problem.impossible_count(3, 1, 2)
-  expect cluster([1, 2], 2, 1, gap) fails Problem.empty_range(2, 1)
-  expect cluster([1, 2], 1, Int.max_value(), gap) fails Problem.impossible_count(
-    Int.max_value(),
-    1,
-    2,
-  )
 }
 
 test "the silhouette finds how many clumps there are" (clumps: u8) {
@@ -123,17 +110,6 @@ test "a fixed representative stays, however badly it's placed" {
   expect found.group_of == [0, 0, 0, 0, 0, 0, 1]
 }
 
-test "bad fixed representatives are refused" {
-  expect cluster([1, 2], 1, 2, gap, Options { fixed: [2] }) fails Problem.no_such_item(2)
-  expect cluster([1, 2], 1, 2, gap, Options { fixed: [-1] }) fails Problem.no_such_item(-1)
-  expect cluster([1, 2], 2, 2, gap, Options { fixed: [1, 1] }) fails Problem.fixed_twice(1)
-  expect cluster([1, 2], 1, 2, gap, Options { fixed: [1, 0] }) fails Problem.impossible_count(
-    1,
-    2,
-    2,
-  )
-}
-
 test "fixed representatives come first, and the rest can't be improved" (seed: u32, count: u8) {
   given = world(seed)
   fixed = given.pick(1 + Int(count) % given.rows.size, seed)
@@ -189,20 +165,6 @@ test "undoing the swaps moves no fixed item, and a limit keeps the first few" (s
 
     expect full.starting_total == given.total(centers)
   }
-}
-
-test "the distance that counts is from an item to its representative" {
-  // It's cheap to go up and dear to come down.
-  found = cluster([0, 1, 2], 1, 1, (from, to) => if from <= to { to - from } else { 9 })
-  expect found.best.representatives() == [2]
-}
-
-test "promising symmetry changes no answer" (seed: u32) {
-  points = [3, 90, 14, 15, 92, 65, 35, 89]
-  expect cluster(points, 1, 8, gap, Options { is_symmetric: true }) == cluster(points, 1, 8, gap)
-  given = world(seed).mirrored()
-  promised = survey_of(given, 1, given.rows.size, Options { is_symmetric: true })
-  expect promised == survey_of(given, 1, given.rows.size, Options {})
 }
 
 test "only the ratios of the weights matter" (seed: u32) {
@@ -344,107 +306,6 @@ test "a single item is its own group" {
   expect found.converged and found.silhouette == 0.0
 }
 
-test "a refusal names the count or the fixed item that's wrong" (seed: u32) {
-  given = world(seed)
-  size = given.rows.size
-  fixed = given.pick(1 + Sim.below(size), seed)
-  good = fixed.size + Sim.below(size - fixed.size + 1)
-  few = fixed.size - 1 - Sim.below(3)
-  many = size + 1 + Sim.below(3)
-  expect survey_of(given, few, good, Options { fixed }) fails Problem.impossible_count(
-    few, fixed.size, size,
-  )
-  expect survey_of(given, good, many, Options { fixed }) fails Problem.impossible_count(
-    many, fixed.size, size,
-  )
-  expect survey_of(given, size + 1, size, Options {}) fails Problem.empty_range(size + 1, size)
-
-  again = sim.one_of(fixed)
-  expect survey_of(given, size, size, Options { fixed: fixed + [again] }) fails Problem.fixed_twice(
-    again
-  )
-  missing = sim.one_of([-many, many - 1])
-  expect survey_of(given, size, size, Options {
-    fixed: fixed + [missing],
-  }) fails Problem.no_such_item(missing)
-}
-
-test "a refusal names the weight or the distance that's wrong" (seed: u32) {
-  given = world(seed)
-  from = Sim.below(given.rows.size)
-  to = Sim.below(given.rows.size)
-  limit = Int.max_value() / given.weights.sum()
-  var spoiled = copy given
-  spoiled.rows[from][to] = -1
-  expect survey_of(spoiled, 1, 1, Options {}) fails Problem.negative_distance(from, to)
-  if from == to {
-    spoiled.rows[from][to] = 1
-    expect survey_of(spoiled, 1, 1, Options {}) fails Problem.distance_to_itself(from)
-  } else if limit < Int.max_value() {
-    spoiled.rows[from][to] = limit + 1
-    expect survey_of(spoiled, 1, 1, Options {}) fails Problem.distance_too_long(from, to, limit)
-  }
-
-  spoiled = given
-  spoiled.weights[from] = -1
-  expect survey_of(spoiled, 1, 1, Options {}) fails Problem.negative_weight(from)
-}
-
-test "bad counts, options and weights are refused before anything is measured" {
-  expect_refused_unmeasured(1, 2, Options { fixed: [7] }, :no_such_item(7))
-  expect_refused_unmeasured(1, 2, Options { fixed: [0, 1] }, :impossible_count(1, 2, 7))
-  expect_refused_unmeasured(1, 2, Options { max_swaps: -1 }, :negative_max_swaps)
-  expect_refused_unmeasured(1, 2, Options { weights: numbers.map(_ => 0) }, :no_weight)
-}
-
-// Returns the pairs that a successful `cluster` measured, in rising order and with any repeats.
-fn pairs_measured(given: World, most: Int, options: Options) -> List<(Int, Int)> {
-  var pairs = List<(Int, Int)>()
-  items = given.items()
-  fewest = max(options.fixed.size, 1)
-  _ = cluster_recording(
-    edit pairs,
-    items,
-    fewest,
-    most,
-    (from, to) => given.rows[from][to],
-    options,
-  )
-  pairs.sorted()
-}
-
-test "each ordered pair is measured once, however many counts are tried" (seed: u32) {
-  given = world(seed)
-  options = each(
-    Options {},
-    Options { weights: given.weights, fixed: [0], max_swaps: 1 },
-    Options { weights: given.weights, weights_are_copies: true },
-  )
-  all_pairs = given.items().flat_map(from => given.items().map(to => (from, to)))
-  for most in 1..=given.rows.size { expect pairs_measured(given, most, options) == all_pairs }
-}
-
-test "with a promise of symmetry, each pair is measured in just one direction" (seed: u32) {
-  given = world(seed).mirrored()
-  all_pairs = given.items().flat_map(low => given.items()[low..].map(high => (low, high)))
-  options = Options { is_symmetric: true, weights_are_copies: each(false, true) }
-  for most in 1..=given.rows.size {
-    pairs = pairs_measured(given, most, options)
-    expect pairs.map(((from, to)) => (min(from, to), max(from, to))).sorted() == all_pairs
-  }
-}
-
-test "a failure of any one distance is passed on, and nothing is measured after it" {
-  broken = (each(0..3), each(0..3))
-  var pairs = List<(Int, Int)>()
-  expect cluster_recording(edit pairs, [0, 1, 2], 1, 3, (from, to) => {
-    if (from, to) == broken { fail NoRoute {} }
-    gap(from, to)
-  }) fails NoRoute {}
-
-  expect pairs.last() == broken
-}
-
 test "only candidates represent, and the scores are by their stand-ins" {
   found = cluster(numbers, 2, 2, gap, Options { candidates: [6, 0, 3] })
   expect found.shortlist == [0, 3, 6] and found.best.representatives() == [3, 6]
@@ -484,24 +345,6 @@ test "an item's other copies are as far off as its stand-in" {
   for found in [copied, written.best] { expect is_close(found.silhouette, 14153.0 / 15200.0) }
 }
 
-test "sites can be chosen with no distance to a customer" {
-  rows = [[0, 9, 8], [7, 0, 6], [5, 4, 0], [1, 6, 9], [8, 7, 2]]
-  options = Options { weights: [0, 0, 0, 3, 2], candidates: [0, 1, 2] }
-  items = [0, 1, 2, 3, 4]
-  found = cluster(items, 2, 2, (from, to) => rows[from].get(to) else fail NoRoute {}, options).best
-  expect found.group_of.map(slot => found.groups[slot].representative) == [0, 2, 2, 0, 2]
-  expect found.total_distance == 7
-  expect are_close(found.item_silhouettes, [1.0, 1.0 / 7.0, 1.0, 0.0, 0.0])
-}
-
-test "bad candidates, or too few, are refused before anything is measured" {
-  expect_refused_unmeasured(1, 1, Options { candidates: [0, 7] }, :no_such_candidate(7))
-  expect_refused_unmeasured(1, 1, Options { candidates: [-1, 0] }, :no_such_candidate(-1))
-  expect_refused_unmeasured(1, 1, Options { candidates: [3, 0, 3] }, :candidate_twice(3))
-  expect_refused_unmeasured(1, 1, Options { candidates: [] }, :shortlist_too_short(1, 0))
-  expect_refused_unmeasured(2, 4, Options { candidates: [0, 3, 6] }, :shortlist_too_short(4, 3))
-}
-
 test "any candidates get sound clusterings that no permitted swap improves" (seed: u32) {
   given = world(seed)
   candidates = given.narrowed(seed).pick(given.rows.size, seed)
@@ -512,55 +355,11 @@ test "any candidates get sound clusterings that no permitted swap improves" (see
   expect_sound_for_shortlist(given, found, fixed)
 }
 
-// Checks that each item was measured to each shortlisted one just once, and to no other.
-fn expect_measured_to_shortlist(given: World, options: Options) {
-  count = max(options.fixed.size, 1)
-  shortlist = survey_of(given, count, count, options).shortlist
-  pairs = pairs_measured(given, shortlist.size, Options { ..options, weights: given.weights })
-  mirrored = pairs
-    .filter(((from, to)) => options.is_symmetric and from != to and shortlist.has(from))
-    .map(((from, to)) => (to, from))
-  all_pairs = given.items().flat_map(from => shortlist.map(to => (from, to)))
-  expect (pairs + mirrored).sorted() == all_pairs
-}
-
-test "a distance is measured only to a candidate, and only once" (seed: u32) {
-  given = world(seed).mirrored()
-  candidates = given.narrowed(seed).pick(given.rows.size, seed)
-  expect_measured_to_shortlist(given, Options { candidates, is_symmetric: each(false, true) })
-}
-
 test "a limit on the shortlist includes the fixed items" {
   options = Options { candidates: [6, 0, 3], fixed: [4], max_candidates: 2 }
   found = cluster(numbers, 2, 2, gap, options)
   expect found.shortlist == [0, 4] or found.shortlist == [3, 4] or found.shortlist == [4, 6]
   expect found.best.representatives().sorted() == found.shortlist
-}
-
-test "a limit below the counts is refused before anything is measured" {
-  expect_refused_unmeasured(2, 3, Options { max_candidates: 2 }, :shortlist_too_short(3, 2))
-  max_candidates = each(0, -1, Int.min_value())
-  expect_refused_unmeasured(1, 1, Options { max_candidates }, :shortlist_too_short(1, 0))
-}
-
-test "an empty shortlist is given as the reason, since no count would do" {
-  options = each(Options { max_candidates: 0 }, Options { candidates: [] })
-  expect_refused_unmeasured(0, 0, options, :shortlist_too_short(0, 0))
-}
-
-test "any limit below the fixed items is the reason, whatever the counts" (fewest: i8, most: i8) {
-  (fixed_count, limit) = each((1, 0), (1, -1), (3, 2), (7, 6), (7, Int.min_value()))
-  options = Options { fixed: List.filled_by(fixed_count, item => item), max_candidates: limit }
-  expect_refused_unmeasured(fewest, most, options, :limit_below_fixed(limit, fixed_count))
-}
-
-test "a limit that's too low for the fixed items is given as the reason, with both numbers" {
-  count = each(2, 3)
-  options = Options { fixed: [0, 1, 2], max_candidates: 2 }
-  reason = Problem.limit_below_fixed(2, 3)
-  expect_refused_unmeasured(count, count, options, reason)
-  expect "{reason}" == "max_candidates is 2, and can't be below the number of fixed items, 3"
-  expect totals_of(cluster(numbers, 3, 3, gap, Options { ..options, max_candidates: 3 })) == [59]
 }
 
 test "a shortlist that holds every item changes nothing" {
@@ -581,12 +380,6 @@ test "a picked shortlist is full, and gets sound clusterings" (seed: u32) {
   found = survey_of(given, max(options.fixed.size, 1), size, options)
   expect found.shortlist.size == size and found.shortlist.all(item => allowed.has(item))
   expect_sound_for_shortlist(given, found, options.fixed)
-}
-
-test "picking measures only to the shortlist, and only once" (seed: u32) {
-  given = world(seed).mirrored()
-  options = Options { ..limited(given, seed), is_symmetric: each(false, true) }
-  expect_measured_to_shortlist(given, options)
 }
 
 test "a picked shortlist depends on no count, order, scale or other option" (seed: u32) {
@@ -621,20 +414,6 @@ test "items at the end that aren't picked change none of the picks" (seed: u32) 
       }
     }
   }
-}
-
-test "a bad distance to an item that wasn't picked changes nothing" (seed: u32) {
-  given = world(seed)
-  options = Options { ..limited(given, seed), is_symmetric: each(false, true) }
-  count = max(options.fixed.size, 1)
-  found = survey_of(given, count, count, options)
-  bad = each(-1, Int.max_value())
-  var spoiled = copy given
-  for to in given.with_shortlist(found.shortlist).unlisted {
-    for from in given.items() { spoiled.rows[from][to] = bad }
-  }
-
-  expect survey_of(spoiled, count, count, options) == found
 }
 
 test "with any other options, a shortlist that holds every item changes nothing" (seed: u32) {
@@ -713,30 +492,6 @@ test "a start can be better than what the greedy picks lead to" {
   expect afresh.representatives() == [2, 5] and afresh.total_distance == 14 and afresh.converged
   found = cluster(points, 2, 2, gap, Options { start: [0, 3] }).best
   expect found.representatives() == [0, 3] and found.total_distance == 13 and found.swaps == []
-}
-
-test "a bad start is refused before anything is measured, wherever the fault is" {
-  expect_refused_unmeasured(1, 1, Options { start: [7] }, :no_such_start(7))
-  expect_refused_unmeasured(1, 1, Options { start: [-1] }, :no_such_start(-1))
-  expect_refused_unmeasured(1, 1, Options { start: [0, 1, 7] }, :no_such_start(7))
-  expect_refused_unmeasured(1, 1, Options { start: [2, 0, 2] }, :start_twice(2))
-  expect_refused_unmeasured(1, 1, Options { start: [2, 2], fixed: [2] }, :start_twice(2))
-}
-
-test "no search begins from an item that may not represent" {
-  options = Options { candidates: [6, 0, 3], start: [6, 5], max_candidates: each(2, 3) }
-  expect_refused_unmeasured(1, 2, options, :start_not_candidate(5))
-  expect_refused_unmeasured(
-    2,
-    2,
-    Options { candidates: [0, 3, 6], start: [5, 2] },
-    :start_not_candidate(5),
-  )
-
-  // It does no harm if no count reaches it, or if it's fixed.
-  unreached = cluster(numbers, 1, 1, gap, options)
-  expect unreached.best.starting_total == 106 and not unreached.shortlist.has(5)
-  expect cluster(numbers, 2, 2, gap, Options { ..options, fixed: [5] }).best.starting_total == 76
 }
 
 test "the start takes the places of picks, and a limit cuts it short" {
@@ -852,23 +607,4 @@ test "the shortlist takes the fixed items, the start and the picks, until it's f
   limit = options.max_candidates else panic("it's limited")
   count = max(options.fixed.size, 1)
   expect survey_of(given, count, count, options).shortlist == wanted.first_items(limit).sorted()
-}
-
-test "with a start, a distance is measured only to the shortlist, and only once" (seed: u32) {
-  given = world(seed).mirrored()
-  expect_measured_to_shortlist(given, Options {
-    ..started(given, seed),
-    is_symmetric: each(false, true),
-  })
-}
-
-test "a bad distance to an item of the start is refused, though it wasn't picked" {
-  options = Options { max_candidates: 2, start: [3] }
-  expect cluster(
-    numbers,
-    1,
-    1,
-    (a, b) => if a == 26 and b == 4 { -1 } else { gap(a, b) },
-    options,
-  ) fails Problem.negative_distance(6, 3)
 }

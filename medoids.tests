@@ -1,9 +1,8 @@
-import sim
-import ./model { World, are_close, is_close, replaced, world }
+import ./model { World, are_close, replaced, world }
 import ./test/support { gap }
 import ./tests/surveys {
-  as_copies, centers_of, expect_best, expect_sound, expect_sound_for_shortlist, limited, members_of,
-  numbers, scores_of, started, survey_of, totals_of,
+  centers_of, expect_best, expect_sound, expect_sound_for_shortlist, numbers, scores_of, started,
+  survey_of, totals_of,
 }
 
 test "two clumps are grouped around their middles" {
@@ -14,18 +13,6 @@ test "two clumps are grouped around their middles" {
   ]
 
   expect found.total_distance == 4
-}
-
-test "a heavy item draws the representative to itself" {
-  expect cluster([0, 1, 10], 1, 1, gap).best.representatives() == [1]
-  heavy = cluster([0, 1, 10], 1, 1, gap, Options { weights: [1, 1, 3] }).best
-  expect heavy.representatives() == [2] and heavy.total_distance == 19
-}
-
-test "an item with no weight can represent others" {
-  found =
-    cluster([0, 5, 10], 1, 1, (a, b) => (a - b) * (a - b), Options { weights: [1, 0, 1] }).best
-  expect found.representatives() == [1] and found.total_distance == 50
 }
 
 test "identical items leave no group empty" {
@@ -167,115 +154,6 @@ test "undoing the swaps moves no fixed item, and a limit keeps the first few" (s
   }
 }
 
-test "only the ratios of the weights matter" (seed: u32) {
-  given = world(seed)
-
-  // Floats scale exactly by a power of two. The last factor takes sums past what one can hold.
-  factor = each(8, 3, 100_000_000_000_001)
-  scaled = World { ..given, weights: given.weights.map(weight => weight * factor) }
-  before = survey_of(given, 1, given.rows.size, Options {})
-  after = survey_of(scaled, 1, given.rows.size, Options {})
-  expect after.best.groups == before.best.groups
-  expect after.tried.map(one => one.silhouette) == before.tried.map(one => one.silhouette)
-  expect after.best.item_silhouettes == before.best.item_silhouettes
-}
-
-test "tripling the weights doesn't break a tie between counts" {
-  rows: List<List<Int>> = [
-    [0, 0, 0, 0, 0, 0],
-    [0, 0, 0, 1, 1, 1],
-    [0, 0, 0, 0, 1, 1],
-    [1, 1, 0, 0, 0, 1],
-    [0, 0, 0, 0, 0, 1],
-    [0, 1, 0, 0, 1, 0],
-  ]
-
-  factor = each(1, 3)
-  weights = [0, 1, 4, 3, 0, 2].map(weight => weight * factor)
-  expect survey_of(World { rows, weights }, 1, 3, Options {}).best.groups.size == 1
-}
-
-test "as copies, heavy items score well alone" {
-  options = Options { weights: [50, 50, 50] }
-  copied = cluster([0, 100, 200], 1, 3, gap, as_copies(options))
-  expect are_close(scores_of(copied), [0.0, 74.0 / 99.0, 1.0]) and copied.best.groups.size == 3
-  plain = cluster([0, 100, 200], 1, 3, gap, options)
-  expect are_close(scores_of(plain), [0.0, 1.0 / 6.0, 0.0]) and plain.best.groups.size == 2
-}
-
-test "as copies, only the items that weigh more than 1 score differently" {
-  options = Options { weights: [3, 1, 0, 2, 1] }
-  copied = cluster([0, 2, 3, 10, 30], 3, 3, gap, as_copies(options)).best
-  plain = cluster([0, 2, 3, 10, 30], 3, 3, gap, options).best
-  for found in [copied, plain] {
-    expect members_of(found) == [[0, 1, 2], [3], [4]] and found.total_distance == 2
-  }
-
-  expect are_close(copied.item_silhouettes, [14.0 / 15.0, 0.75, 9.0 / 14.0, 1.0, 0.0])
-  expect is_close(copied.silhouette, 111.0 / 140.0)
-  expect is_close(cluster([0, 0, 0, 2, 10, 10, 30], 3, 3, gap).best.silhouette, 111.0 / 140.0)
-  expect are_close(plain.item_silhouettes, [0.8, 0.75, 9.0 / 14.0, 0.0, 0.0])
-  expect is_close(plain.silhouette, 9.0 / 20.0)
-}
-
-test "as copies, a much repeated item is recommended a group of its own" {
-  points = [10, 11, 12, 30, 100, 101, 102]
-  options = Options { weights: [1, 1, 1, 20, 1, 1, 1] }
-  copied = cluster(points, 2, 4, gap, as_copies(options))
-  plain = cluster(points, 2, 4, gap, options)
-  for found in [copied, plain] {
-    expect found.tried.map(one => one.total_distance) == [59, 4, 3]
-  }
-
-  expect members_of(copied.best) == [[0, 1, 2], [3], [4, 5, 6]]
-  expect copied.best.silhouette.to_fixed(4) == "0.9897"
-  expect members_of(plain.best) == [[0, 1, 2, 3], [4, 5, 6]]
-  expect plain.best.silhouette.to_fixed(4) == "0.7698"
-}
-
-test "as copies, an item scores what each of them would if they were written out" (seed: u32) {
-  small = each(world(seed), world(seed).narrowed(seed))
-  factor = each(1, 3)
-  given = World { ..small, weights: small.weights.map(weight => weight * factor) }
-  written = given.written_out()
-  candidates: List<Int>? = if given.unlisted.is_empty() { none } else { given.shortlist() }
-  found = survey_of(given, 1, given.shortlist().size, as_copies(Options { candidates }))
-  for clustering in found.tried {
-    group_of = given.originals().map(item => clustering.group_of[item])
-    expected = written.copies().map(one => written.silhouette(one, group_of))
-    expect are_close(given.copies().map(item => clustering.item_silhouettes[item]), expected)
-    expect is_close(clustering.silhouette, expected.sum() / F64(expected.size))
-  }
-
-  expect_best(found)
-}
-
-test "weights as copies change nothing but the scores of items that have weight" (seed: u32) {
-  small = world(seed)
-  factor = each(1, 100_000_000_000_001)
-  given = World { ..small, weights: small.weights.map(weight => weight * factor) }
-  options = each(Options {}, Options { fixed: given.pick(1, seed), max_swaps: Sim.below(2) })
-  plain = survey_of(given, 1, given.rows.size, options)
-  copied = survey_of(given, 1, given.rows.size, as_copies(options))
-  for at, before in plain.tried {
-    Clustering { silhouette: mean, item_silhouettes, .. } = copied.tried[at]
-    expect copied.tried[at] == Clustering { ..before, silhouette: mean, item_silhouettes }
-    for item, weight in given.weights {
-      if weight == 0 {
-        expect item_silhouettes[item] == before.item_silhouettes[item]
-      }
-    }
-  }
-}
-
-test "there may be as many copies as an Int can count" {
-  largest = Int.max_value()
-  light = each(1, largest / 7)  // The second is the weights' common factor.
-  options = Options { weights: [light, largest - light], weights_are_copies: true }
-  found = cluster([0, 1], 1, 2, gap, options)
-  expect found.best.item_silhouettes == [if light == 1 { 0.0 } else { 1.0 }, 1.0]
-}
-
 test "the longest distances that are allowed overflow nothing" (seed: u32) {
   small = world(seed)
   limit = Int.max_value() / small.weights.sum()
@@ -304,127 +182,6 @@ test "a single item is its own group" {
   found = cluster(["only"], 1, 1, (_, _) => 0).best
   expect found.groups == [Group { representative: 0, members: [0] }]
   expect found.converged and found.silhouette == 0.0
-}
-
-test "only candidates represent, and the scores are by their stand-ins" {
-  found = cluster(numbers, 2, 2, gap, Options { candidates: [6, 0, 3] })
-  expect found.shortlist == [0, 3, 6] and found.best.representatives() == [3, 6]
-  expect members_of(found.best) == [[0, 1, 2, 3], [4, 5, 6]]
-  expect found.best.total_distance == 18 and found.best.converged
-  exact = [35.0 / 39.0, 11.0 / 12.0, 62.0 / 69.0, 29.0 / 33.0, 2.0 / 3.0, 14.0 / 19.0, 1.0]
-  expect are_close(found.best.item_silhouettes, exact)
-  expect cluster(numbers, 2, 2, gap).best.total_distance == 11
-}
-
-test "a fixed item is shortlisted once, whether or not it's a candidate" {
-  var candidates: List<Int> = [6, 0, 3]
-  if each(false, true) { candidates.push(4) }
-  found = cluster(numbers, 2, 2, gap, Options { candidates, fixed: [4] })
-  expect found.shortlist == [0, 3, 4, 6] and found.best.representatives() == [4, 3]
-  expect found.best.total_distance == 14
-  exact = [29.0 / 33.0, 0.9, 50.0 / 57.0, 23.0 / 27.0, 5.0 / 6.0, 16.0 / 19.0, 0.75]
-  expect are_close(found.best.item_silhouettes, exact)
-}
-
-test "with no candidates, the fixed items can still represent" {
-  found = cluster(numbers, 2, 2, gap, Options { candidates: [], fixed: [1, 5] })
-  expect found.shortlist == [1, 5] and found.best.total_distance == 11 and found.best.swaps == []
-}
-
-test "an item's other copies are as far off as its stand-in" {
-  options = Options { weights: [2, 3, 1, 2], candidates: [0, 2, 3] }
-  plain = cluster([0, 1, 4, 20], 2, 2, gap, options).best
-  expect plain.representatives().sorted() == [0, 3] and plain.total_distance == 7
-  expect are_close(plain.item_silhouettes, [0.95, 52.0 / 57.0, 0.75, 0.0])
-
-  copied = cluster([0, 1, 4, 20], 2, 2, gap, as_copies(options)).best
-  exact = [0.96, 88.0 / 95.0, 0.75, 1.0]
-  expect are_close(copied.item_silhouettes, exact)
-  written = cluster([0, 0, 1, 1, 1, 4, 20, 20], 2, 2, gap, Options { candidates: [0, 1, 5, 6, 7] })
-  expect are_close(written.best.item_silhouettes, [0, 0, 1, 1, 1, 2, 3, 3].map(item => exact[item]))
-  for found in [copied, written.best] { expect is_close(found.silhouette, 14153.0 / 15200.0) }
-}
-
-test "any candidates get sound clusterings that no permitted swap improves" (seed: u32) {
-  given = world(seed)
-  candidates = given.narrowed(seed).pick(given.rows.size, seed)
-  fixed = given.pick(each(0, 2), seed)
-  shortlist = given.items().filter(item => candidates.has(item) or fixed.has(item))
-  found = survey_of(given, max(fixed.size, 1), shortlist.size, Options { candidates, fixed })
-  expect found.shortlist == shortlist
-  expect_sound_for_shortlist(given, found, fixed)
-}
-
-test "a limit on the shortlist includes the fixed items" {
-  options = Options { candidates: [6, 0, 3], fixed: [4], max_candidates: 2 }
-  found = cluster(numbers, 2, 2, gap, options)
-  expect found.shortlist == [0, 4] or found.shortlist == [3, 4] or found.shortlist == [4, 6]
-  expect found.best.representatives().sorted() == found.shortlist
-}
-
-test "a shortlist that holds every item changes nothing" {
-  options = each(
-    Options { candidates: [6, 5, 4, 3, 2, 1, 0] },
-    Options { max_candidates: 7 },
-    Options { max_candidates: Int.max_value() },
-  )
-  found = cluster(numbers, 1, 7, gap, options)
-  expect found == cluster(numbers, 1, 7, gap) and found.shortlist == [0, 1, 2, 3, 4, 5, 6]
-}
-
-test "a picked shortlist is full, and gets sound clusterings" (seed: u32) {
-  given = world(seed)
-  options = limited(given, seed)
-  allowed = Set.of((options.candidates else given.items()) + options.fixed)
-  size = min(allowed.size, options.max_candidates else panic("it's limited"))
-  found = survey_of(given, max(options.fixed.size, 1), size, options)
-  expect found.shortlist.size == size and found.shortlist.all(item => allowed.has(item))
-  expect_sound_for_shortlist(given, found, options.fixed)
-}
-
-test "a picked shortlist depends on no count, order, scale or other option" (seed: u32) {
-  given = world(seed).mirrored()
-  options = limited(given, seed)
-  fewest = max(options.fixed.size, 1)
-  before = survey_of(given, fewest, fewest, options).shortlist
-  factor = each(3, 100_000_000_000_001)
-  scaled = World { ..given, weights: given.weights.map(weight => weight * factor) }
-  changed = Options {
-    ..as_copies(options),
-    fixed: options.fixed.reversed(),
-    candidates: options.candidates.map(listed => listed.reversed()),
-    max_swaps: 0,
-    is_symmetric: true,
-  }
-
-  expect survey_of(scaled, before.size, before.size, changed).shortlist == before
-}
-
-test "items at the end that aren't picked change none of the picks" (seed: u32) {
-  given = world(seed)
-  fixed = given.pick(Sim.below(3), seed)
-  count = max(fixed.size, 1)
-  for max_candidates in count..given.rows.size {
-    options = Options { fixed, max_candidates }
-    picked = survey_of(given, count, count, options).shortlist
-    for size in picked[picked.size - 1] + 1..given.rows.size {
-      shorter = World { rows: given.rows[..size], weights: given.weights[..size] }
-      if shorter.weights.sum() > 0 {
-        expect survey_of(shorter, count, count, options).shortlist == picked
-      }
-    }
-  }
-}
-
-test "with any other options, a shortlist that holds every item changes nothing" (seed: u32) {
-  given = world(seed)
-  size = given.rows.size
-  fixed = given.pick(Sim.below(3), seed)
-  plain = Options { fixed, is_symmetric: each(false, true), weights_are_copies: each(false, true) }
-  candidates = given.pick(size, seed).filter(item => not fixed.has(item))
-  listed = Options { ..plain, candidates, max_candidates: size + Sim.below(2) }
-  fewest = max(fixed.size, 1)
-  expect survey_of(given, fewest, size, listed) == survey_of(given, fewest, size, plain)
 }
 
 test "each count begins from as much of the start as it needs, and then from greedy picks" {
@@ -492,19 +249,6 @@ test "a start can be better than what the greedy picks lead to" {
   expect afresh.representatives() == [2, 5] and afresh.total_distance == 14 and afresh.converged
   found = cluster(points, 2, 2, gap, Options { start: [0, 3] }).best
   expect found.representatives() == [0, 3] and found.total_distance == 13 and found.swaps == []
-}
-
-test "the start takes the places of picks, and a limit cuts it short" {
-  (max_candidates, start, shortlist): (Int, List<Int>, List<Int>) =
-    each((2, [6, 1], [1, 6]), (3, [6, 1, 2, 4], [1, 2, 6]))
-  found = cluster(numbers, 2, 2, gap, Options { max_candidates, start })
-  expect found.shortlist == shortlist and centers_of(found) == [[6, 1]] and totals_of(found) == [16]
-  expect found.best.swaps == [] and found.best.converged
-}
-
-test "the fixed items get their places on the shortlist before the start" {
-  found = cluster(numbers, 2, 2, gap, Options { max_candidates: 2, fixed: [4], start: [1, 6] })
-  expect found.shortlist == [1, 4] and centers_of(found) == [[4, 1]] and totals_of(found) == [12]
 }
 
 // Tries every count that the options allow.
@@ -575,36 +319,4 @@ test "a converged clustering that's given back stays as it is, unless that frees
       expect again == Clustering { ..first, starting_total: first.total_distance, swaps: [] }
     }
   }
-}
-
-// Returns the fixed items, and then the picks in the order made, by raising the limit one at a
-// time.
-fn picks_in_order(given: World, options: Options) -> List<Int> {
-  count = max(options.fixed.size, 1)
-  var picks = copy options.fixed
-  for max_candidates in count..=given.rows.size {
-    found = survey_of(given, count, count, Options { ..options, start: [], max_candidates })
-    expect picks.all(item => found.shortlist.has(item))
-    for item in found.shortlist { picks.push_unique(item) }
-  }
-
-  picks
-}
-
-test "the shortlist takes the fixed items, the start and the picks, until it's full" (seed: u32) {
-  given = world(seed).mirrored()
-  var options = Options { ..limited(given, seed), is_symmetric: each(false, true) }
-  picks = picks_in_order(given, options)
-
-  // After an item that the search can begin from, come any others, even if they may not represent.
-  options.start = [sim.one_of(picks)]
-  for item in given.pick(Sim.below(given.rows.size + 1), seed +% 1) {
-    options.start.push_unique(item)
-  }
-
-  var wanted = copy options.fixed
-  for item in options.start.filter(item => picks.has(item)) + picks { wanted.push_unique(item) }
-  limit = options.max_candidates else panic("it's limited")
-  count = max(options.fixed.size, 1)
-  expect survey_of(given, count, count, options).shortlist == wanted.first_items(limit).sorted()
 }

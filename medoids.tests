@@ -42,6 +42,15 @@ test "a tie goes by the order of the groups, but a representative stays in its o
   expect cluster([5, 5, 5], 2, 2, gap, Options { fixed: [1, 0] }).best.group_of == [1, 0, 0]
 }
 
+test "a tie goes to the earlier group across blocks of centers too" {
+  fixed = List.filled_by(130, at => 258 - 2 * at)
+  found = cluster(List.filled_by(259, item => item), 130, 130, gap, Options { fixed }).best
+  members = found.groups.map(group => group.members)
+  expect members[0] == [257, 258] and members[63] == [131, 132] and members[64] == [129, 130]
+  expect members[129] == [0] and found.total_distance == 129
+  for odd in 1..258 by 2 { expect found.group_of[odd] == found.group_of[odd + 1] }
+}
+
 test "each count gets a sound clustering that no swap improves" (seed: u32) {
   given = world(seed)
   found = survey_of(given, 1, given.rows.size, Options {})

@@ -1,7 +1,7 @@
 // The shortlist that `candidates` and `max_candidates` give, and the groups that come of it.
 
 import sim
-import /medoids { Options, cluster }
+import /medoids { Options, Swap, cluster }
 import /model { World, are_close, world }
 import /test/support { gap }
 import ./surveys {
@@ -116,6 +116,20 @@ test "items at the end that aren't picked change none of the picks" (seed: u32) 
   }
 }
 
+// Items 0 to 199 are sites, 100 apart. The rest are customers, 10 apart from 15,000 on.
+fn to_site(from: Int, site: Int) -> Int {
+  if from < 200 { 0 } else { gap(15_000 + 10 * (from - 200), 100 * site) }
+}
+
+test "picking goes by the distances from items of weight 0, though no total does" {
+  items = List.filled_by(300, item => item)
+  weights = items.map(item => if item < 200 { 0 } else { 1 })
+  options = Options { weights, candidates: items[..200] }
+  expect cluster(items, 2, 2, to_site, options).best.total_distance == 12_700
+  picked = cluster(items, 2, 2, to_site, Options { ..options, max_candidates: 40 })
+  expect picked.shortlist == items[..40] and picked.best.total_distance == 1_159_500
+}
+
 test "the start takes the places of picks, and a limit cuts it short" {
   (max_candidates, start, shortlist): (Int, List<Int>, List<Int>) =
     each((2, [6, 1], [1, 6]), (3, [6, 1, 2, 4], [1, 2, 6]))
@@ -127,6 +141,14 @@ test "the start takes the places of picks, and a limit cuts it short" {
 test "the fixed items get their places on the shortlist before the start" {
   found = cluster(numbers, 2, 2, gap, Options { max_candidates: 2, fixed: [4], start: [1, 6] })
   expect found.shortlist == [1, 4] and centers_of(found) == [[4, 1]] and totals_of(found) == [12]
+}
+
+test "an item of the start that may not represent takes no place" {
+  options = Options { candidates: [0, 3, 6], max_candidates: 2, start: [6, 5, 3] }
+  found = cluster(numbers, 1, 1, gap, options)
+  expect found.shortlist == [3, 6] and found.best.representatives() == [3]
+  expect found.best.starting_total == 106
+  expect found.best.swaps == [Swap { removed: 6, added: 3, total_distance: 62 }]
 }
 
 // Returns the fixed items, and then the picks in the order made, by raising the limit one at a

@@ -119,6 +119,35 @@ test "a limit that's too low for the fixed items is given as the reason, with bo
   expect totals_of(cluster(numbers, 3, 3, gap, Options { ..options, max_candidates: 3 })) == [59]
 }
 
+test "a call with many faults is refused for each in turn, as they're mended" {
+  var options = Options {
+    fixed: [0, 9],
+    start: [5, 8],
+    candidates: [3, 7],
+    max_candidates: 1,
+    max_swaps: -1,
+    weights: numbers.map(_ => 0),
+  }
+
+  expect_refused_unmeasured(3, 2, options, :no_such_item(9))
+  options.fixed = [0, 1]
+  expect_refused_unmeasured(3, 2, options, :no_such_start(8))
+  options.start = [5]
+  expect_refused_unmeasured(3, 2, options, :no_such_candidate(7))
+  options.candidates = [3]
+  expect_refused_unmeasured(3, 2, options, :limit_below_fixed(1, 2))
+  options.max_candidates = 3
+  expect_refused_unmeasured(3, 2, options, :empty_range(3, 2))
+  expect_refused_unmeasured(3, 3, options, :negative_max_swaps)
+  options.max_swaps = none
+  expect_refused_unmeasured(3, 3, options, :start_not_candidate(5))
+  options.start = [3]
+  expect_refused_unmeasured(3, 3, options, :no_weight)
+  options.weights = none
+  found = cluster(numbers, 3, 3, gap, options).best
+  expect found.representatives() == [0, 1, 3] and found.total_distance == 56
+}
+
 test "a refusal names the weight or the distance that's wrong" (seed: u32) {
   given = world(seed)
   from = Sim.below(given.rows.size)

@@ -1,6 +1,6 @@
 // Searches that begin from `start`, and results that are given back.
 
-import /medoids { Clustering, Options, Survey, cluster }
+import /medoids { Clustering, Options, Survey, Swap, cluster }
 import /model { World, replaced, world }
 import /test/support { gap }
 import ./surveys { centers_of, expect_sound_for_shortlist, numbers, started, survey_of, totals_of }
@@ -125,4 +125,33 @@ test "a converged clustering that's given back stays as it is, unless that frees
       expect again == Clustering { ..first, starting_total: first.total_distance, swaps: [] }
     }
   }
+}
+
+test "giving a result back can free a place for a better pick" {
+  options = Options { weights: [1, 1, 1, 2, 1, 1, 1], max_candidates: 2 }
+  first = cluster(numbers, 1, 1, gap, Options { ..options, start: [6, 1] })
+  expect first.shortlist == [1, 6] and first.best.representatives() == [1]
+  expect first.best.starting_total == 128
+  expect first.best.swaps == [Swap { removed: 6, added: 1, total_distance: 68 }]
+
+  again = cluster(numbers, 1, 1, gap, Options { ..options, start: [1] })
+  expect again.shortlist == [1, 3] and again.best.representatives() == [3]
+  expect again.best.starting_total == 68
+  expect again.best.swaps == [Swap { removed: 1, added: 3, total_distance: 62 }]
+}
+
+test "giving the best count back keeps its groups, though another count may then be best" {
+  points = [0, 7, 14, 15, 27]
+  first = cluster(points, 2, 3, gap).best
+  expect first.representatives() == [3, 0] and first.total_distance == 20
+  again = cluster(points, 2, 3, gap, Options { start: [3, 0] })
+  expect again.tried[0].groups == first.groups and again.tried[0].swaps == []
+  expect again.best.representatives() == [3, 0, 4] and again.best.total_distance == 8
+}
+
+test "swaps that each lower the total can end with an item in the place of its twin" {
+  expect cluster([13, 13, 14], 2, 2, gap).best.representatives() == [0, 2]
+  grown = cluster([13, 13, 14, 24, 6], 2, 2, gap, Options { start: [0, 2] }).best
+  expect grown.starting_total == 17 and grown.swaps.map(swap => swap.total_distance) == [12, 10, 8]
+  expect grown.representatives() == [3, 1]
 }

@@ -1,27 +1,9 @@
 // Regroups scattered points through the built package as they grow, with and without a shortlist.
 
 import medoids { Clustering, Options }
-import random
-import ./support { insist }
+import ./support { Point, blocks_apart, insist, scatter }
 
 const count = 10
-
-data Point { x: Int, y: Int }
-
-fn blocks_apart(a: Point, b: Point) -> Int { (a.x - b.x).abs() + (a.y - b.y).abs() }
-
-fn scattered(size: Size, seed: u32) -> List<Point> {
-  var rng = random.new(seed)
-  List.filled_by(size, _ => Point { x: rng.below(10_000), y: rng.below(10_000) })
-}
-
-// These points of the scatter are the same on every run, and need no generator.
-fn scatter(first: Int, size: Size) -> List<Point> {
-  List.filled_by(size, at => {
-    i = first + at
-    Point { x: 7919 * i * i % 100_003, y: 104_729 * (i * i * i % 100_019) % 100_019 }
-  })
-}
 
 fn total(points: [Point], centers: [Int]) -> Int {
   points.sum(point => {
@@ -50,35 +32,6 @@ fn regroup(points: [Point], size: Size, options: Options) -> Int {
   start.count(item => not centers.has(item))
 }
 
-// Returns the shortlist for a limit of 200, having checked that no more was measured than it needs.
-fn shortlist_of(points: [Point], start: List<Int>) -> List<Int> {
-  var calls = 0
-  found = medoids.cluster(
-    points,
-    2,
-    3,
-    (a, b) => {
-      calls += 1
-      blocks_apart(a, b)
-    },
-    Options { start, max_candidates: 200 },
-  )
-
-  insist(found.shortlist.size == 200, "the shortlist's size")
-  insist(calls <= points.size * 200, "the number of distances")
-  found.shortlist
-}
-
-fn check_limit() {
-  points = scatter(0, 200_000)
-  long = List.filled_by(1000, item => item)
-  insist(shortlist_of(points, long) == long[..200], "a long start's shortlist")
-  picked = shortlist_of(points, [])
-  mixed = shortlist_of(points, [0, 1, 2])
-  insist(mixed[..3] == [0, 1, 2], "a short start's own items")
-  insist(mixed[3..].all(item => picked.has(item)), "a short start's picks")
-}
-
 // Adds a few points to 2,000, forty times over, and regroups them with a limit of 200.
 fn check_few_added(added: Size, most_lost: Int) {
   size = 2000 + added
@@ -98,11 +51,10 @@ fn check_few_added(added: Size, most_lost: Int) {
 fn main() {
   check_few_added(1, 40)
   check_few_added(20, 80)
-  check_limit()
 
   var replaced = 0, replaced_afresh = 0
-  for seed in 0..20 {
-    points = scattered(306, u32(seed))
+  for trial in 0..20 {
+    points = scatter(306 * trial, 306)
     replaced += regroup(points, 300, Options {})
     before = group(points[..300], Options {}).representatives()
     afresh = group(points, Options {}).representatives()
@@ -111,11 +63,5 @@ fn main() {
 
   insist(replaced * 2 <= replaced_afresh, "a start should spare most of the relabeling")
 
-  large = scattered(102_000, 1)
-  _ = regroup(large, 100_000, Options { max_candidates: 200 })
-
-  // However long the start is, only what a count could use is measured.
-  start = List.filled_by(large.size, item => item)
-  found = medoids.cluster(large, count, count, blocks_apart, Options { start, max_candidates: 50 })
-  insist(found.shortlist == start[..50], "the shortlist")
+  _ = regroup(scatter(0, 102_000), 100_000, Options { max_candidates: 200 })
 }

@@ -131,8 +131,12 @@ pub fn cluster<T, E>(
   }
 
   if items.is_empty() { fail Problem.no_items }
-  check_fixed(options.fixed, items.size)
-  check_start(options.start, items.size)
+  check_items(options.fixed, items.size, item => :no_such_item(item), item => :fixed_twice(item))
+  check_items(options.start, items.size, item => :no_such_start(item), item => :start_twice(item))
+  if options.candidates is some(given) {
+    check_items(given, items.size, item => :no_such_candidate(item), item => :candidate_twice(item))
+  }
+
   eligible = eligible_items(options, items.size)
   check_limit(options.max_candidates, options.fixed.size)
   size = min(eligible.size, max(options.max_candidates else eligible.size, 0))
@@ -173,24 +177,45 @@ pub fn cluster<T, E>(
   survey(measured, opening, fewest, most, options)
 }
 
-fn check_fixed(fixed: [Int], item_count: Size) fails Problem {
-  claim succeeds == are_different_items(fixed, item_count)
+// Refuses the first entry that isn't an item, or that repeats an earlier one.
+fn check_items(
+  listed: [Int],
+  item_count: Size,
+  missing: fn(Int) -> Problem,
+  repeated: fn(Int) -> Problem,
+) fails Problem {
+  claim succeeds == are_different_items(listed, item_count)
 
-  for at, item in fixed {
-    if not 0 <= item < item_count { fail :no_such_item(item) }
-    if fixed[..at].has(item) { fail :fixed_twice(item) }
+  var is_seen = List.filled(item_count, false)
+  for at, item in listed {
+    invariant is_seen.size == item_count and are_different_items(listed[..at], item_count)
+    invariant every one, is_marked in is_seen { is_marked == listed[..at].has(one) }
+
+    if not 0 <= item < item_count { fail missing(item) }
+    if is_seen[item] { fail repeated(item) }
+    is_seen[item] = true
   }
 }
 
-fn check_start(start: [Int], item_count: Size) fails Problem {
-  claim succeeds == are_different_items(start, item_count)
+// Returns the items that may represent, in rising order.
+fn eligible_items(options: Options, item_count: Size) -> List<Int> {
+  proved require are_different_items(options.fixed, item_count)
+  proved require if options.candidates is some(given) { are_different_items(given, item_count) }
+  claim result == options.eligible(item_count) and are_rising_items(result, item_count)
+  claim every item in 0..item_count { result.has(item) == options.may_represent(item) }
 
-  var is_seen = List.filled(item_count, false)
-  for item in start {
-    if not 0 <= item < item_count { fail :no_such_start(item) }
-    if is_seen[item] { fail :start_twice(item) }
-    is_seen[item] = true
-  }
+  everyone = List.filled_by(item_count, item => item)
+  candidates = options.candidates else return everyone
+  var is_eligible = List.filled(item_count, false)
+  for item in candidates { is_eligible[item] = true }
+  for item in options.fixed { is_eligible[item] = true }
+
+  proof filter_same(
+    everyone,
+    item => is_eligible.get(item) == true,
+    item => options.may_represent(item),
+  )
+  everyone.filter(item => is_eligible[item])
 }
 
 // Returns the items that a search takes before any greedy pick, in order.
@@ -234,43 +259,6 @@ fn is_among(rising: [Int], item: Int) -> Bool {
   claim if rising.is_sorted() { result == rising.has(item) }
 
   rising.get(rising.partition_point(other => other < item)) == item
-}
-
-// Checks the candidates, and returns the items that may represent, in rising order.
-fn eligible_items(options: Options, item_count: Size) -> List<Int> fails Problem {
-  proved require are_different_items(options.fixed, item_count)
-  claim succeeds
-    == if options.candidates is some(given) { are_different_items(given, item_count) } else { true }
-  claim if succeeds {
-    result == options.eligible(item_count) and are_rising_items(result, item_count)
-  }
-
-  claim if succeeds {
-    every item in 0..item_count { result.has(item) == options.may_represent(item) }
-  }
-
-  everyone = List.filled_by(item_count, item => item)
-  candidates = options.candidates else return everyone
-  var is_eligible = List.filled(item_count, false)
-  for at, item in candidates {
-    invariant is_eligible.size == item_count and are_different_items(candidates[..at], item_count)
-
-    // So an item that's already marked has been listed before.
-    invariant every one, is_marked in is_eligible { is_marked == candidates[..at].has(one) }
-
-    if not 0 <= item < item_count { fail :no_such_candidate(item) }
-    if is_eligible[item] { fail :candidate_twice(item) }
-    is_eligible[item] = true
-  }
-
-  for item in options.fixed { is_eligible[item] = true }
-
-  proof filter_same(
-    everyone,
-    item => is_eligible.get(item) == true,
-    item => options.may_represent(item),
-  )
-  everyone.filter(item => is_eligible[item])
 }
 
 // With no fixed items, a limit below 1 is refused for the counts that it rules out.

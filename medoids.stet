@@ -9,12 +9,12 @@ part rules
 import ./assignment { Assignment }
 import ./dataset {
   Dataset, are_different_items, are_good_distances, are_good_weights, are_rising_items,
-  holds_good_distances, measure, stays_settled,
+  stays_settled,
 }
 import ./greedy
 import ./problem
 import ./search
-import ./shortlist
+import ./shortlist { Plan }
 import ./silhouette
 
 pub type Problem = problem.Problem
@@ -146,34 +146,8 @@ pub fn cluster<T, E>(
   opening = opening_items(options, items.size)
   check_opening(opening, most, eligible)
   weights = options.weights else List.filled(items.size, 1)
-  must_pick = size < eligible.size
-  certain = if must_pick { reserved_items(opening, eligible, size, items.size) } else { eligible }
-  prove are_rising_items(certain, items.size) and certain.size <= size
-  proof filter_same(opening, item => eligible.has(item), item => options.may_represent(item))
-  prove every at, item in options.usable_opening() { at >= size or certain.has(item) }
-  prove every item in options.fixed { certain.has(item) }
-  prove every item in certain { eligible.has(item) }
-  prove size == options.shortlist_size(items.size) and must_pick != options.takes_all(items.size)
-  prove weights.sum() == options.total_weight(items.size)
-  var measured = measure(items, weights, distance, options.is_symmetric, certain)
-  if must_pick {
-    fixed = options.fixed.sorted()
-    shortlist.extend(edit measured, fixed, eligible, size, items, distance, options.is_symmetric)
-  }
-
-  prove measured.size() == items.size and measured.listed_count() == size
-  prove every at, item in options.usable_opening() { at >= size or measured.is_listed(item) }
-  prove every at, item in opening { at >= most or measured.is_listed(item) }
-  prove every item in options.fixed { measured.is_listed(item) }
-  prove if not must_pick {
-    every item in eligible { measured.is_listed(item) }
-  }
-
-  prove every item in 0..items.size {
-    if measured.is_listed(item) { eligible.has(item) }
-  }
-
-  proof holds_good_distances(measured, items, distance)
+  plan = Plan { fixed: options.fixed, opening, eligible, size }
+  measured = shortlist.build(plan, items, weights, distance, options.is_symmetric)
   survey(measured, opening, fewest, most, options)
 }
 
@@ -236,29 +210,6 @@ fn check_opening(opening: [Int], most: Size, eligible: [Int]) fails Problem {
   for item in opening.first_items(most) {
     if not eligible.has(item) { fail :start_not_candidate(item) }
   }
-}
-
-// Returns the items that get places on the shortlist before any pick does, in rising order.
-fn reserved_items(opening: [Int], eligible: [Int], size: Size, item_count: Size) -> List<Int> {
-  proved require are_different_items(opening, item_count) and are_rising_items(eligible, item_count)
-  claim are_rising_items(result, item_count) and result.size <= size
-  claim every item in result { eligible.has(item) }
-  claim every at, item in opening.filter(item => eligible.has(item)) {
-    at >= size or result.has(item)
-  }
-
-  claim every at, item in opening {
-    if at < size and eligible.has(item) { result.has(item) }
-  }
-
-  opening.filter(item => is_among(eligible, item)).first_items(size).sorted()
-}
-
-// This is a binary search, since a start may be as long as the items.
-fn is_among(rising: [Int], item: Int) -> Bool {
-  claim if rising.is_sorted() { result == rising.has(item) }
-
-  rising.get(rising.partition_point(other => other < item)) == item
 }
 
 // With no fixed items, a limit below 1 is refused for the counts that it rules out.

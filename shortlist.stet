@@ -1,22 +1,100 @@
-// Picks a shortlist from more candidates than it can hold. It goes only by the distances to those
-// already picked, which the search needs anyway, so picking measures nothing extra.
+// Builds the shortlist, and measures the distances to it. If there are more candidates than it can
+// hold, they're picked only by the distances to those already picked, which the search needs
+// anyway, so picking measures nothing extra.
 //
 // A candidate's pull is its weight times its distance to the nearest pick. The picks take turns.
 // One is the candidate that pulls hardest, which catches heavy items and far-off groups. The next
 // is drawn in proportion to pull, as in k-means++, so that outliers don't crowd out ordinary items.
 
 import random
-import ./dataset { Dataset, are_good_distances, are_rising_items }
+import ./dataset {
+  Dataset, are_different_items, are_good_distances, are_good_weights, are_rising_items, measure,
+}
 import ./problem { Problem }
 import ./silhouette { lowest_terms }
+
+// What a call asks of its shortlist.
+pub data Plan {
+  fixed: List<Int>,
+  // The fixed items, and then the others of `start`. A search takes these before any greedy pick.
+  opening: List<Int>,
+  // The items that may represent, in rising order.
+  eligible: List<Int>,
+  size: Int,
+}
 
 // An item's nearest pick so far, and its distance to it.
 type Reach { pick: Int, distance: Int }
 
+// Checks the weights, and returns a dataset whose shortlist follows the plan.
+pub fn build<T, E>(
+  plan: Plan,
+  items: [T],
+  weights: [Int],
+  distance: fn(T, T) -> Int fails E,
+  is_symmetric: Bool,
+) -> Dataset fails Problem | E {
+  proved require plan.is_feasible(items.size)
+  spec takes_all = plan.size == plan.eligible.size
+  spec is_good = are_good_weights(weights, items.size)
+    and are_good_distances(
+      items,
+      distance,
+      is_symmetric and takes_all,
+      weights.sum(),
+      plan.eligible,
+    )
+  claim if is_good { succeeds }
+  claim if succeeds and takes_all { is_good and result.is_measured_downward(items, distance) }
+  claim never fails Problem.impossible_count(_, _, _)
+  claim if succeeds {
+    are_good_weights(weights, items.size)
+      and result.weights == weights
+      and result.has_distances(items, distance, is_symmetric)
+      and plan.is_followed_by(result)
+  }
+
+  if plan.size == plan.eligible.size {
+    return measure(items, weights, distance, is_symmetric, plan.eligible)
+  }
+
+  reserved = reserved_items(plan.opening, plan.eligible, plan.size, items.size)
+  var measured = measure(items, weights, distance, is_symmetric, reserved)
+
+  // An item that's equally near to two picks goes with the first, which affects the pulls. So the
+  // fixed items are sorted, or their order would change the shortlist.
+  fixed = plan.fixed.sorted()
+  extend(edit measured, fixed, plan.eligible, plan.size, items, distance, is_symmetric)
+  measured
+}
+
+// Returns the items that get places on the shortlist before any pick does, in rising order.
+fn reserved_items(opening: [Int], eligible: [Int], size: Size, item_count: Size) -> List<Int> {
+  proved require are_different_items(opening, item_count) and are_rising_items(eligible, item_count)
+  claim are_rising_items(result, item_count) and result.size <= size
+  claim every item in result { eligible.has(item) }
+  claim every at, item in opening.filter(item => eligible.has(item)) {
+    at >= size or result.has(item)
+  }
+
+  claim every at, item in opening {
+    if at < size and eligible.has(item) { result.has(item) }
+  }
+
+  opening.filter(item => is_among(eligible, item)).first_items(size).sorted()
+}
+
+// This is a binary search, since a start may be as long as the items.
+fn is_among(rising: [Int], item: Int) -> Bool {
+  claim if rising.is_sorted() { result == rising.has(item) }
+
+  rising.get(rising.partition_point(other => other < item)) == item
+}
+
 // Adds eligible items to the shortlist until it has `size`. The picks follow on from the fixed
 // items alone, whatever else is on it already. Otherwise giving a result back as `start` would
 // change the picks, and a new one might be swapped in.
-pub fn extend<T, E>(
+fn extend<T, E>(
   edit dataset: Dataset,
   fixed: [Int],
   eligible: [Int],
@@ -151,12 +229,35 @@ fn hardest(pulls: [F64], left: [Int], reach: [Reach]) -> Int {
   best
 }
 
+// Whether there's such a shortlist, with a place for each fixed item.
+pub spec fn Plan.is_feasible(self, item_count: Int) -> Bool {
+  are_different_items(@opening, item_count)
+    and are_rising_items(@eligible, item_count)
+    and @fixed.size <= @size <= @eligible.size
+    and every slot, item in @fixed { @opening.get(slot) == item and @eligible.has(item) }
+}
+
+// Whether the shortlist is full of eligible items, and those of the opening got their places first.
+pub spec fn Plan.is_followed_by(self, dataset: Dataset) -> Bool {
+  dataset.listed_count() == @size
+    and (every item in 0..dataset.weights.size {
+      if dataset.is_listed(item) { @eligible.has(item) }
+    })
+    and (every item in @eligible { @size < @eligible.size or dataset.is_listed(item) })
+    and (every at, item in @opening.filter(item => @eligible.has(item)) {
+      at >= @size or dataset.is_listed(item)
+    })
+    and every at, item in @opening {
+      if at < @size and @eligible.has(item) { dataset.is_listed(item) }
+    }
+}
+
 spec fn points_to_items(reach: [Reach]) -> Bool {
   every nearest in reach { 0 <= nearest.pick < reach.size }
 }
 
 // Whether the shortlist has lost no item, and gained only eligible ones.
-pub spec fn grows_within(before: Dataset, after: Dataset, eligible: [Int]) -> Bool {
+spec fn grows_within(before: Dataset, after: Dataset, eligible: [Int]) -> Bool {
   every item in 0..before.weights.size {
     if before.is_listed(item) {
       after.is_listed(item)

@@ -4,7 +4,7 @@
 
 pub module
 
-part rules
+part checks, rules
 
 import ./assignment { Assignment }
 import ./dataset {
@@ -130,104 +130,10 @@ pub fn cluster<T, E>(
     }
   }
 
-  if items.is_empty() { fail Problem.no_items }
-  check_items(options.fixed, items.size, item => :no_such_item(item), item => :fixed_twice(item))
-  check_items(options.start, items.size, item => :no_such_start(item), item => :start_twice(item))
-  if options.candidates is some(given) {
-    check_items(given, items.size, item => :no_such_candidate(item), item => :candidate_twice(item))
-  }
-
-  eligible = eligible_items(options, items.size)
-  check_limit(options.max_candidates, options.fixed.size)
-  size = min(eligible.size, max(options.max_candidates else eligible.size, 0))
-  proof pigeonhole_in_range(options.fixed, item => item, 0, items.size)
-  check_counts(fewest, most, max(options.fixed.size, 1), size, items.size)
-  if options.max_swaps is some(limit) and limit < 0 { fail Problem.negative_max_swaps }
-  opening = opening_items(options, items.size)
-  check_opening(opening, most, eligible)
+  plan = check_call(items.size, fewest, most, options)
   weights = options.weights else List.filled(items.size, 1)
-  plan = Plan { fixed: options.fixed, opening, eligible, size }
   measured = shortlist.build(plan, items, weights, distance, options.is_symmetric)
-  survey(measured, opening, fewest, most, options)
-}
-
-// Refuses the first entry that isn't an item, or that repeats an earlier one.
-fn check_items(
-  listed: [Int],
-  item_count: Size,
-  missing: fn(Int) -> Problem,
-  repeated: fn(Int) -> Problem,
-) fails Problem {
-  claim succeeds == are_different_items(listed, item_count)
-
-  var is_seen = List.filled(item_count, false)
-  for at, item in listed {
-    invariant is_seen.size == item_count and are_different_items(listed[..at], item_count)
-    invariant every one, is_marked in is_seen { is_marked == listed[..at].has(one) }
-
-    if not 0 <= item < item_count { fail missing(item) }
-    if is_seen[item] { fail repeated(item) }
-    is_seen[item] = true
-  }
-}
-
-// Returns the items that may represent, in rising order.
-fn eligible_items(options: Options, item_count: Size) -> List<Int> {
-  proved require are_different_items(options.fixed, item_count)
-  proved require if options.candidates is some(given) { are_different_items(given, item_count) }
-  claim result == options.eligible(item_count) and are_rising_items(result, item_count)
-  claim every item in 0..item_count { result.has(item) == options.may_represent(item) }
-
-  everyone = List.filled_by(item_count, item => item)
-  candidates = options.candidates else return everyone
-  var is_eligible = List.filled(item_count, false)
-  for item in candidates { is_eligible[item] = true }
-  for item in options.fixed { is_eligible[item] = true }
-
-  proof filter_same(
-    everyone,
-    item => is_eligible.get(item) == true,
-    item => options.may_represent(item),
-  )
-  everyone.filter(item => is_eligible[item])
-}
-
-// Returns the items that a search takes before any greedy pick, in order.
-fn opening_items(options: Options, item_count: Size) -> List<Int> {
-  proved require are_different_items(options.fixed, item_count)
-  proved require are_different_items(options.start, item_count)
-  claim result == options.opening() and are_different_items(result, item_count)
-  claim options.fixed.size <= result.size <= options.fixed.size + options.start.size
-  claim every slot, item in options.fixed { result[slot] == item }
-
-  options.fixed + options.start.filter(item => not options.fixed.has(item))
-}
-
-// A search can't begin from an item that may not represent. One that no count reaches does no harm.
-fn check_opening(opening: [Int], most: Size, eligible: [Int]) fails Problem {
-  claim succeeds == every at, item in opening { at >= most or eligible.has(item) }
-
-  for item in opening.first_items(most) {
-    if not eligible.has(item) { fail :start_not_candidate(item) }
-  }
-}
-
-// With no fixed items, a limit below 1 is refused for the counts that it rules out.
-fn check_limit(max_candidates: Int?, fixed_count: Size) fails Problem {
-  if max_candidates is some(limit) and fixed_count > 0 and limit < fixed_count {
-    fail :limit_below_fixed(limit, fixed_count)
-  }
-}
-
-// `greatest` is the size of the shortlist.
-fn check_counts(fewest: Int, most: Int, least: Int, greatest: Int, item_count: Size) fails Problem {
-  if fewest > most { fail :empty_range(fewest, most) }
-  if max(most, least) > greatest and greatest < item_count {
-    fail :shortlist_too_short(most, greatest)
-  }
-
-  if fewest < least { fail :impossible_count(fewest, least, greatest) }
-  if most > greatest { fail :impossible_count(most, least, greatest) }
+  survey(measured, plan.opening, fewest, most, options)
 }
 
 fn survey(measured: Dataset, opening: [Int], fewest: Int, most: Int, options: Options) -> Survey {

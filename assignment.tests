@@ -1,6 +1,7 @@
 import random
 import ./dataset { dataset_of, line }
 import ./model { World, replaced, world }
+import ./nearest { Link }
 
 test "an item knows its two nearest centers" {
   points = line([0, 4, 10, 30], [1, 2, 1, 1])

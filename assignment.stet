@@ -1,33 +1,23 @@
 // A choice of centers, with each item's nearest and second-nearest one. Knowing both is what lets
 // one pass over the items price a candidate against every center that it could replace.
 
+import ./blocks { Blocks }
 import ./dataset { Dataset, ceiling, longest, stays_in_range }
-import ./nearest { Nearest, Span, all_of, are_right, nowhere, replace_link, restore, scan, unknown }
-
-// An item that loses one of its two has to look again, and a swap can do that to every item, as
-// when all routes go through a hub. So its nearest two are also kept for each full block of this
-// many slots, and only the block that changed is searched. That takes at most a sixteenth of the
-// memory that the distances do.
-const block_size = 64
+import ./nearest { Nearest, all_of, are_right, nowhere, replace_link, restore }
 
 pub type Assignment {
   pub readonly centers: List<Int>,
   pub readonly nearest: List<Nearest>,
   pub readonly total: Int,
-  // `blocks[block][item]` is the item's nearest two in that block.
-  blocks: List<List<Nearest>>,
+  blocks: Blocks,
 }
 
 pub fn Assignment.new(dataset: Dataset, centers: [Int]) -> Assignment {
   proved require dataset.can_center_on(centers)
   claim result.centers == centers and result.describes(dataset)
 
-  everyone = List.filled_by(dataset.size(), item => item)
-  blocks = List.filled_by(centers.size / block_size, block => {
-    scan(dataset, centers, span_of(block), everyone)
-  })
-
-  nearest = find_nearest(blocks, dataset, centers, everyone)
+  blocks = Blocks(dataset, centers)
+  nearest = blocks.search(dataset, centers, List.filled_by(dataset.size(), item => item))
   Assignment { centers: copy centers, total: add_up(dataset, nearest), nearest, blocks }
 }
 
@@ -38,14 +28,9 @@ pub fn Assignment.swap(edit self, dataset: Dataset, slot: Int, candidate: Int) {
   claim @centers == (old @centers).with_item_at(slot, candidate) and @describes(dataset)
 
   @centers[slot] = candidate
-  block = slot / block_size
-  if block < @blocks.size {
-    lost = replace_link(edit @blocks[block], slot, dataset.to[candidate])
-    restore(edit @blocks[block], lost, scan(dataset, @centers, span_of(block), lost))
-  }
-
+  @blocks.update(dataset, @centers, slot)
   lost = replace_link(edit @nearest, slot, dataset.to[candidate])
-  restore(edit @nearest, lost, find_nearest(@blocks, dataset, @centers, lost))
+  restore(edit @nearest, lost, @blocks.search(dataset, @centers, lost))
   @total = add_up(dataset, @nearest)
 }
 
@@ -91,30 +76,6 @@ pub fn Assignment.totals_with(self, dataset: Dataset, candidate: Int) -> List<In
   extras.map(extra => shared + extra)
 }
 
-// Returns the nearest two of all the centers, for each of these items.
-fn find_nearest(
-  blocks: [List<Nearest>],
-  dataset: Dataset,
-  centers: [Int],
-  items: [Int],
-) -> List<Nearest> {
-  // The slots after the last full block have to be scanned.
-  var found =
-    scan(dataset, centers, Span { from: blocks.size * block_size, to: centers.size }, items)
-  if blocks.is_empty() { return found }
-  for at, item in items {
-    var nearest = unknown
-    for in_block in blocks { nearest = nearest.joined(in_block[item]) }
-    found[at] = nearest.joined(found[at])
-  }
-
-  found
-}
-
-fn span_of(block: Int) -> Span {
-  Span { from: block * block_size, to: (block + 1) * block_size }
-}
-
 fn add_up(dataset: Dataset, nearest: [Nearest]) -> Int {
   proved require nearest.size == dataset.size()
   proved require every one in nearest { 0 <= one.first.distance <= longest(dataset.weights) }
@@ -143,7 +104,7 @@ fn add_up(dataset: Dataset, nearest: [Nearest]) -> Int {
 pub spec fn Assignment.describes(self, dataset: Dataset) -> Bool {
   dataset.can_center_on(@centers)
     and are_right(@nearest, dataset, @centers, all_of(@centers))
-    and (every block, one in @blocks { are_right(one, dataset, @centers, span_of(block)) })
+    and @blocks.describe(dataset, @centers)
     and @total == dataset.total(@centers)
 }
 

@@ -1,4 +1,5 @@
 import random
+import ./blocks { block_size }
 import ./dataset { dataset_of, line }
 import ./model { World, replaced, world }
 import ./nearest { Link }

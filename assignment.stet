@@ -1,6 +1,8 @@
 // A choice of centers, with each item's nearest and second-nearest one. Knowing both is what lets
 // one pass over the items price a candidate against every center that it could replace.
 
+part proofs/assignment
+
 import ./blocks { Blocks }
 import ./dataset { Dataset, ceiling, longest, stays_in_range }
 import ./nearest { Nearest, all_of, are_right, nowhere, replace_link, restore }
@@ -106,21 +108,4 @@ pub spec fn Assignment.describes(self, dataset: Dataset) -> Bool {
     and are_right(@nearest, dataset, @centers, all_of(@centers))
     and @blocks.describe(dataset, @centers)
     and @total == dataset.total(@centers)
-}
-
-// After a swap, an item goes to the candidate or to the nearer of its two that's left.
-proof fn reach_after_swap(
-  dataset: Dataset,
-  centers: [Int],
-  item: Int,
-  nearest: Nearest,
-  slot: Int,
-  candidate: Int,
-) {
-  require nearest.is_right(dataset, centers, all_of(centers), item) and 0 <= slot < centers.size
-  require dataset.distance(item, candidate) <= nowhere.distance
-  claim dataset.reach(item, centers.with_item_at(slot, candidate)) == min(
-    dataset.distance(item, candidate),
-    if slot == nearest.first.slot { nearest.second.distance } else { nearest.first.distance },
-  )
 }

@@ -4,7 +4,7 @@
 
 pub module
 
-part checks, rules
+part checks, rules, proofs/medoids
 
 import ./assignment { Assignment }
 import ./dataset {
@@ -180,12 +180,6 @@ fn find_best(tried: [Clustering]) -> Int {
   }
 
   highest
-}
-
-// Taking the same score from two others leaves them in order, however it rounds.
-proof fn keeps_order(low: F64, high: F64, taken: F64) {
-  require -1.0 <= low <= high <= 1.0 and -1.0 <= taken <= 1.0
-  claim low - taken <= high - taken
 }
 
 fn clustering_from(measured: Dataset, start: [Int], options: Options) -> Clustering {

@@ -208,19 +208,3 @@ internal proof fn stays_when_given_back(
   stays_settled(after, before, centers, fixed.size)
   same_groups(first, again, before, after, centers)
 }
-
-// The representatives alone decide the groups.
-proof fn same_groups(
-  first: Clustering,
-  again: Clustering,
-  before: Dataset,
-  after: Dataset,
-  centers: [Int],
-) {
-  require after.is_part_of(before) and after.can_center_on(centers)
-  require first.groups.map(group => group.representative) == centers
-  require again.groups.map(group => group.representative) == centers
-  require first.is_partition(before.size()) and first.keeps_items_near(before, centers)
-  require again.is_partition(after.size()) and again.keeps_items_near(after, centers)
-  claim again.group_of == first.group_of and again.groups == first.groups
-}

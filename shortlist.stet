@@ -6,6 +6,8 @@
 // One is the candidate that pulls hardest, which catches heavy items and far-off groups. The next
 // is drawn in proportion to pull, as in k-means++, so that outliers don't crowd out ordinary items.
 
+part proofs/shortlist
+
 import random
 import ./dataset {
   Dataset, are_different_items, are_good_distances, are_good_weights, are_rising_items, measure,
@@ -250,29 +252,4 @@ pub spec fn Plan.is_followed_by(self, dataset: Dataset) -> Bool {
     and every at, item in @opening {
       if at < @size and @eligible.has(item) { dataset.is_listed(item) }
     }
-}
-
-spec fn points_to_items(reach: [Reach]) -> Bool {
-  every nearest in reach { 0 <= nearest.pick < reach.size }
-}
-
-// Whether the shortlist has lost no item, and gained only eligible ones.
-spec fn grows_within(before: Dataset, after: Dataset, eligible: [Int]) -> Bool {
-  every item in 0..before.weights.size {
-    if before.is_listed(item) {
-      after.is_listed(item)
-    } else {
-      eligible.has(item) or not after.is_listed(item)
-    }
-  }
-}
-
-proof fn one_is_left(dataset: Dataset, eligible: [Int]) {
-  require are_rising_items(eligible, dataset.weights.size)
-    and dataset.listed_count() < eligible.size
-  claim any item in eligible { not dataset.is_listed(item) }
-
-  if every item in eligible { dataset.is_listed(item) } {
-    pigeonhole(eligible, item => item, dataset.shortlist())
-  }
 }

@@ -138,6 +138,30 @@ pub fn Dataset.shortlist(self) -> List<Int> {
   listed
 }
 
+// Divides out the weights' common factor, and returns that too. Otherwise weights in the same
+// ratios would round differently.
+pub fn Dataset.lowest_terms(self) -> (List<Int>, Int) {
+  claim are_divided_by(result.1, result.0, @weights)
+  claim are_scaled_down(result.0, self) and not every weight in result.0 { weight == 0 }
+  claim never panics
+
+  var factor = 0
+  for item, weight in @weights {
+    invariant factor >= 0 and (factor == 0) == (@weights[..item].sum() == 0)
+
+    // So the division below loses nothing.
+    invariant every done in 0..item { divides(factor, @weights[done]) }
+
+    spec before = factor
+    factor = factor.gcd(weight)
+    prove every done in 0..item { divides(factor, @weights[done]) } by {
+      divides_in_turn(factor, before, @weights[done])
+    }
+  }
+
+  (@weights.map(weight => weight / factor), factor)
+}
+
 fn checked_total(weights: [Int], item_count: Size) -> Int fails Problem {
   claim succeeds == are_good_weights(weights, item_count)
   claim if succeeds { result == weights.sum() }

@@ -102,6 +102,17 @@ pub spec fn are_good_weights(weights: [Int], item_count: Int) -> Bool {
     and 0 < weights.sum() <= Int.max_value()
 }
 
+pub spec fn are_divided_by(factor: Int, weights: [Int], given: [Int]) -> Bool {
+  factor > 0
+    and weights.size == given.size
+    and every item, weight in weights { weight * factor == given[item] }
+}
+
+pub spec fn are_scaled_down(weights: [Int], dataset: Dataset) -> Bool {
+  weights.size == dataset.size()
+    and every item, weight in weights { 0 <= weight <= dataset.weights[item] }
+}
+
 // Whether the distances to the centers make sense. If they're symmetric, one between two centers is
 // only asked for from the later to the earlier.
 pub spec fn are_good_distances<T: Exact, E>(

@@ -13,7 +13,6 @@ import ./dataset {
   Dataset, are_different_items, are_good_distances, are_good_weights, are_rising_items, measure,
 }
 import ./problem { Problem }
-import ./silhouette { lowest_terms }
 
 // What a call asks of its shortlist.
 pub data Plan {
@@ -118,7 +117,7 @@ fn extend<T, E>(
   claim if are_good_distances(items, distance, false, dataset.weights.sum(), eligible) { succeeds }
   claim never fails Problem.impossible_count(_, _, _)
 
-  (weights, _) = lowest_terms(dataset)
+  (weights, _) = dataset.lowest_terms()
   var left = eligible.filter(item => not fixed.has(item)), room = size - dataset.shortlist().size
 
   // Until there's a pick, every item is equally far from the same place.

@@ -5,7 +5,7 @@
 
 part silhouette_rules, proofs/silhouette
 
-import ./dataset { Dataset, ceiling, longest, stays_in_range }
+import ./dataset { Dataset, are_divided_by, are_scaled_down, ceiling, longest, stays_in_range }
 import ./stand_ins { are_stand_ins, can_stand_in, find_stand_ins }
 
 // Returns each item's score, from -1 to 1. `group_of` gives each item a number below `group_count`.
@@ -21,7 +21,7 @@ pub fn scores(
   claim are_silhouettes(result, dataset, group_of, group_count, weights_are_copies)
   claim never panics
 
-  (weights, factor) = lowest_terms(dataset)
+  (weights, factor) = dataset.lowest_terms()
   stand_in_of = find_stand_ins(dataset, group_of, group_count)
   spec split = Split { dataset, weights, group_of, stand_in_of }
   prove weights.sum() <= dataset.weights.sum() by {
@@ -88,7 +88,7 @@ pub fn overall(dataset: Dataset, item_scores: [F64]) -> F64 {
   claim is_weighted_mean(result, item_scores, dataset.weights)
   claim never panics
 
-  (weights, _) = lowest_terms(dataset)
+  (weights, _) = dataset.lowest_terms()
 
   // Rounding can't take the mean past 1 or -1, since each of the two sums stays within the total
   // weight, which is added up as a float too.
@@ -108,30 +108,6 @@ pub fn overall(dataset: Dataset, item_scores: [F64]) -> F64 {
 
   prove -total_weight <= above - below <= total_weight
   (above - below) / total_weight
-}
-
-// Divides out the weights' common factor, and returns that too. Otherwise weights in the same
-// ratios would round differently.
-pub fn lowest_terms(dataset: Dataset) -> (List<Int>, Int) {
-  claim are_divided_by(result.1, result.0, dataset.weights)
-  claim are_scaled_down(result.0, dataset) and not every weight in result.0 { weight == 0 }
-  claim never panics
-
-  var factor = 0
-  for item, weight in dataset.weights {
-    invariant factor >= 0 and (factor == 0) == (dataset.weights[..item].sum() == 0)
-
-    // So the division below loses nothing.
-    invariant every done in 0..item { divides(factor, dataset.weights[done]) }
-
-    spec before = factor
-    factor = factor.gcd(weight)
-    prove every done in 0..item { divides(factor, dataset.weights[done]) } by {
-      divides_in_turn(factor, before, dataset.weights[done])
-    }
-  }
-
-  (dataset.weights.map(weight => weight / factor), factor)
 }
 
 // Returns, for each item, the weight of those that it stands in for.

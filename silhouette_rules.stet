@@ -24,12 +24,6 @@ spec fn are_in_proportion(weights: [Int], given: [Int]) -> Bool {
   any factor: Int { are_divided_by(factor, weights, given) }
 }
 
-spec fn are_divided_by(factor: Int, weights: [Int], given: [Int]) -> Bool {
-  factor > 0
-    and weights.size == given.size
-    and every item, weight in weights { weight * factor == given[item] }
-}
-
 spec data Split {
   dataset: Dataset,
   weights: List<Int>,

@@ -60,3 +60,12 @@ pub proof fn stays_settled(part: Dataset, whole: Dataset, centers: [Int], fixed_
     }
   }
 }
+
+spec fn divides(factor: Int, number: Int) -> Bool {
+  if factor == 0 { number == 0 } else { number % factor == 0 }
+}
+
+proof fn divides_in_turn(a: Int, b: Int, c: Int) {
+  require a >= 0 and b >= 0 and c >= 0 and divides(a, b) and divides(b, c)
+  claim divides(a, c)
+}

@@ -2,23 +2,9 @@
 
 part of silhouette
 
-spec fn are_scaled_down(weights: [Int], dataset: Dataset) -> Bool {
-  weights.size == dataset.size()
-    and every item, weight in weights { 0 <= weight <= dataset.weights[item] }
-}
-
 // A mean of whole numbers, by whole weights, is either 0 or well clear of it.
 spec fn is_mean(mean: F64?) -> Bool {
   if mean is some(value) { value == 0.0 or 1e-20 <= value <= 1e20 } else { true }
-}
-
-spec fn divides(factor: Int, number: Int) -> Bool {
-  if factor == 0 { number == 0 } else { number % factor == 0 }
-}
-
-proof fn divides_in_turn(a: Int, b: Int, c: Int) {
-  require a >= 0 and b >= 0 and c >= 0 and divides(a, b) and divides(b, c)
-  claim divides(a, c)
 }
 
 // Whether `weight` and `sum` cover the group's members before `end`. They may include the item

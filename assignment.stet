@@ -4,7 +4,7 @@
 part proofs/assignment
 
 import ./blocks { Blocks }
-import ./dataset { Dataset, ceiling, longest, stays_in_range }
+import ./dataset { Dataset, longest, stays_in_range, total_bound }
 import ./nearest { Nearest, all_of, are_right, nowhere, replace_link, restore }
 
 pub type Assignment {
@@ -55,7 +55,7 @@ pub fn Assignment.totals_with(self, dataset: Dataset, candidate: Int) -> List<In
     }
 
     invariant shared >= 0 and every extra in extras {
-      extra >= 0 and shared + extra <= ceiling(dataset.weights, item)
+      extra >= 0 and shared + extra <= total_bound(dataset.weights, item)
     }
 
     nearest = @nearest[item]
@@ -94,7 +94,7 @@ fn add_up(dataset: Dataset, nearest: [Nearest]) -> Int {
       }
     }
 
-    invariant 0 <= total <= ceiling(dataset.weights, item)
+    invariant 0 <= total <= total_bound(dataset.weights, item)
 
     total += weight * nearest[item].first.distance
   }

@@ -1,14 +1,14 @@
 // Picks the centers that the search starts from, one at a time, each being the shortlisted item
-// that lowers the total most (PAM's BUILD). The first k picks are the start for k groups, so one
-// run serves a whole range of counts.
+// that lowers the total most (PAM's BUILD). The first k picks are the initial centers for k groups,
+// so one run serves a whole range of counts.
 
 part proofs/greedy
 
-import ./dataset { Dataset, all_fit, ceiling, stays_in_range }
+import ./dataset { Dataset, all_fit, stays_in_range, total_bound }
 
 // This stands in for the gain of a center, or of an item that's off the shortlist. It's below any
 // real one, so neither is picked.
-const taken = -1
+const ruled_out = -1
 
 // Returns `count` different items, beginning with the given ones. A tie goes to the earlier item.
 pub fn pick_centers(dataset: Dataset, given: [Int], count: Int) -> List<Int> {
@@ -32,11 +32,12 @@ pub fn pick_centers(dataset: Dataset, given: [Int], count: Int) -> List<Int> {
 
   // An item's gain can only shrink as centers are added, so the last one that was worked out is a
   // ceiling on it. That spares most items from being looked at again.
-  var ceilings = dataset.to.map(column => if column.is_empty() { taken } else { Int.max_value() })
+  var ceilings =
+    dataset.to.map(column => if column.is_empty() { ruled_out } else { Int.max_value() })
   for at, center in centers {
-    invariant marks_taken(ceilings, dataset, centers[..at])
+    invariant marks_ruled_out(ceilings, dataset, centers[..at])
 
-    ceilings[center] = taken
+    ceilings[center] = ruled_out
   }
 
   prove every item in 0..dataset.size() {
@@ -47,12 +48,12 @@ pub fn pick_centers(dataset: Dataset, given: [Int], count: Int) -> List<Int> {
 
   while centers.size < count {
     decreases count - centers.size
-    invariant ceilings.size == dataset.size() and marks_taken(ceilings, dataset, centers)
+    invariant ceilings.size == dataset.size() and marks_ruled_out(ceilings, dataset, centers)
     invariant is_reach(reach, dataset, centers) and are_ceilings(ceilings, dataset, reach)
 
     // There are more shortlisted items than centers, so one of them is free.
-    prove any most in ceilings { most != taken } by {
-      if every most in ceilings { most == taken } {
+    prove any ceiling in ceilings { ceiling != ruled_out } by {
+      if every ceiling in ceilings { ceiling == ruled_out } {
         pigeonhole(dataset.shortlist(), item => item, centers)
       }
     }
@@ -68,7 +69,7 @@ pub fn pick_centers(dataset: Dataset, given: [Int], count: Int) -> List<Int> {
     prove is_best_next(dataset, centers, center)
     spec before = reach
     centers.push(center)
-    ceilings[center] = taken
+    ceilings[center] = ruled_out
     shorten(edit reach, dataset.to[center])
     prove every item in 0..dataset.size() {
       saving(dataset, reach, item, reach.size) <= saving(dataset, before, item, reach.size)
@@ -105,7 +106,7 @@ fn most_central(dataset: Dataset) -> Int {
 
     var total = 0
     for item, distance in dataset.to[center] {
-      invariant 0 <= total <= ceiling(dataset.weights, item)
+      invariant 0 <= total <= total_bound(dataset.weights, item)
       invariant total == dataset.total_before(item, [center])
 
       proof stays_in_range(dataset.weights, item, distance)
@@ -122,40 +123,40 @@ fn most_central(dataset: Dataset) -> Int {
 // nearest of those so far.
 fn best_addition(dataset: Dataset, reach: [Int], edit ceilings: [Int]) -> Int {
   proved require reach.size == dataset.size() and all_fit(reach, dataset.weights)
-  proved require ceilings.size == dataset.size() and any most in ceilings { most > taken }
+  proved require ceilings.size == dataset.size() and any ceiling in ceilings { ceiling > ruled_out }
   proved require are_ceilings(ceilings, dataset, reach)
-  claim 0 <= result < dataset.size() and (old ceilings)[result] > taken
+  claim 0 <= result < dataset.size() and (old ceilings)[result] > ruled_out
   claim are_ceilings(ceilings, dataset, reach)
     and ceilings[result] == saving(dataset, reach, result, reach.size)
-  claim every item, most in ceilings {
-    most < ceilings[result] or (most == ceilings[result] and item >= result)
+  claim every item, ceiling in ceilings {
+    ceiling < ceilings[result] or (ceiling == ceilings[result] and item >= result)
   }
 
-  claim every item, most in old ceilings {
-    ceilings[item] == most or (most > taken and ceilings[item] > taken)
+  claim every item, ceiling in old ceilings {
+    ceilings[item] == ceiling or (ceiling > ruled_out and ceilings[item] > ruled_out)
   }
 
   claim never panics
 
   // Wherever it is in the list, an item isn't priced again if its ceiling shows that it can't win.
-  claim every item, most in old ceilings {
-    is_behind = most < ceilings[result] or (most == ceilings[result] and item > result)
-    if is_behind { ceilings[item] == most }
+  claim every item, ceiling in old ceilings {
+    is_behind = ceiling < ceilings[result] or (ceiling == ceilings[result] and item > result)
+    if is_behind { ceilings[item] == ceiling }
   }
 
   // Only the item with the highest ceiling is priced. If it reaches that, no other can beat it.
   loop {
-    decreases ceilings.sum(most => max(most, 0))
+    decreases ceilings.sum(ceiling => max(ceiling, 0))
 
     // No item would gain more than its ceiling says, however long ago that was worked out.
     invariant are_ceilings(ceilings, dataset, reach)
-    invariant every item, most in old ceilings {
-      ceilings[item] == most
-        or (taken < ceilings[item] < most
-          and every other, now in ceilings { now < most or (now == most and other >= item) })
+    invariant every item, ceiling in old ceilings {
+      ceilings[item] == ceiling
+        or (ruled_out < ceilings[item] < ceiling
+          and every other, now in ceilings { now < ceiling or (now == ceiling and other >= item) })
     }
 
-    candidate = ceilings.find_max_by(most => most) else panic("there are items")
+    candidate = ceilings.find_max_by(ceiling => ceiling) else panic("there are items")
     saved = gain(dataset, reach, candidate)
     if saved >= ceilings[candidate] { return candidate }
     ceilings[candidate] = saved

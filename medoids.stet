@@ -182,14 +182,14 @@ fn find_best(tried: [Clustering]) -> Int {
   highest
 }
 
-fn clustering_from(measured: Dataset, start: [Int], options: Options) -> Clustering {
-  proved require measured.can_center_on(start) and options.fixed.size <= start.size
-  proved require every slot, item in options.fixed { start[slot] == item }
-  proved require options.begin_with(start, measured)
+fn clustering_from(measured: Dataset, initial: [Int], options: Options) -> Clustering {
+  proved require measured.can_center_on(initial) and options.fixed.size <= initial.size
+  proved require every slot, item in options.fixed { initial[slot] == item }
+  proved require options.begin_with(initial, measured)
   proved require (options.max_swaps else 0) >= 0
-  claim result.keeps_rules(measured, start.size, options)
+  claim result.keeps_rules(measured, initial.size, options)
 
-  outcome = search.improve(measured, start, options.fixed.size, options.max_swaps)
+  outcome = search.improve(measured, initial, options.fixed.size, options.max_swaps)
   centers = outcome.assignment.centers
   group_of = homes(outcome.assignment)
 

@@ -11,11 +11,13 @@ spec fn is_good_input<T: Exact, E>(
   options: Options,
 ) -> Bool {
   total_weight = options.total_weight(items.size)
+  eligible = options.eligible(items.size)
 
-  // Picking may measure a symmetric distance in either direction.
-  is_one_way = options.is_symmetric and options.takes_all(items.size)
+  // A symmetric distance is only measured from the later of two shortlisted items to the earlier.
+  // But picking may measure it in either direction.
+  is_only_downward = options.is_symmetric and options.takes_all(items.size)
   options.are_good(items.size, fewest, most)
-    and are_good_distances(items, distance, is_one_way, total_weight, options.eligible(items.size))
+    and are_good_distances(items, distance, is_only_downward, total_weight, eligible)
 }
 
 spec fn Options.are_good(self, item_count: Int, fewest: Int, most: Int) -> Bool {
@@ -35,14 +37,14 @@ spec fn Options.opening(self) -> [Int] { @fixed + @start.filter(item => not @fix
 // Those of them that may represent. They have the first places on the shortlist.
 spec fn Options.usable_opening(self) -> [Int] { @opening().filter(item => @may_represent(item)) }
 
-spec fn Options.allow_shortlist(self, taken: [Int], item_count: Int) -> Bool {
+spec fn Options.allow_shortlist(self, listed: [Int], item_count: Int) -> Bool {
   size = @shortlist_size(item_count)
-  taken.size == size
-    and (every item in taken { @may_represent(item) })
-    and (every item in @fixed { taken.has(item) })
-    and (every at, item in @usable_opening() { at >= size or taken.has(item) })
+  listed.size == size
+    and (every item in listed { @may_represent(item) })
+    and (every item in @fixed { listed.has(item) })
+    and (every at, item in @usable_opening() { at >= size or listed.has(item) })
     and if @takes_all(item_count) {
-      every item in 0..item_count { taken.has(item) == @may_represent(item) }
+      every item in 0..item_count { listed.has(item) == @may_represent(item) }
     }
 }
 

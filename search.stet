@@ -17,37 +17,37 @@ pub data Outcome { assignment: Assignment, starting_total: Int, swaps: List<Swap
 type Proposal { slot: Int, at: Int }
 
 // The first `fixed_count` centers are never replaced.
-pub fn improve(dataset: Dataset, start: [Int], fixed_count: Size, max_swaps: Int?) -> Outcome {
-  proved require dataset.can_center_on(start) and fixed_count <= start.size
+pub fn improve(dataset: Dataset, initial: [Int], fixed_count: Size, max_swaps: Int?) -> Outcome {
+  proved require dataset.can_center_on(initial) and fixed_count <= initial.size
   proved require (max_swaps else 0) >= 0
-  claim result.assignment.describes(dataset) and result.assignment.centers.size == start.size
-  claim every slot in 0..fixed_count { result.assignment.centers[slot] == start[slot] }
-  claim spares(result.swaps, start[..fixed_count])
+  claim result.assignment.describes(dataset) and result.assignment.centers.size == initial.size
+  claim every slot in 0..fixed_count { result.assignment.centers[slot] == initial[slot] }
+  claim spares(result.swaps, initial[..fixed_count])
   claim is_descent(dataset, result.starting_total, result.swaps, result.assignment.centers)
-  claim undone(result.swaps, result.assignment.centers) == start
-  claim result.assignment.total <= result.starting_total == dataset.total(start)
-  claim if dataset.is_settled(start, fixed_count) { result.swaps.is_empty() }
+  claim undone(result.swaps, result.assignment.centers) == initial
+  claim result.assignment.total <= result.starting_total == dataset.total(initial)
+  claim if dataset.is_settled(initial, fixed_count) { result.swaps.is_empty() }
   claim result.converged == dataset.is_settled(result.assignment.centers, fixed_count)
   claim result.converged or max_swaps == result.swaps.size
   claim if max_swaps is some(limit) { result.swaps.size <= limit }
   claim terminates
   claim never panics
 
-  var assignment = Assignment(dataset, start), swaps = List<Swap>()
+  var assignment = Assignment(dataset, initial), swaps = List<Swap>()
   var queue = scrambled(dataset)
   starting_total = assignment.total
   loop {
     decreases assignment.total
 
     // The total that falls is the true one, since each swap leaves the nearest two up to date.
-    invariant assignment.describes(dataset) and assignment.centers.size == start.size
+    invariant assignment.describes(dataset) and assignment.centers.size == initial.size
 
     // The fixed centers are in place after every swap, and not just at the end.
-    invariant every slot in 0..fixed_count { assignment.centers[slot] == start[slot] }
+    invariant every slot in 0..fixed_count { assignment.centers[slot] == initial[slot] }
     invariant lists_all(queue, dataset)
 
-    // Each swap keeps its slot, so the start can always be recovered in its own order.
-    invariant undone(swaps, assignment.centers) == start
+    // Each swap keeps its slot, so the initial centers can always be recovered in their order.
+    invariant undone(swaps, assignment.centers) == initial
 
     Proposal { slot, at } = find_swap(dataset, assignment, fixed_count, queue) else break
 

@@ -1,7 +1,7 @@
 import ./dataset { dataset_of, line }
 import ./model { replaced, world }
 
-test "two centers that start in one clump end up in the middle of both" {
+test "two centers that begin in one clump end up in the middle of both" {
   outcome = improve(line([0, 1, 2, 50, 51, 52]), [0, 1], 0, none)
   expect outcome.assignment.centers.sorted() == [1, 4]
   expect outcome.starting_total == 151 and outcome.assignment.total == 4
@@ -9,7 +9,7 @@ test "two centers that start in one clump end up in the middle of both" {
 
 test "a swap that only ties isn't made" { expect improve(line([0, 9]), [1], 0, none).swaps == [] }
 
-test "from any start, each swap lowers the total until none can" (
+test "from any initial centers, each swap lowers the total until none can" (
   seed: u32,
   count: u8,
   fixed_count: u8,
@@ -37,10 +37,10 @@ test "a limit cuts the swaps short, and it has converged just if none is left" (
 ) {
   given = world(seed)
   measured = dataset_of(given)
-  start = given.pick(1 + Int(count) % given.rows.size, seed)
-  all_swaps = improve(measured, start, 0, none).swaps
+  initial = given.pick(1 + Int(count) % given.rows.size, seed)
+  all_swaps = improve(measured, initial, 0, none).swaps
   for limit in 0..=all_swaps.size + 1 {
-    outcome = improve(measured, start, 0, limit)
+    outcome = improve(measured, initial, 0, limit)
     expect outcome.swaps == all_swaps.first_items(limit)
     expect outcome.converged == not given.can_improve(outcome.assignment.centers, [])
   }

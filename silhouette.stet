@@ -5,7 +5,7 @@
 
 part silhouette_rules, proofs/silhouette
 
-import ./dataset { Dataset, are_divided_by, are_scaled_down, ceiling, longest, stays_in_range }
+import ./dataset { Dataset, are_divided_by, are_scaled_down, longest, stays_in_range, total_bound }
 import ./stand_ins { are_stand_ins, can_stand_in, find_stand_ins }
 
 // Returns each item's score, from -1 to 1. `group_of` gives each item a number below `group_count`.

@@ -38,11 +38,11 @@ fn main() {
   var options = medoids.Options {}
   if args.get(4) is some(limit) { options.max_candidates = number("{limit}") }
   items = points(Shape.from_name("{shape}") else fail Usage {}, number("{size}"))
-  start = Clock.monotonic()
+  began = Clock.monotonic()
   found = medoids.cluster(items, number("{fewest}"), number("{most}"), blocks_apart, options)
   swaps = found.tried.sum(one => one.swaps.size)
   Console.print("best: {found.best.groups.size} groups, total {found.best.total_distance}")
   Console.print("silhouette: {found.best.silhouette.to_fixed(3)}")
   Console.print("converged: {found.tried.all(one => one.converged)}")
-  Console.print("{swaps} swaps in {Clock.monotonic() - start}")
+  Console.print("{swaps} swaps in {Clock.monotonic() - began}")
 }

@@ -3,16 +3,16 @@
 part of dataset
 
 // The most that the items before `end` can add to a total.
-pub spec fn ceiling(weights: [Int], end: Int) -> Int {
+pub spec fn total_bound(weights: [Int], end: Int) -> Int {
   if 0 <= end <= weights.size { weights[..end].sum() * longest(weights) } else { 0 }
 }
 
-// Adding one more item's weighted distance keeps a total under its ceiling, and so within an Int.
+// Adding one more item's weighted distance keeps a total under its bound, and so within an Int.
 pub proof fn stays_in_range(weights: [Int], item: Int, length: Int) {
   require every weight in weights { weight >= 0 }
   require 0 <= item < weights.size and 0 <= length <= longest(weights)
-  claim 0 <= weights[item] * length <= ceiling(weights, item + 1) - ceiling(weights, item)
-  claim 0 <= ceiling(weights, item) and ceiling(weights, item + 1) <= Int.max_value()
+  claim 0 <= weights[item] * length <= total_bound(weights, item + 1) - total_bound(weights, item)
+  claim 0 <= total_bound(weights, item) and total_bound(weights, item + 1) <= Int.max_value()
 }
 
 // A table can't hold a distance that makes no sense.

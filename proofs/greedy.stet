@@ -2,9 +2,13 @@
 
 part of greedy
 
-spec fn marks_taken(ceilings: [Int], dataset: Dataset, centers: [Int]) -> Bool {
-  every item, most in ceilings {
-    if centers.has(item) or not dataset.is_listed(item) { most == taken } else { most > taken }
+spec fn marks_ruled_out(ceilings: [Int], dataset: Dataset, centers: [Int]) -> Bool {
+  every item, ceiling in ceilings {
+    if centers.has(item) or not dataset.is_listed(item) {
+      ceiling == ruled_out
+    } else {
+      ceiling > ruled_out
+    }
   }
 }
 
@@ -14,8 +18,9 @@ spec fn is_reach(reach: [Int], dataset: Dataset, centers: [Int]) -> Bool {
 }
 
 spec fn are_ceilings(ceilings: [Int], dataset: Dataset, reach: [Int]) -> Bool {
-  every item, most in ceilings {
-    most == taken or (dataset.is_listed(item) and saving(dataset, reach, item, reach.size) <= most)
+  every item, ceiling in ceilings {
+    ceiling == ruled_out
+      or (dataset.is_listed(item) and saving(dataset, reach, item, reach.size) <= ceiling)
   }
 }
 
@@ -30,7 +35,9 @@ proof fn saving_fits(dataset: Dataset, reach: [Int], candidate: Int, end: Int) {
   require reach.size == dataset.weights.size
     and all_fit(reach, dataset.weights)
     and 0 <= end <= reach.size
-  claim saving(dataset, reach, candidate, end) <= ceiling(dataset.weights, end) <= Int.max_value()
+  claim saving(dataset, reach, candidate, end)
+    <= total_bound(dataset.weights, end)
+    <= Int.max_value()
 
   if end > 0 {
     saving_fits(dataset, reach, candidate, end - 1)

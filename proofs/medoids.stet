@@ -3,9 +3,9 @@
 part of medoids
 
 // Taking the same score from two others leaves them in order, however it rounds.
-proof fn keeps_order(low: F64, high: F64, taken: F64) {
-  require -1.0 <= low <= high <= 1.0 and -1.0 <= taken <= 1.0
-  claim low - taken <= high - taken
+proof fn keeps_order(low: F64, high: F64, score: F64) {
+  require -1.0 <= low <= high <= 1.0 and -1.0 <= score <= 1.0
+  claim low - score <= high - score
 }
 
 // The representatives alone decide the groups.

@@ -152,7 +152,7 @@ proof fn scales_back(split: Split, factor: Int, item: Int, group: Int, end: Int)
     <= split.dataset.weights[..end].sum()
   claim given.distance_to(item, group, end)
       + (if item < end { given.weight(item) } else { 0 }) * split.distance(item, item)
-    <= ceiling(split.dataset.weights, end)
+    <= total_bound(split.dataset.weights, end)
     <= Int.max_value()
 
   if end > 0 {

@@ -19,48 +19,42 @@ pub type Dataset {
   claim 0 < @weights.sum() <= Int.max_value() and @longest_allowed == longest(@weights)
   claim every column in @to { all_fit(column, @weights) }
 
-// Checks the weights, and measures the distances to each item of the shortlist, which by default
-// has them all.
+// Checks the weights, and measures the distances to each item of the shortlist.
 pub fn measure<T, E>(
   items: [T],
   weights: [Int],
   distance: fn(T, T) -> Int fails E,
-  is_symmetric: Bool = false,
-  shortlist: List<Int>? = none,
+  is_symmetric: Bool,
+  shortlist: [Int],
 ) -> Dataset fails Problem | E {
-  proved require if shortlist is some(given) { are_rising_items(given, items.size) }
-  spec wanted = if shortlist is some(given) { given } else { range_list(0, items.size) }
+  proved require are_rising_items(shortlist, items.size)
   claim succeeds
     == (are_good_weights(weights, items.size)
-      and are_good_distances(items, distance, is_symmetric, weights.sum(), wanted))
+      and are_good_distances(items, distance, is_symmetric, weights.sum(), shortlist))
   claim never fails Problem.impossible_count(_, _, _)
   claim if succeeds {
     result.weights == weights
-      and result.lists_just(wanted)
-      and result.listed_count() == wanted.size
+      and result.lists_just(shortlist)
+      and result.listed_count() == shortlist.size
       and result.has_distances(items, distance, is_symmetric)
       and result.is_measured_downward(items, distance)
   }
-
-  if items.is_empty() { fail Problem.no_items }
 
   // No total that the package works out is more than the total weight times the longest distance.
   longest_allowed = Int.max_value() / checked_total(weights, items.size)
   to = List.filled(items.size, List<Int>())
   var dataset = Dataset { to, weights: copy weights, longest_allowed }
-  centers = shortlist else List.filled_by(items.size, item => item)
-  prove centers == wanted and are_rising_items(centers, items.size)
-  for at, center in centers {
+  for at, center in shortlist {
     invariant dataset.weights == weights and dataset.listed_count() == at
-    invariant dataset.lists_just(centers[..at])
+    invariant dataset.lists_just(shortlist[..at])
     invariant dataset.has_distances(items, distance, is_symmetric)
     invariant dataset.is_measured_downward(items, distance)
     invariant every done in 0..at {
-      is_good_column(items, distance, is_symmetric, weights.sum(), wanted, centers[done])
+      is_good_column(items, distance, is_symmetric, weights.sum(), shortlist, shortlist[done])
     }
 
     prove every item in 0..items.size {
-      dataset.is_listed(item) == (item < center and wanted.has(item))
+      dataset.is_listed(item) == (item < center and shortlist.has(item))
     }
 
     dataset.enlist(center, items, distance, is_symmetric)

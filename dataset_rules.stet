@@ -178,7 +178,8 @@ pub spec fn Dataset.has_distances<T: Exact, E>(
   }
 }
 
-// Whether that direction is always from the later item to the earlier.
+// Whether the table has what `distance` returns from each item to itself and to every earlier one
+// on the shortlist. So of a symmetric pair, that's the direction that was measured.
 pub spec fn Dataset.is_measured_downward<T: Exact, E>(
   self,
   items: [T],

@@ -34,8 +34,8 @@ pub data Options {
   fixed: List<Int> = [],
   // The most swaps to make for each number of groups. With none, they go on until none helps.
   max_swaps: Int? = none,
-  // Your promise that a distance is the same in both directions, which halves the calls of it. It
-  // isn't checked.
+  // Your promise that a distance is the same in both directions, so that two shortlisted items are
+  // measured in just one. That halves the calls if every item is shortlisted. It isn't checked.
   is_symmetric: Bool = false,
   // Scores an item of weight w as one of w copies, which suits weights that count duplicates. It
   // changes only the silhouettes, and so which count is best.

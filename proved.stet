@@ -175,21 +175,14 @@ pub fn cluster_with_gaps(rows: [List<Int?>], fewest: Int, most: Int, options: Op
     }
   }
 
-  // An everyday call is never refused.
+  // An everyday call is never refused. It may have a start of any different items, and a limit on
+  // the shortlist that leaves room for its groups.
   spec is_everyday = 1 <= fewest <= most <= rows.size <= 1_000_000 and every from, row in rows {
     every to, entry in row {
       entry is some(length) and 0 <= length <= 1_000_000_000_000 and (from != to or length == 0)
     }
   }
 
-  claim if is_everyday and options == Options {} { succeeds }
-
-  // Nor is one with a limit on the shortlist, if that leaves room for its groups.
-  claim if is_everyday and options.max_candidates is some(limit) and most <= limit {
-    if options == (Options { max_candidates: limit }) { succeeds }
-  }
-
-  // Nor is one with a start of any different items, with or without such a limit.
   claim if is_everyday
       and most <= (options.max_candidates else most)
       and are_items(options.start, rows.size) {

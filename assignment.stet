@@ -30,7 +30,7 @@ pub fn Assignment.swap(edit self, dataset: Dataset, slot: Int, candidate: Int) {
   claim @centers == (old @centers).with_item_at(slot, candidate) and @describes(dataset)
 
   @centers[slot] = candidate
-  @blocks.update(dataset, @centers, slot)
+  @blocks.update(dataset, @centers, slot, proof_only(old @centers))
   lost = replace_link(edit @nearest, slot, dataset.to[candidate])
   restore(edit @nearest, lost, @blocks.search(dataset, @centers, lost))
   @total = add_up(dataset, @nearest)
@@ -83,13 +83,15 @@ fn add_up(dataset: Dataset, nearest: [Nearest]) -> Int {
   proved require every one in nearest { 0 <= one.first.distance <= longest(dataset.weights) }
   claim never panics
   claim every centers: List<Int> {
-    if are_right(nearest, dataset, centers, all_of(centers)) { result == dataset.total(centers) }
+    if centers.size > 0 and are_right(nearest, dataset, centers, all_of(centers)) {
+      result == dataset.total(centers)
+    }
   }
 
   var total = 0
   for item, weight in dataset.weights {
     invariant every centers: List<Int> {
-      if are_right(nearest, dataset, centers, all_of(centers)) {
+      if centers.size > 0 and are_right(nearest, dataset, centers, all_of(centers)) {
         total == dataset.total_before(item, centers)
       }
     }

@@ -2,8 +2,10 @@
 // item, as when all routes go through a hub. So its nearest two are also kept for each full block
 // of slots, and only the block that changed is scanned.
 
+part proofs/blocks
+
 import ./dataset { Dataset }
-import ./nearest { Nearest, Span, all_of, are_right, replace_link, restore, scan, unknown }
+import ./nearest { Nearest, Span, all_of, are_right, nowhere, replace_link, restore, scan, unknown }
 
 // At this size, the blocks take at most a sixteenth of the memory that the distances do.
 pub const block_size = 64
@@ -24,10 +26,17 @@ pub fn Blocks.new(dataset: Dataset, centers: [Int]) -> Blocks {
   Blocks { nearest }
 }
 
-// Takes account of the new center that's in `slot`.
-pub fn Blocks.update(edit self, dataset: Dataset, centers: [Int], slot: Int) {
+// Takes account of the new center that's in `slot`. `before` has the centers as they were.
+pub fn Blocks.update(
+  edit self,
+  dataset: Dataset,
+  centers: [Int],
+  slot: Int,
+  before: ProofOnly<List<Int>>,
+) {
   proved require dataset.can_center_on(centers) and 0 <= slot < centers.size
-  proved require any removed: Int { @describe(dataset, centers.with_item_at(slot, removed)) }
+  proved require @describe(dataset, before) and before.size == centers.size
+  proved require every other, center in centers { other == slot or center == before[other] }
   claim @describe(dataset, centers)
 
   block = slot / block_size
@@ -48,8 +57,19 @@ pub fn Blocks.search(self, dataset: Dataset, centers: [Int], items: [Int]) -> Li
   var found = scan(dataset, centers, rest, items)
   if @nearest.is_empty() { return found }
   for at, item in items {
+    invariant found.size == items.size and every other, one in found {
+      one.is_right(dataset, centers, if other < at { all_of(centers) } else { rest }, items[other])
+    }
+
     var in_blocks = unknown
-    for in_block in @nearest { in_blocks = in_blocks.joined(in_block[item]) }
+    for block, in_block in @nearest {
+      invariant in_blocks.is_right(dataset, centers, Span { from: 0, to: block * block_size }, item)
+
+      proof joining_keeps_right(in_blocks, in_block[item], dataset, centers, span_of(block), item)
+      in_blocks = in_blocks.joined(in_block[item])
+    }
+
+    proof joining_keeps_right(in_blocks, found[at], dataset, centers, rest, item)
     found[at] = in_blocks.joined(found[at])
   }
 

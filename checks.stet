@@ -14,12 +14,7 @@ fn check_call(item_count: Size, fewest: Int, most: Int, options: Options) -> Pla
   }
 
   claim if succeeds {
-    result.is_feasible(item_count)
-      and result.fixed == options.fixed
-      and result.opening == options.opening()
-      and result.eligible == options.eligible(item_count)
-      and result.size == options.shortlist_size(item_count)
-      and every item in 0..item_count { result.eligible.has(item) == options.may_represent(item) }
+    result.is_feasible(item_count) and options.call_for(result, item_count)
   }
 
   if item_count == 0 { fail :no_items }
@@ -32,7 +27,7 @@ fn check_call(item_count: Size, fewest: Int, most: Int, options: Options) -> Pla
   eligible = eligible_items(options, item_count)
   check_limit(options.max_candidates, options.fixed.size)
   size = min(eligible.size, max(options.max_candidates else eligible.size, 0))
-  proof pigeonhole_in_range(options.fixed, item => item, 0, item_count)
+  prove options.fixed.size <= size by { pigeonhole(options.fixed, item => item, eligible) }
   check_counts(fewest, most, max(options.fixed.size, 1), size, item_count)
   if options.max_swaps is some(limit) and limit < 0 { fail :negative_max_swaps }
   opening = opening_items(options, item_count)

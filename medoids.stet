@@ -9,7 +9,7 @@ part checks, rules, proofs/medoids
 import ./assignment { Assignment }
 import ./dataset {
   Dataset, are_different_items, are_good_distances, are_good_weights, are_rising_items,
-  stays_settled,
+  holds_good_distances, stays_settled,
 }
 import ./greedy
 import ./problem
@@ -133,6 +133,9 @@ pub fn cluster<T, E>(
   plan = check_call(items.size, fewest, most, options)
   weights = options.weights else List.filled(items.size, 1)
   measured = shortlist.build(plan, items, weights, distance, options.is_symmetric)
+  prove measured.weights.sum() == options.total_weight(items.size)
+  proof plan_keeps_options(plan, measured, options)
+  proof holds_good_distances(measured, items, distance)
   survey(measured, plan.opening, fewest, most, options)
 }
 

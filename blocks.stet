@@ -57,6 +57,7 @@ pub fn Blocks.search(self, dataset: Dataset, centers: [Int], items: [Int]) -> Li
   var found = scan(dataset, centers, rest, items)
   if @nearest.is_empty() { return found }
   for at, item in items {
+    // The items before this one have taken the blocks into account too.
     invariant found.size == items.size and every other, one in found {
       one.is_right(dataset, centers, if other < at { all_of(centers) } else { rest }, items[other])
     }

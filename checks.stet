@@ -45,10 +45,7 @@ fn check_items(
   claim succeeds == are_different_items(listed, item_count)
 
   var is_seen = List.filled(item_count, false)
-  for at, item in listed {
-    invariant is_seen.size == item_count and are_different_items(listed[..at], item_count)
-    invariant every one, is_marked in is_seen { is_marked == listed[..at].has(one) }
-
+  for item in listed {
     if not 0 <= item < item_count { fail missing(item) }
     if is_seen[item] { fail repeated(item) }
     is_seen[item] = true

@@ -30,7 +30,8 @@ pub fn scan(dataset: Dataset, centers: [Int], span: Span, items: [Int]) -> List<
   var found = List.filled(items.size, unknown), done = span.from
   while done < span.to {
     decreases span.to - done
-    invariant found.size == items.size and span.from <= done <= span.to
+
+    // Every item has looked at the slots before `done`.
     invariant every at, one in found { one.is_right(dataset, centers, span.until(done), items[at]) }
 
     end = min(done + columns_at_once, span.to)

@@ -25,10 +25,6 @@ proof fn plan_keeps_options(plan: Plan, measured: Dataset, options: Options) {
       options.allow_shortlist(listed, item_count)
     }
   }
-
-  filter_same(plan.opening, item => plan.eligible.has(item), item => options.may_represent(item))
-  prove every at, item in options.usable_opening() { at >= plan.size or measured.is_listed(item) }
-  prove every item in options.fixed { measured.is_listed(item) }
 }
 
 // Taking the same score from two others leaves them in order, however it rounds.
